@@ -1,0 +1,121 @@
+// Turns what was measured into symptoms, relative to a service's healthy recordings.
+
+// One way of looking at a service. The cheapest come first.
+pub table Reading | title: Str {
+  overview        | "overview"
+}
+
+// A number that a reading gives. None of them is a process number or a date.
+pub table Measure   | reading: Reading | unit: Str = "" {
+  descriptors       | :overview
+  descriptor_growth | :overview        | " a minute"
+  descriptor_use    | :overview        | "% of the limit"
+  memory            | :overview        | " KiB"
+  memory_growth     | :overview        | " KiB a minute"
+  threads           | :overview
+  thread_growth     | :overview        | " a minute"
+  spinning_threads  | :overview
+  stuck_threads     | :overview
+  cpu               | :overview        | "% of a core"
+  kernel_cpu        | :overview        | "% of a core"
+  main_stopped      | :overview
+  helpers           | :overview
+  stopped_helpers   | :overview
+  dead_helpers      | :overview
+  helper_starts     | :overview        | " a minute"
+}
+
+// This is the largest whole number that every reader of JSON keeps exactly.
+pub type Amount = Int where 0 <= it < 1 << 53
+
+// A measure that couldn't be taken has no entry.
+pub type Measurements = Map<Measure, Amount>
+
+// How a value has to leave the healthy range to be a symptom. It has to pass the range's end by
+// more than the margin, and by more than that percentage of the end.
+pub type Departure = above(margin: u32, percent: u8) | below(margin: u32, percent: u8) | one_above
+
+pub table Symptom    | measure: Measure   | departure: Departure | title: Str {
+  rising_descriptors | :descriptor_growth | :above(20, 100)      | "rising descriptors"
+  many_descriptors   | :descriptors       | :above(16, 50)       | "many descriptors"
+  near_limit         | :descriptor_use    | :above(50, 0)        | "running out of descriptors"
+  rising_memory      | :memory_growth     | :above(8192, 100)    | "rising memory"
+  much_memory        | :memory            | :above(32_768, 50)   | "much memory"
+  rising_threads     | :thread_growth     | :above(20, 100)      | "rising threads"
+  many_threads       | :threads           | :above(4, 50)        | "many threads"
+  few_threads        | :threads           | :below(0, 20)        | "missing threads"
+  one_spinning       | :spinning_threads  | :one_above           | "one spinning thread"
+  several_spinning   | :spinning_threads  | :above(1, 0)         | "several spinning threads"
+  stuck_threads      | :stuck_threads     | :above(0, 0)         | "threads stuck in the kernel"
+  busy               | :cpu               | :above(20, 50)       | "high CPU use"
+  idle               | :cpu               | :below(2, 75)        | "gone idle"
+  busy_in_kernel     | :kernel_cpu        | :above(20, 50)       | "high CPU use in the kernel"
+  main_stopped       | :main_stopped      | :above(0, 0)         | "stopped main process"
+  stopped_helpers    | :stopped_helpers   | :above(0, 0)         | "stopped helpers"
+  dead_helpers       | :dead_helpers      | :above(0, 50)        | "dead helpers (zombies)"
+  missing_helpers    | :helpers           | :below(0, 0)         | "missing helpers"
+  extra_helpers      | :helpers           | :above(1, 50)        | "extra helpers"
+  restarting_helpers | :helper_starts     | :above(20, 100)      | "helpers keep starting"
+}
+
+// What was measured for a symptom, beside the range of the healthy recordings at the time.
+pub data Finding { is_present: Bool, value: Amount, healthy_low: Amount, healthy_high: Amount }
+
+// A symptom has an entry only if it was measured both now and in a healthy recording.
+pub type Findings = Map<Symptom, Finding>
+
+pub type Sign = present | absent | unread
+
+pub fn sign(findings: Findings, symptom: Symptom) -> Sign {
+  claim (result == :unread) == not findings.has(symptom)
+  claim (result == :present) == (findings.get(symptom) is some(found) and found.is_present)
+
+  finding = findings.get(symptom) else return :unread
+  if finding.is_present { :present } else { :absent }
+}
+
+fn departs(departure: Departure, value: Amount, low: Amount, high: Amount) -> Bool {
+  match departure {
+    :above(margin, percent) => value - high > max(Int(margin), high * percent / 100)
+    :below(margin, percent) => low - value > max(Int(margin), low * percent / 100)
+    :one_above => value == high + 1
+  }
+}
+
+fn judge(symptom: Symptom, now: Measurements, healthy: [Measurements]) -> Finding? {
+  claim (result is not none)
+    == (now.has(symptom.measure) and healthy.any(past => past.has(symptom.measure)))
+
+  // A value that a healthy recording had is never a symptom.
+  claim if result is some(finding) and finding.is_present {
+    every past in healthy { past.get(symptom.measure) != now.get(symptom.measure) }
+  }
+
+  value = try now.get(symptom.measure)
+  usual = healthy.filter_map(past => past.get(symptom.measure))
+  healthy_low = try usual.min()
+  healthy_high = try usual.max()
+  is_present = departs(symptom.departure, value, healthy_low, healthy_high)
+  Finding { is_present, value, healthy_low, healthy_high }
+}
+
+pub fn find(now: Measurements, healthy: [Measurements]) -> Findings {
+  // A symptom is unread exactly when its measure is missing now, or from every healthy recording.
+  claim every symptom: Symptom {
+    result.has(symptom)
+      == (now.has(symptom.measure) and healthy.any(past => past.has(symptom.measure)))
+  }
+
+  claim every symptom, finding in result {
+    if finding.is_present {
+      every past in healthy { past.get(symptom.measure) != now.get(symptom.measure) }
+    }
+  }
+
+  var findings = Map<Symptom, Finding>()
+  for symptom in Symptom.all {
+    if judge(symptom, now, healthy) is some(finding) { findings[symptom] = finding }
+  }
+
+  findings
+}
