@@ -1,0 +1,14 @@
+// Builds findings for the tests of other modules.
+import ./symptoms { Finding, Findings, Symptom }
+
+// Every symptom that isn't named is absent.
+pub fn showing(present: [Symptom], unread: [Symptom] = []) -> Findings {
+  var findings = Map<Symptom, Finding>()
+  for symptom in Symptom.all.filter(symptom => not unread.has(symptom)) {
+    is_present = present.has(symptom)
+    value = if is_present { 100 } else { 1 }
+    findings[symptom] = Finding { is_present, value, healthy_low: 1, healthy_high: 1 }
+  }
+
+  findings
+}

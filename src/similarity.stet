@@ -1,0 +1,149 @@
+// Says how alike two incidents are. It's given only their findings, so it can't be swayed by a
+// process number or a date.
+import ./symptoms { Findings, Sign, Symptom, sign }
+
+pub type Weight = Int where 100 <= it <= 1000
+pub type Percent = Int where 0 <= it <= 100
+
+// A symptom that nearly every incident has weighs 100, and one that nearly none has weighs 1000.
+// One imaginary incident is added to each side, so that a short history doesn't give extremes.
+pub fn rarity(present: Size, absent: Size) -> Weight {
+  with_it: i128 = present + 1
+  without_it: i128 = absent + 1
+  Int(1000 * (with_it + without_it) / (10 * with_it + without_it))
+}
+
+pub proof fn rarer_never_weighs_less(
+  rare_present: Size,
+  rare_absent: Size,
+  common_present: Size,
+  common_absent: Size,
+) {
+  require rare_present <= common_present and rare_absent >= common_absent
+
+  claim rarity(rare_present, rare_absent) >= rarity(common_present, common_absent)
+}
+
+pub fn count_signs(incidents: [Findings], symptom: Symptom, wanted: Sign) -> Size {
+  incidents.count(findings => sign(findings, symptom) == wanted)
+}
+
+pub type Weights { by_symptom: List<Weight> } where by_symptom.size == Symptom.all.size
+
+pub fn Weights.of(self, symptom: Symptom) -> Weight { @by_symptom[Int(symptom)] }
+
+pub fn weigh(past: [Findings]) -> Weights {
+  // An incident in which a symptom is unread makes it neither rarer nor more common.
+  claim every symptom: Symptom {
+    result.of(symptom)
+      == rarity(count_signs(past, symptom, :present), count_signs(past, symptom, :absent))
+  }
+
+  by_symptom = Symptom.all.map(symptom => {
+    rarity(count_signs(past, symptom, :present), count_signs(past, symptom, :absent))
+  })
+
+  Weights { by_symptom }
+}
+
+pub type Relation = both | only_now | only_then | neither | unknown
+
+pub table relation(now: Sign, then: Sign) -> Relation {
+  :unread  | _        => :unknown
+  _        | :unread  => :unknown
+  :present | :present => :both
+  :present | :absent  => :only_now
+  :absent  | :present => :only_then
+  :absent  | :absent  => :neither
+}
+
+// The weight of the symptoms that two incidents share, and of those that only one of them has.
+pub data Score { shared: Size, differing: Size }
+
+// Symptoms that neither has aren't counted, or any two incidents would look alike.
+pub fn score(now: Findings, then: Findings, weights: Weights) -> Score {
+  claim result.shared == Symptom.all.sum(symptom => {
+    if sign(now, symptom) == :present and sign(then, symptom) == :present {
+      weights.of(symptom)
+    } else {
+      0
+    }
+  })
+
+  claim result.differing == Symptom.all.sum(symptom => {
+    if now.has(symptom) and then.has(symptom) and sign(now, symptom) != sign(then, symptom) {
+      weights.of(symptom)
+    } else {
+      0
+    }
+  })
+
+  var shared = 0, differing = 0
+  for symptom in Symptom.all {
+    match relation(sign(now, symptom), sign(then, symptom)) {
+      :both => shared += weights.of(symptom)
+      :only_now | :only_then => differing += weights.of(symptom)
+      :neither | :unknown => {}
+    }
+  }
+
+  Score { shared, differing }
+}
+
+// If a symptom is unread in one incident, nothing that the other says about it changes the score.
+pub proof fn unread_is_ignored(
+  partial: Findings,
+  one: Findings,
+  other: Findings,
+  weights: Weights,
+) {
+  require every symptom: Symptom {
+    if partial.has(symptom) { sign(one, symptom) == sign(other, symptom) }
+  }
+
+  claim score(partial, one, weights) == score(partial, other, weights)
+  claim score(one, partial, weights) == score(other, partial, weights)
+}
+
+pub fn Score.percent(self) -> Percent {
+  if @shared == 0 { 0 } else { 100 * @shared / (@shared + @differing) }
+}
+
+pub fn Score.is_close(self) -> Bool {
+  claim result == (@shared > 0 and @shared >= @differing)
+
+  @percent() >= 50
+}
+
+// `at` is the incident's position among those that were ranked.
+pub data Match { at: Size, score: Score }
+
+// Of two that are equally similar, the one with more evidence comes first, and then the one that
+// was given first.
+pub fn rank(now: Findings, past: [Findings], weights: Weights) -> List<Match> {
+  claim result.size == past.size
+  claim every found in result {
+    found.at < past.size and found.score == score(now, past[found.at], weights)
+  }
+
+  claim every at in 0..past.size { result.any(found => found.at == at) }
+  claim every later in 0..result.size {
+    every earlier in 0..later {
+      result[earlier].score.percent() >= result[later].score.percent()
+    }
+  }
+
+  List
+    .filled_by(past.size, at => Match { at, score: score(now, past[at], weights) })
+    .sorted_by(found => (-found.score.percent(), -found.score.shared))
+}
+
+// Returns the past incidents that are close enough, best first. With none, the incident is new.
+pub fn close_matches(now: Findings, past: [Findings], weights: Weights) -> List<Match> {
+  claim result.is_empty() == not past.any(then => score(now, then, weights).is_close())
+  claim every found in result {
+    found.at < past.size and score(now, past[found.at], weights).is_close()
+  }
+
+  rank(now, past, weights).filter(found => found.score.is_close())
+}
