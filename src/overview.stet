@@ -1,0 +1,148 @@
+// The first reading: a few seconds of samples of a service's processes and threads.
+import ./procfs { Identity, Stat, Unreadable, ticks_per_second }
+import ./recording { Recording, per_minute }
+import ./service { Service, living_threads, read_each }
+
+// A multiple of three, since trends are found by comparing thirds.
+const sample_count = 12
+
+// `percent_used` is for the process that's nearest to its own limit.
+data Descriptors { open: Int, percent_used: Int }
+
+// A part is none if it couldn't be read.
+data Sample {
+  time: Duration,
+  processes: List<Stat>,
+  threads: List<Stat>?,
+  descriptors: Descriptors?,
+  memory: Int?,
+}
+
+fn read_descriptors(processes: [Stat]) -> Descriptors {
+  each_process = read_each(processes, folder => {
+    open = procfs.list_numbers("{folder}/fd").size
+    limit = procfs.labeled_number(procfs.read("{folder}/limits"), "Max open files")
+
+    // Sandboxed helpers lower their limit on purpose, below what they have open.
+    Descriptors {
+      open,
+      percent_used: if open > limit or limit == 0 { 0 } else { 100 * open / limit },
+    }
+  })
+
+  Descriptors {
+    open: each_process.sum(used => used.open),
+    percent_used: each_process.map(used => used.percent_used).max() else 0,
+  }
+}
+
+fn read_memory(processes: [Stat]) -> Int {
+  read_each(processes, folder => procfs.labeled_number(procfs.read("{folder}/status"), "VmRSS:"))
+    .sum()
+}
+
+fn take_sample(service: Service, time: Duration, edit into: Recording) -> Sample {
+  processes = service.processes()
+  threads = into.attempt(() => read_each(processes, living_threads).flat_map(all => all))
+  descriptors = into.attempt(() => read_descriptors(processes))
+  memory = into.attempt(() => read_memory(processes))
+  Sample { time, processes, threads, descriptors, memory }
+}
+
+// Returns the value in every sample, or none if any sample lacks it.
+fn series(samples: [Sample], value: fn(Sample) -> Int?) -> List<Int>? {
+  values = samples.filter_map(value)
+  if values.size == samples.size { values } else { none }
+}
+
+// The median, which ignores what only passes, such as a zombie that's about to be collected.
+fn level(samples: [Sample], value: fn(Sample) -> Int?) -> Int? {
+  values = try series(samples, value)
+  values.sorted()[values.size / 2]
+}
+
+// A leak raises the lowest value of each third of the recording above that of the one before. A
+// single step doesn't, and nor does a sawtooth, so those are no growth.
+fn growth(samples: [Sample], value: fn(Sample) -> Int?) -> Int? {
+  values = try series(samples, value)
+  third = values.size / 3
+  early = try values[..third].min()
+  middle = try values[third..2 * third].min()
+  late = try values[2 * third..].min()
+  if not (early < middle < late) { return 0 }
+  per_minute(late - early, samples[2 * third].time - samples[0].time)
+}
+
+fn duration(samples: [Sample]) -> Duration { samples[samples.size - 1].time - samples[0].time }
+
+// Each process counts from the first sample that has it to the last.
+fn cpu_percent(samples: [Sample], ticks: fn(Stat) -> Int) -> Int? {
+  var latest = Map<Identity, Int>(), used = 0
+  for sample in samples {
+    for process in sample.processes {
+      if latest.get(process.id) is some(before) { used += ticks(process) - before }
+      latest[process.id] = ticks(process)
+    }
+  }
+
+  (try per_minute(used, duration(samples))) * 100 / (60 * ticks_per_second)
+}
+
+// A thread spins if it wanted a core in nearly every sample. Its share of the CPU would also depend
+// on how busy the machine is.
+fn spinning_threads(samples: [Sample]) -> Int? {
+  var times_running = Map<Identity, Int>()
+  for sample in samples {
+    for thread in try sample.threads {
+      if thread.state == :running { times_running.increment(thread.id) }
+    }
+  }
+
+  times_running.count((_, times) => times >= samples.size - 1)
+}
+
+fn Sample.helpers(self) -> [Stat] { @processes[1..] }
+
+fn helper_starts(samples: [Sample]) -> Int? {
+  seen = Set.of(samples.flat_map(sample => sample.helpers().map(helper => helper.id)))
+  per_minute(seen.size - samples[0].helpers().size, duration(samples))
+}
+
+fn summarize(samples: [Sample], edit into: Recording) {
+  into.put(:descriptors, level(samples, sample => sample.descriptors?.open))
+  into.put(:descriptor_growth, growth(samples, sample => sample.descriptors?.open))
+  into.put(:descriptor_use, level(samples, sample => sample.descriptors?.percent_used))
+  into.put(:memory, level(samples, sample => sample.memory))
+  into.put(:memory_growth, growth(samples, sample => sample.memory))
+  into.put(:threads, level(samples, sample => sample.threads?.size))
+  into.put(:thread_growth, growth(samples, sample => sample.threads?.size))
+  into.put(:spinning_threads, spinning_threads(samples))
+  into.put(:stuck_threads, level(samples, sample => {
+    sample.threads?.count(thread => thread.state == :stuck)
+  }))
+
+  into.put(:cpu, cpu_percent(samples, process => process.user_ticks + process.kernel_ticks))
+  into.put(:kernel_cpu, cpu_percent(samples, process => process.kernel_ticks))
+  into.put(:main_stopped, level(samples, sample => {
+    if sample.processes[0].state == :stopped { 1 } else { 0 }
+  }))
+
+  into.put(:helpers, level(samples, sample => sample.helpers().count(one => not one.has_ended())))
+  into.put(:dead_helpers, level(samples, sample => sample.helpers().count(one => one.has_ended())))
+  into.put(:stopped_helpers, level(samples, sample => {
+    sample.helpers().count(helper => helper.state == :stopped)
+  }))
+
+  into.put(:helper_starts, helper_starts(samples))
+}
+
+pub fn record(service: Service, length: Duration, edit into: Recording) {
+  began = Clock.monotonic()
+  var samples = List<Sample>()
+  for index in 0..sample_count {
+    if index > 0 { recording.pause(length / (sample_count - 1)) }
+    samples.push(take_sample(service, Clock.monotonic() - began, edit into))
+  }
+
+  summarize(samples, edit into)
+}

@@ -1,0 +1,97 @@
+import ./procfs { State }
+import ./symptoms { Measurements }
+
+fn stat(number: Int, state: State = :sleeping, ticks: Size = 0) -> Stat {
+  Stat {
+    id: Identity { number, started: 500 },
+    parent: 1,
+    state,
+    is_exiting: false,
+    user_ticks: ticks,
+    kernel_ticks: 0,
+    threads: 1,
+  }
+}
+
+fn sample_of(second: Int, processes: List<Stat>, open: Int? = 3) -> Sample {
+  descriptors = open.map(count => Descriptors { open: count, percent_used: 1 })
+  Sample { time: 1s * second, processes, threads: processes, descriptors, memory: 2000 }
+}
+
+// Takes one sample a second.
+fn measured(sample_at: fn(Int) -> Sample) -> Measurements {
+  var found = Recording {}
+  summarize(List.filled_by(sample_count, second => sample_at(second)), edit found)
+  found.measurements
+}
+
+fn descriptor_growth(open_at: fn(Int) -> Int?) -> Int? {
+  measured(second => sample_of(second, [stat(1)], open_at(second))).get(:descriptor_growth)
+}
+
+test "a leak is growth, even under a sawtooth, but a step or a sawtooth alone isn't" {
+  expect descriptor_growth(second => 10 + 2 * second) == 120
+  expect descriptor_growth(second => 10 + 2 * second + second % 2 * 50) == 120
+  expect descriptor_growth(second => if second < 6 { 10 } else { 90 }) == 0
+  expect descriptor_growth(second => 10 + second % 3 * 50) == 0
+  expect descriptor_growth(second => 90 - second) == 0
+}
+
+test "a gap in the samples leaves the measure unread" {
+  expect descriptor_growth(second => if second == 5 { none } else { 10 }) is none
+}
+
+test "one thread that keeps running spins, and threads that take turns don't" {
+  spinning = measured(second => sample_of(second, [stat(1), stat(2, :running, 100 * second)]))
+  expect spinning.get(:spinning_threads) == 1 and spinning.get(:cpu) == 100
+
+  taking_turns = measured(second => {
+    sample_of(
+      second,
+      [1, 2].map(n => stat(n, if second % 2 == n % 2 { :running } else { :sleeping })),
+    )
+  })
+
+  expect taking_turns.get(:spinning_threads) == 0
+}
+
+test "helpers are counted by their state" {
+  family = [stat(1), stat(2, :stopped), stat(3, :stopped), stat(4, :dead), stat(5, :stuck)]
+  found = measured(second => sample_of(second, family))
+  expect found.get(:helpers) == 3 and found.get(:stopped_helpers) == 2
+  expect found.get(:dead_helpers) == 1 and found.get(:stuck_threads) == 1
+  expect found.get(:main_stopped) == 0 and found.get(:helper_starts) == 0
+}
+
+test "a helper that's replaced each second keeps starting, and brings no CPU time with it" {
+  found = measured(second => sample_of(second, [stat(1), stat(100 + second, ticks: 5000)]))
+  expect found.get(:helper_starts) == 60 and found.get(:helpers) == 1 and found.get(:cpu) == 0
+}
+
+// Each item is a sample, with the state and the ticks of each helper that's there.
+test "process numbers and start times change nothing that's measured" (
+  history: [[(State, u8)?; 3]; 12],
+  numbers: [u16; 4],
+  start_times: [u32; 4],
+) {
+  // The numbers may even be the same, as when Linux reuses one.
+  others = List.filled_by(4, at => Identity {
+    number: numbers[at],
+    started: 4 * Int(start_times[at]) + at,
+  })
+
+  plain = List.filled_by(4, at => stat(at + 1).id)
+  expect measured(second => sample_of(second, family_of(others, history[second])))
+    == measured(second => sample_of(second, family_of(plain, history[second])))
+}
+
+fn family_of(ids: [Identity], helpers: [(State, u8)?]) -> List<Stat> {
+  var family: List<Stat> = [Stat { ..stat(0), id: ids[0] }]
+  for at, helper in helpers {
+    if helper is some((state, ticks)) {
+      family.push(Stat { ..stat(0, state, ticks), id: ids[at + 1] })
+    }
+  }
+
+  family
+}
