@@ -1,0 +1,82 @@
+// The station's memory: healthy recordings and incidents, under one series of numbers.
+import json { Json }
+import ./symptoms { Findings, Measurements }
+
+pub data Healthy { service: Text, recorded: Moment, measurements: Measurements }
+
+pub data Repair { written: Moment, notes: Text }
+
+// The findings are kept as they were judged, since what's healthy changes as a service is upgraded.
+pub data Incident {
+  service: Text,
+  recorded: Moment,
+  findings: Findings,
+  label: Text? = none,  // the name of the fault, once somebody has solved it
+  repairs: List<Repair> = [],
+}
+
+pub type Entry = healthy(Healthy) | incident(Incident)
+
+pub type Casebook { last_number: Size = 0, pub readonly entries: Map<Int, Entry> = Map() }
+  // A number is never given out twice, even after its entry has been forgotten.
+  claim every number, _ in @entries { number <= @last_number }
+
+pub Casebook is Json { is_saved = true }
+
+pub type Refusal = no_entry(Int) | not_incident(Int)
+
+pub fn Casebook.new() -> Casebook { Casebook {} }
+
+pub fn Casebook.add(edit self, take entry: Entry) -> Int {
+  claim result == @last_number and result > old @last_number
+  claim identical(@entries.get(result), some(old entry))
+  claim every number, kept in old @entries { identical(@entries.get(number), some(kept)) }
+
+  @last_number += 1
+  @entries[@last_number] = entry
+  @last_number
+}
+
+pub fn Casebook.incident(self, number: Int) -> read Incident {
+  entry = @entries.get(number) else fail Refusal.no_entry(number)
+  :incident(incident) = entry else fail Refusal.not_incident(number)
+  incident
+}
+
+// A new name replaces the old one, but notes are only ever added.
+fn Incident.add_label(edit self, name: Str, repair: Repair) {
+  claim @label == name and @repairs.any(kept => kept.notes == repair.notes)
+  claim every earlier in old @repairs { @repairs.has(earlier) }
+
+  @label = name
+  if not @repairs.any(kept => kept.notes == repair.notes) { @repairs.push(repair) }
+}
+
+pub fn Casebook.label(edit self, number: Int, name: Str, repair: Repair) {
+  claim succeeds == ((old @entries).get(number) is some(:incident(_)))
+  claim every other: Int {
+    other == number or identical(@entries.get(other), (old @entries).get(other))
+  }
+
+  claim if (old @entries).get(number) is some(:incident(before)) {
+    @entries.get(number) is some(:incident(after))
+      and after.repairs.any(kept => kept.notes == repair.notes)
+      and before.repairs.all(earlier => after.repairs.has(earlier))
+  }
+
+  edit entry = @entries.get(number) else fail Refusal.no_entry(number)
+  match edit entry {
+    :incident(incident) => incident.add_label(name, repair)
+    :healthy(_) => fail Refusal.not_incident(number)
+  }
+}
+
+pub fn Casebook.healthy_recordings(self, service: Str) -> List<Measurements> {
+  @entries.filter_map((_, entry) => {
+    if entry is :healthy(healthy) and healthy.service == service {
+      healthy.measurements
+    } else {
+      none
+    }
+  })
+}
