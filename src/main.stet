@@ -4,12 +4,14 @@ import io
 import settings
 import system
 import unicode
-import ./casebook { Healthy }
+import ./casebook { Healthy, Incident, Refusal, Repair }
+import ./history
 import ./procfs { Unreadable }
 import ./readings { take_reading }
 import ./recording { Recording }
 import ./report
 import ./service
+import ./similarity
 import ./storage
 import ./symptoms { Reading }
 
@@ -23,22 +25,46 @@ data Options {
 }
 
 type Command =
-  | healthy(service: Name, pid: Int, Watch)  // record a service while it's well
-  | list                                     // list the recordings and incidents
+  | healthy(service: Words, pid: Int, Watch)  // record a service while it's well
+  | check(service: Words, pid: Int, Check)    // record a troubled service, and look for past cases
+  | label(number: Int, fault: Words, Label)   // name an incident's fault, and say what repaired it
+  | list                                      // list the recordings and incidents
 
 data Watch {
   length: Length = 5s,  // how long to watch the service
 }
 
-type Name = Text where not unicode.trim(it).is_empty(), "can't be blank"
+data Check {
+  length: Length = 5s,  // how long to watch the service
+  top: Top = 5,         // how many close matches to show
+}
+
+data Label {
+  repair: Words,  // what was done, for whoever meets this fault next
+}
+
+type Top = Size where it >= 1
+type Words = Text where not unicode.trim(it).is_empty(), "can't be blank"
 
 // Linux counts CPU time in hundredths of a second, so a shorter look would be mostly rounding.
 type Length = Duration where it >= 1s, "has to be at least 1s"
 
 Options is cli.Cli { book as "--book FOLDER", command as "COMMAND" }
 Watch is cli.Cli { length as "--for TIME" }
+Check is cli.Cli { length as "--for TIME" }
+Label is cli.Cli { repair as "--repair NOTES" }
+
+data NoHealthyRecording { service: Text }
+
+const exit_new = 1
+const exit_failed = 2
+const exit_not_saved = 3
 
 fn print(text: Str) { io.write_stdout(text) }
+
+fn complain(code: u8, message: Str) -> u8 {
+  io.report(code, "seen: {system.unquoted_line(message)}")
+}
 
 fn record_healthy(folder: Path, name: Str, pid: Int, length: Duration) {
   running = service.find(pid)
@@ -50,6 +76,38 @@ fn record_healthy(folder: Path, name: Str, pid: Int, length: Duration) {
   print(report.problem_lines(found.problems))
 }
 
+fn check(folder: Path, name: Str, pid: Int, options: Check) -> u8 {
+  book = storage.load(folder)
+  healthy = book.healthy_recordings(name)
+  if healthy.is_empty() { fail NoHealthyRecording { service: name } }
+  past = history.gather(book, name)
+
+  var found = Recording {}
+  take_reading(:overview, service.find(pid), options.length, edit found)
+  findings = symptoms.find(found.measurements, healthy)
+  close = similarity.close_matches(findings, past.findings, past.weights)
+  text = "Symptoms of {report.safe(name)}:\n{report.symptom_lines(findings)}"
+    + "{report.problem_lines(found.problems)}\n"
+    + report.verdict(findings, close, past, options.top)
+
+  // Saving comes before printing, so that a closed pipe can't lose the evidence. But a full disk
+  // may be the very trouble, so the report is printed even if the save fails.
+  incident = Incident { service: name, recorded: Clock.now(), findings }
+  number = storage.change(folder, latest => latest.add(:incident(incident))) catch failure {
+    print(text)
+    return complain(exit_not_saved, "this incident wasn't saved: {failure}")
+  }
+
+  print("{text}\nSaved as #{number}. Once it's solved: seen label {number} FAULT --repair NOTES\n")
+  if close.is_empty() { exit_new } else { 0 }
+}
+
+fn label(folder: Path, number: Int, fault: Str, notes: Str) {
+  repair = Repair { written: Clock.now(), notes }
+  storage.change(folder, book => book.label(number, fault, repair))
+  print("Labeled #{number} as {report.safe(fault)}.\n")
+}
+
 fn run(options: Options) -> u8 {
   folder = options.book?.path()
     else settings.path("SEEN_BOOK")
@@ -58,6 +116,8 @@ fn run(options: Options) -> u8 {
 
   match options.command {
     :healthy(name, pid, watch) => record_healthy(folder, name, pid, watch.length)
+    :check(name, pid, how) => return check(folder, name, pid, how)
+    :label(number, fault, how) => label(folder, number, fault, how.repair)
     :list => print(report.listing(storage.load(folder)))
   }
 
@@ -69,11 +129,14 @@ fn main() -> u8 {
   run(options) catch failure {
     message = match failure {
       Unreadable(e) => e.reason
-      storage.Damaged(e) => "the casebook is damaged, and was left as it is: {e.reason}"
+      NoHealthyRecording(e) => "there's no healthy recording of {e.service} to compare with"
+      Refusal(:no_entry(number)) => "there's no #{number} in the casebook"
+      Refusal(:not_incident(number)) => "#{number} is a healthy recording, not an incident"
+      storage.Damaged(e) => "{e}"
       io.Error(e) => e.unquoted()
       settings.Invalid(e) => "{e}"
     }
 
-    io.report(2, "seen: {system.unquoted_line(message)}")
+    complain(exit_failed, message)
   }
 }

@@ -1,5 +1,5 @@
 // These tests run the real main on a simulated machine, whose /proc holds made-up processes.
-import server/scenarios { CommandResult, run_command, write_file }
+import server/scenarios { CommandResult, main_host, run_command, write_file }
 import ./fake_proc { MadeUp }
 
 fn start(processes: [MadeUp]) {
@@ -37,5 +37,83 @@ test "mistakes on the command line are refused" with scenarios {
     expect run_command("healthy ' ' 100").stderr.contains("can't be blank")
     expect run_command("healthy relay 100 --for 10ms").stderr.contains("at least 1s")
     expect run_command("list").stdout == "The casebook is empty.\n"
+  })
+}
+
+// Starts a service that has one helper, as the healthy one does.
+fn start_service(main: MadeUp, helper_state: Str = "S") {
+  start([main, MadeUp { number: main.number + 1, parent: main.number, state: helper_state }])
+}
+
+// Leaves #1, a healthy recording, and #2, a labeled incident with a stopped helper and much memory.
+fn with_history(scene: fn()) {
+  with_tool(() => {
+    start_service(MadeUp { number: 200, memory: 90_000 }, "T")
+    expect run_command("healthy relay 100").exit_code == 0
+    expect run_command("check relay 200").exit_code == 1
+    expect run_command("label 2 'paused uploader' --repair 'kill -CONT it.\nThen drain the queue.'")
+      == CommandResult { stdout: "Labeled #2 as paused uploader.\n" }
+    scene()
+  })
+}
+
+test "a close match is shown with its differences and its repair notes" with scenarios {
+  with_history(() => {
+    start_service(MadeUp { number: 300, started: 99_000 }, "T")
+    expected = """
+      Symptoms of relay:
+        stopped helpers  1  (healthy: 0)
+
+      Seen before: #2 paused uploader
+
+      #2 paused uploader (relay, 2027-03-01): 50% similar
+        Both have:    stopped helpers
+        Only then:    much memory
+        Repair notes of 2027-03-01:
+          kill -CONT it.
+          Then drain the queue.
+
+      Saved as #3. Once it's solved: seen label 3 FAULT --repair NOTES
+
+      """
+    expect run_command("check relay 300") == CommandResult { stdout: expected }
+  })
+}
+
+test "a distant case makes the incident new, and its notes aren't offered" with scenarios {
+  with_history(() => {
+    start_service(MadeUp { number: 300, descriptors: 40 }, "T")
+    outcome = run_command("check relay 300")
+    expect outcome.exit_code == 1 and outcome.stdout.contains("This incident is new")
+    expect outcome.stdout.contains("The nearest is #2") and not outcome.stdout.contains("CONT")
+  })
+}
+
+test "what can't be read is neither a match nor a mismatch" with scenarios {
+  with_history(() => {
+    start_service(MadeUp { number: 300 }, "T")
+    main_host().edit_disk(disk => { disk.denied = ["/proc/301/status"] })
+    shown = run_command("check relay 300").stdout
+    expect shown.contains("100% similar") and shown.contains("Not compared: much memory")
+    expect shown.contains("Couldn't read: /proc/301/status: access is denied")
+  })
+}
+
+test "the report is printed even if the disk is full" with scenarios {
+  with_history(() => {
+    main_host().edit_disk(disk => { disk.free_bytes = 0 })
+    outcome = run_command("check relay 200")
+    expect outcome.exit_code == 3 and outcome.stdout.contains("kill -CONT it.")
+    expect outcome.stderr.starts_with("seen: this incident wasn't saved: ")
+  })
+}
+
+test "a check needs a healthy recording, and a label needs an incident" with scenarios {
+  with_history(() => {
+    expect run_command("check alarms 100")
+      == refusal("there's no healthy recording of alarms to compare with")
+    expect run_command("label 1 x --repair y")
+      == refusal("#1 is a healthy recording, not an incident")
+    expect run_command("label 9 x --repair y") == refusal("there's no #9 in the casebook")
   })
 }

@@ -2,7 +2,10 @@
 import printf
 import time
 import unicode
-import ./casebook { Casebook }
+import ./casebook { Casebook, Repair }
+import ./history { Case, History }
+import ./similarity { Match, Relation, relation }
+import ./symptoms { Finding, Findings, Symptom, sign }
 
 pub fn safe(text: Str) -> Text { printf.replace_control_chars(text) }
 
@@ -31,4 +34,102 @@ pub fn listing(book: Casebook) -> Text {
   }
 
   unicode.format_table(rows, [:right])
+}
+
+fn indented(text: Str, by: Str) -> Text { text.lines().map(line => "{by}{safe(line)}\n").join("") }
+
+fn healthy_range(finding: Finding) -> Text {
+  low = finding.healthy_low.with_commas()
+  high = finding.healthy_high.with_commas()
+  if low == high { low } else { "{low} to {high}" }
+}
+
+pub fn symptom_lines(findings: Findings) -> Text {
+  var rows = List<List<Text>>()
+  for symptom, finding in findings {
+    if finding.is_present {
+      value = "{finding.value.with_commas()}{symptom.measure.unit}"
+      rows.push([symptom.title, value, "(healthy: {healthy_range(finding)})"])
+    }
+  }
+
+  if rows.is_empty() { return "  none in what was read\n" }
+  indented(unicode.format_table(rows, []), "  ")
+}
+
+pub fn repair_lines(repairs: [Repair]) -> Text {
+  repairs
+    .map(
+      repair => "  Repair notes of {time.date(repair.written)}:\n{indented(repair.notes, "    ")}"
+    )
+    .join("")
+}
+
+// Of the symptoms that couldn't be compared, only those that one side has are worth a mention.
+fn contrast_lines(now: Findings, then: Findings) -> Text {
+  headings: List<(Relation, Str)> = [
+    (:both, "Both have:"),
+    (:only_now, "Only now:"),
+    (:only_then, "Only then:"),
+    (:unknown, "Not compared:"),
+  ]
+
+  seen = Symptom.all.filter(one => sign(now, one) == :present or sign(then, one) == :present)
+  var lines = ""
+  for (wanted, heading) in headings {
+    titles = seen
+      .filter(symptom => relation(sign(now, symptom), sign(then, symptom)) == wanted)
+      .map(symptom => symptom.title)
+    if not titles.is_empty() { lines.add("  {heading.pad_end(14)}{titles.join(", ")}\n") }
+  }
+
+  lines
+}
+
+fn case_name(case: Case) -> Text { "#{case.number} {safe(case.label)}" }
+
+fn match_lines(now: Findings, found: Match, past: History) -> Text {
+  case = past.cases[found.at]
+  origin = "{safe(case.service)}, {time.date(case.recorded)}"
+  "{case_name(case)} ({origin}): {found.score.percent()}% similar\n"
+    + contrast_lines(now, past.findings[found.at])
+}
+
+// The nearest case is shown without its notes, since they're for some other fault.
+fn new_incident(now: Findings, past: History) -> Text {
+  var text = "This incident is new: no past case is close enough.\n"
+  if similarity.rank(now, past.findings, past.weights).first() is some(nearest)
+      and nearest.score.shared > 0 {
+    text.add("\nThe nearest is {match_lines(now, nearest, past)}")
+  }
+
+  text
+}
+
+fn seen_before(now: Findings, close: [Match], past: History, top: Size) -> Text {
+  best = past.cases[close[0].at]
+  var text = "Seen before: {case_name(best)}\n"
+  tie = close.first_where(other => {
+    other.score.percent() == close[0].score.percent()
+      and not past.cases[other.at].is_same_fault(best)
+  })
+
+  if tie is some(other) {
+    text.add("But {case_name(past.cases[other.at])} is just as similar.\n")
+  }
+
+  for found in close.first_items(top) {
+    text.add("\n{match_lines(now, found, past)}{repair_lines(past.cases[found.at].repairs)}")
+  }
+
+  if close.size > top {
+    text.add("\n{close.size - top} more are close. --top shows more.\n")
+  }
+
+  text
+}
+
+// `close` has the matches that are close enough, and the first `top` of them are shown.
+pub fn verdict(now: Findings, close: [Match], past: History, top: Size) -> Text {
+  if close.is_empty() { new_incident(now, past) } else { seen_before(now, close, past, top) }
 }

@@ -3,12 +3,16 @@ import io
 import json
 import ./casebook { Casebook }
 
-pub data Damaged { reason: Text }
+pub data Damaged { cause: json.Error }
+
+pub Damaged is Shown {
+  fn text(self) -> LogLine { "the casebook is damaged, and was left as it is: {@cause}" }
+}
 
 // A damaged file is never taken for an empty one, or the next change would erase it.
 fn decode(saved: [u8]?) -> Casebook {
   contents = saved else return Casebook.new()
-  json.decode_saved<Casebook>(contents) catch e { fail Damaged { reason: "{e}" } }
+  json.decode_saved<Casebook>(contents) catch cause { fail Damaged { cause } }
 }
 
 pub fn load(folder: Path) -> Casebook {
