@@ -6,7 +6,8 @@ pub data MadeUp {
   started: Int = 500,
   state: Text = "S",
   ticks: Int = 0,
-  descriptors: Int = 3,
+  descriptors: Int = 3,     // these are files
+  sockets: List<Int> = [],  // their inodes
   memory: Int = 2000,
 }
 
@@ -21,8 +22,22 @@ pub fn MadeUp.files(self) -> List<(Text, Text)> {
     ("task/{@number}/stat", @stat()),
     ("status", "Name:\tfake\nVmRSS:\t{@memory} kB\n"),
     ("limits", "Max open files            1024                 4096                 files\n"),
+    ("mountinfo", "28 1 254:0 / / rw - ext4 /dev/vda rw\n"),
+    ("net/tcp", "headings\n"),
+    ("net/udp", "headings\n"),
   ]
 
-  for descriptor in 0..@descriptors { files.push(("fd/{descriptor}", "")) }
+  for number, (mount, inode) in List.filled(@descriptors, (28, 1))
+      + @sockets.map(inode => (9, inode)) {
+    files.push(("fd/{number}", ""))
+    files.push(("fdinfo/{number}", "pos:\t0\nflags:\t02\nmnt_id:\t{mount}\nino:\t{inode}\n"))
+  }
+
   files.map(((name, contents)) => ("/proc/{@number}/{name}", contents))
+}
+
+pub fn machine_files() -> List<(Text, Text)> { [("/proc/locks", "")] }
+
+pub fn socket_line(inode: Int, state: Str, queues: Str = "00000000:00000000") -> Text {
+  "   0: 0100007F:1F90 0100007F:D431 {state} {queues} 00:00000000 00000000  0  0 {inode} 1 0 100\n"
 }

@@ -82,8 +82,9 @@ fn check(folder: Path, name: Str, pid: Int, options: Check) -> u8 {
   if healthy.is_empty() { fail NoHealthyRecording { service: name } }
   past = history.gather(book, name)
 
+  running = service.find(pid)
   var found = Recording {}
-  take_reading(:overview, service.find(pid), options.length, edit found)
+  for reading in Reading.all { take_reading(reading, running, options.length, edit found) }
   findings = symptoms.find(found.measurements, healthy)
   close = similarity.close_matches(findings, past.findings, past.weights)
   text = "Symptoms of {report.safe(name)}:\n{report.symptom_lines(findings)}"

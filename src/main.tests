@@ -1,10 +1,10 @@
 // These tests run the real main on a simulated machine, whose /proc holds made-up processes.
 import server/scenarios { CommandResult, main_host, run_command, write_file }
-import ./fake_proc { MadeUp }
+import ./fake_proc { MadeUp, machine_files }
 
 fn start(processes: [MadeUp]) {
   for process in processes {
-    for (path, contents) in process.files() { write_file(path, contents) }
+    for (path, contents) in machine_files() + process.files() { write_file(path, contents) }
   }
 }
 

@@ -4,13 +4,22 @@ import io
 // Says why something couldn't be measured.
 pub data Unreadable { reason: Text }
 
-fn garbled(what: Str) -> Unreadable {
+pub fn garbled(what: Str) -> Unreadable {
   Unreadable { reason: "/proc gave {what} in an unknown form" }
 }
 
 // Processes choose their own names, and those of their files, so these needn't be UTF-8.
 pub fn read(path: Path) -> Text {
   contents = io.read(path) catch e { fail Unreadable { reason: e.unquoted() } }
+  contents.utf8_lossy()
+}
+
+pub fn read_if_present(path: Path) -> Text? {
+  contents = io.read(path) catch e {
+    if e.reason is :missing { return none }
+    fail Unreadable { reason: e.unquoted() }
+  }
+
   contents.utf8_lossy()
 }
 

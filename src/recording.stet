@@ -4,6 +4,9 @@ import tasks
 import ./procfs { Unreadable }
 import ./symptoms { Amount, Measure, Measurements }
 
+// What a further reading saw. Each reading always lists the same measures in the same order.
+pub type Snapshot = List<(Measure, Int)>
+
 pub data Recording {
   measurements: Measurements = Map(),
   problems: List<Text> = [],  // why some measures are missing

@@ -3,6 +3,9 @@
 // One way of looking at a service. The cheapest come first.
 pub table Reading | title: Str {
   overview        | "overview"
+  locks           | "file locks"
+  files           | "open files"
+  sockets         | "sockets"
 }
 
 // A number that a reading gives. None of them is a process number or a date.
@@ -23,6 +26,16 @@ pub table Measure   | reading: Reading | unit: Str = "" {
   stopped_helpers   | :overview
   dead_helpers      | :overview
   helper_starts     | :overview        | " a minute"
+  held_locks        | :locks
+  awaited_locks     | :locks
+  open_files        | :files
+  channels          | :files
+  connections       | :sockets
+  connecting        | :sockets
+  half_closed       | :sockets
+  backlog           | :sockets
+  unread_bytes      | :sockets         | " bytes"
+  unsent_bytes      | :sockets         | " bytes"
 }
 
 // This is the largest whole number that every reader of JSON keeps exactly.
@@ -56,6 +69,17 @@ pub table Symptom    | measure: Measure   | departure: Departure | title: Str {
   missing_helpers    | :helpers           | :below(0, 0)         | "missing helpers"
   extra_helpers      | :helpers           | :above(1, 50)        | "extra helpers"
   restarting_helpers | :helper_starts     | :above(20, 100)      | "helpers keep starting"
+  extra_locks        | :held_locks        | :above(0, 50)        | "holding extra file locks"
+  awaiting_lock      | :awaited_locks     | :above(0, 0)         | "waiting for a file lock"
+  many_files         | :open_files        | :above(16, 50)       | "many open files"
+  many_channels      | :channels          | :above(16, 50)       | "many pipes or sockets"
+  many_connections   | :connections       | :above(16, 50)       | "many connections"
+  lost_connections   | :connections       | :below(0, 50)        | "lost connections"
+  connecting         | :connecting        | :above(0, 50)        | "connections get no answer"
+  half_closed        | :half_closed       | :above(2, 50)        | "connections left half closed"
+  backlog            | :backlog           | :above(1, 100)       | "connections aren't accepted"
+  unread_data        | :unread_bytes      | :above(4096, 100)    | "received data isn't read"
+  unsent_data        | :unsent_bytes      | :above(4096, 100)    | "sent data isn't delivered"
 }
 
 // What was measured for a symptom, beside the range of the healthy recordings at the time.

@@ -1,0 +1,97 @@
+// The further readings that say what a service has open: its files, sockets and file locks.
+import ./procfs { Stat, garbled, labeled_number }
+import ./recording { Snapshot }
+import ./service { read_each }
+
+// Returns the fdinfo text of each descriptor, and whether it's a file. Pipes, sockets and event
+// descriptors are told from files by belonging to a mount that isn't listed.
+fn read_descriptors(process: Path) -> List<(Text, Bool)> {
+  mounts =
+    Set.of(procfs.read("{process}/mountinfo").lines().filter_map(line => line.cut(' ').0.to_int()))
+  procfs.list_numbers("{process}/fdinfo").filter_map(number => {
+    info = try procfs.read_if_present("{process}/fdinfo/{number}")  // It may have been closed.
+    is_file = mounts.has(labeled_number(info, "mnt_id:"))
+    (info, is_file)
+  })
+}
+
+pub fn files(processes: [Stat]) -> Snapshot {
+  is_file = read_each(processes, folder => read_descriptors(folder).map(found => found.1))
+    .flat_map(all => all)
+  [(:open_files, is_file.count(yes => yes)), (:channels, is_file.count(yes => not yes))]
+}
+
+const established = 0x01
+const syn_sent = 0x02
+const close_wait = 0x08
+const listening = 0x0a
+
+// For a listening socket, `unread` counts connections and not bytes.
+data Socket { inode: Int, state: Int, unsent: Int, unread: Int }
+
+fn hex(digits: Str) -> Int? { u32.of(try digits.parse_digits(16)) }
+
+fn parse_socket(line: Str) -> Socket? {
+  [_, _, _, state, queues, _, _, _, _, inode, ..] = line.words().list() else return none
+  (unsent, unread) = queues.cut(':')
+  Socket {
+    inode: try inode.to_int(),
+    state: try hex(state),
+    unsent: try hex(unsent),
+    unread: try hex(try unread),
+  }
+}
+
+// The tables list every socket in the network namespace. The one for IPv6 is missing if that's off.
+fn read_sockets(main: Stat, protocol: Str, inodes: Set<Int>) -> List<Socket> {
+  tables = [
+    procfs.read("/proc/{main.id.number}/net/{protocol}"),
+    procfs.read_if_present("/proc/{main.id.number}/net/{protocol}6") else "",
+  ]
+
+  var own = List<Socket>()
+  for table in tables {
+    for at, line in table.lines() {
+      if at == 0 { continue }  // The first line has the headings.
+      socket = parse_socket(line) else fail garbled("a socket")
+      if inodes.has(socket.inode) { own.push(socket) }
+    }
+  }
+
+  own
+}
+
+pub fn sockets(processes: [Stat]) -> Snapshot {
+  each_process = read_each(processes, folder => {
+    read_descriptors(folder)
+      .filter(((_, is_file)) => not is_file)
+      .map(((info, _)) => Int(labeled_number(info, "ino:")))
+  })
+
+  inodes = Set.of(each_process.flat_map(all => all))
+  tcp = read_sockets(processes[0], "tcp", inodes)
+  carrying =
+    tcp.filter(socket => socket.state != listening) + read_sockets(processes[0], "udp", inodes)
+  [
+    (:connections, tcp.count(socket => socket.state == established)),
+    (:connecting, tcp.count(socket => socket.state == syn_sent)),
+    (:half_closed, tcp.count(socket => socket.state == close_wait)),
+    (:backlog, tcp.filter(socket => socket.state == listening).sum(socket => socket.unread)),
+    (:unread_bytes, carrying.sum(socket => socket.unread)),
+    (:unsent_bytes, carrying.sum(socket => socket.unsent)),
+  ]
+}
+
+// A line is like "1: FLOCK ADVISORY WRITE 456 08:01:5 0 EOF", and has "->" second if it's a wait.
+pub fn locks(processes: [Stat]) -> Snapshot {
+  numbers = Set.of(processes.map(process => process.id.number))
+  var held = 0, awaited = 0
+  for line in procfs.read("/proc/locks").lines() {
+    is_wait = line.contains("->")
+    owner = line.words().get(if is_wait { 5 } else { 4 })?.to_int() else fail garbled("a lock")
+    if not numbers.has(owner) { continue }
+    if is_wait { awaited += 1 } else { held += 1 }
+  }
+
+  [(:held_locks, held), (:awaited_locks, awaited)]
+}

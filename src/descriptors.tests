@@ -1,0 +1,59 @@
+import system { FakeDisk }
+import ./fake_proc { MadeUp, machine_files, socket_line }
+import ./procfs { Unreadable }
+
+with Fs, Disk, FileInfo, FileControl = FakeDisk.new()
+
+// Process 70 has three files open, and sockets with the inodes 501 to 506.
+fn start() -> List<Stat> {
+  process = MadeUp { number: 70, sockets: [501, 502, 503, 504, 505, 506] }
+  for (path, contents) in machine_files() + process.files() { Fs.write_file(path, contents) }
+  [procfs.parse_stat(procfs.read("/proc/70/stat"))]
+}
+
+test "files are told from sockets and pipes" {
+  expect files(start()) == [(:open_files, 3), (:channels, 6)]
+}
+
+test "only the service's own sockets count" {
+  processes = start()
+  tcp = [
+    socket_line(501, "0A", "00000000:00000007"),
+    socket_line(502, "01", "00001000:00000010"),
+    socket_line(503, "08"),
+    socket_line(999, "08", "00000100:00000100"),
+    socket_line(1, "01"),  // A file of the service's has the same inode number.
+  ]
+
+  Fs.write_file("/proc/70/net/tcp", "headings\n{tcp.join("")}")
+  Fs.write_file("/proc/70/net/tcp6", "headings\n{socket_line(504, "02")}{socket_line(505, "08")}")
+  Fs.write_file("/proc/70/net/udp", "headings\n{socket_line(506, "01", "00000000:00000020")}")
+  expect sockets(processes) == [
+    (:connections, 1),
+    (:connecting, 1),
+    (:half_closed, 2),
+    (:backlog, 7),
+    (:unread_bytes, 48),
+    (:unsent_bytes, 4096),
+  ]
+}
+
+test "a kernel that gives no inodes leaves the sockets unread" {
+  processes = start()
+  Fs.write_file("/proc/70/fdinfo/3", "pos:\t0\nflags:\t02\nmnt_id:\t9\n")
+  expect sockets(processes) fails Unreadable { reason: "/proc doesn't give ino" }
+}
+
+test "locks that are held are told from those that are awaited" {
+  processes = start()
+  listed = """
+    1: POSIX  ADVISORY  WRITE 70 08:01:5 0 EOF
+    1: -> POSIX  ADVISORY  WRITE 81 08:01:5 0 EOF
+    2: FLOCK  ADVISORY  WRITE 82 08:01:70 0 EOF
+    2: -> FLOCK  ADVISORY  WRITE 70 08:01:70 0 EOF
+    2:  -> FLOCK  ADVISORY  WRITE 70 08:01:70 0 EOF
+    3: OFDLCK ADVISORY  READ -1 08:01:7 0 EOF
+    """
+  Fs.write_file("/proc/locks", listed)
+  expect locks(processes) == [(:held_locks, 1), (:awaited_locks, 2)]
+}
