@@ -9,6 +9,8 @@ pub data MadeUp {
   descriptors: Int = 3,     // these are files
   sockets: List<Int> = [],  // their inodes
   memory: Int = 2000,
+  waits_in: Text = "do_poll",
+  written: Int = 0,
 }
 
 fn MadeUp.stat(self) -> Text {
@@ -23,6 +25,9 @@ pub fn MadeUp.files(self) -> List<(Text, Text)> {
     ("status", "Name:\tfake\nVmRSS:\t{@memory} kB\n"),
     ("limits", "Max open files            1024                 4096                 files\n"),
     ("mountinfo", "28 1 254:0 / / rw - ext4 /dev/vda rw\n"),
+    ("task/{@number}/wchan", @waits_in),
+    ("maps", "1000-2000 r-xp 00000000 fe:00 11   /usr/bin/fake\n"),
+    ("io", "rchar: 0\nwchar: {@written}\nsyscr: 0\nsyscw: 0\n"),
     ("net/tcp", "headings\n"),
     ("net/udp", "headings\n"),
   ]

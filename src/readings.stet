@@ -1,4 +1,5 @@
 // Takes a reading of a running service.
+import ./activity
 import ./descriptors
 import ./overview
 import ./procfs { Stat, Unreadable }
@@ -29,8 +30,11 @@ pub fn take_reading(reading: Reading, service: Service, length: Duration, edit i
   found = match reading {
     :overview => return overview.record(service, length, edit into)
     :locks => into.attempt(() => steady(service, length, descriptors.locks))
+    :waits => into.attempt(() => steady(service, length, activity.waits))
+    :mappings => into.attempt(() => steady(service, length, activity.mappings))
     :files => into.attempt(() => steady(service, length, descriptors.files))
     :sockets => into.attempt(() => steady(service, length, descriptors.sockets))
+    :traffic => into.attempt(() => activity.traffic(service, length))
   }
 
   for (measure, value) in found else [] { into.put(measure, value) }

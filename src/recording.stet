@@ -4,7 +4,7 @@ import tasks
 import ./procfs { Unreadable }
 import ./symptoms { Amount, Measure, Measurements }
 
-// What a further reading saw. Each reading always lists the same measures in the same order.
+// What a further reading saw. Snapshots of one kind list the same measures in the same order.
 pub type Snapshot = List<(Measure, Int)>
 
 pub data Recording {

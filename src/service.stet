@@ -8,7 +8,7 @@ pub type Service { main: Identity }
 
 // Returns none if the process or thread has gone. If it's there but can't be read, that's a
 // failure, since leaving it out would look like a missing helper.
-fn read_stat(folder: Path) -> Stat? {
+pub fn read_stat(folder: Path) -> Stat? {
   text = procfs.read("{folder}/stat") catch failure {
     is_there = io.exists(folder) catch _ { fail failure }
     if is_there { fail failure }

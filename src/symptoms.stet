@@ -4,8 +4,11 @@
 pub table Reading | title: Str {
   overview        | "overview"
   locks           | "file locks"
+  waits           | "waits"
+  mappings        | "memory maps"
   files           | "open files"
   sockets         | "sockets"
+  traffic         | "reads and writes"
 }
 
 // A number that a reading gives. None of them is a process number or a date.
@@ -36,6 +39,14 @@ pub table Measure   | reading: Reading | unit: Str = "" {
   backlog           | :sockets
   unread_bytes      | :sockets         | " bytes"
   unsent_bytes      | :sockets         | " bytes"
+  mutex_waits       | :waits
+  pipe_waits        | :waits
+  child_waits       | :waits
+  mappings          | :mappings
+  deleted_code      | :mappings
+  bytes_read        | :traffic         | " bytes a minute"
+  bytes_written     | :traffic         | " bytes a minute"
+  io_calls          | :traffic         | " a minute"
 }
 
 // This is the largest whole number that every reader of JSON keeps exactly.
@@ -48,38 +59,47 @@ pub type Measurements = Map<Measure, Amount>
 // more than the margin, and by more than that percentage of the end.
 pub type Departure = above(margin: u32, percent: u8) | below(margin: u32, percent: u8) | one_above
 
-pub table Symptom    | measure: Measure   | departure: Departure | title: Str {
-  rising_descriptors | :descriptor_growth | :above(20, 100)      | "rising descriptors"
-  many_descriptors   | :descriptors       | :above(16, 50)       | "many descriptors"
-  near_limit         | :descriptor_use    | :above(50, 0)        | "running out of descriptors"
-  rising_memory      | :memory_growth     | :above(8192, 100)    | "rising memory"
-  much_memory        | :memory            | :above(32_768, 50)   | "much memory"
-  rising_threads     | :thread_growth     | :above(20, 100)      | "rising threads"
-  many_threads       | :threads           | :above(4, 50)        | "many threads"
-  few_threads        | :threads           | :below(0, 20)        | "missing threads"
-  one_spinning       | :spinning_threads  | :one_above           | "one spinning thread"
-  several_spinning   | :spinning_threads  | :above(1, 0)         | "several spinning threads"
-  stuck_threads      | :stuck_threads     | :above(0, 0)         | "threads stuck in the kernel"
-  busy               | :cpu               | :above(20, 50)       | "high CPU use"
-  idle               | :cpu               | :below(2, 75)        | "gone idle"
-  busy_in_kernel     | :kernel_cpu        | :above(20, 50)       | "high CPU use in the kernel"
-  main_stopped       | :main_stopped      | :above(0, 0)         | "stopped main process"
-  stopped_helpers    | :stopped_helpers   | :above(0, 0)         | "stopped helpers"
-  dead_helpers       | :dead_helpers      | :above(0, 50)        | "dead helpers (zombies)"
-  missing_helpers    | :helpers           | :below(0, 0)         | "missing helpers"
-  extra_helpers      | :helpers           | :above(1, 50)        | "extra helpers"
-  restarting_helpers | :helper_starts     | :above(20, 100)      | "helpers keep starting"
-  extra_locks        | :held_locks        | :above(0, 50)        | "holding extra file locks"
-  awaiting_lock      | :awaited_locks     | :above(0, 0)         | "waiting for a file lock"
-  many_files         | :open_files        | :above(16, 50)       | "many open files"
-  many_channels      | :channels          | :above(16, 50)       | "many pipes or sockets"
-  many_connections   | :connections       | :above(16, 50)       | "many connections"
-  lost_connections   | :connections       | :below(0, 50)        | "lost connections"
-  connecting         | :connecting        | :above(0, 50)        | "connections get no answer"
-  half_closed        | :half_closed       | :above(2, 50)        | "connections left half closed"
-  backlog            | :backlog           | :above(1, 100)       | "connections aren't accepted"
-  unread_data        | :unread_bytes      | :above(4096, 100)    | "received data isn't read"
-  unsent_data        | :unsent_bytes      | :above(4096, 100)    | "sent data isn't delivered"
+pub table Symptom    | measure: Measure   | departure: Departure    | title: Str {
+  rising_descriptors | :descriptor_growth | :above(20, 100)         | "rising descriptors"
+  many_descriptors   | :descriptors       | :above(16, 50)          | "many descriptors"
+  near_limit         | :descriptor_use    | :above(50, 0)           | "running out of descriptors"
+  rising_memory      | :memory_growth     | :above(8192, 100)       | "rising memory"
+  much_memory        | :memory            | :above(32_768, 50)      | "much memory"
+  rising_threads     | :thread_growth     | :above(20, 100)         | "rising threads"
+  many_threads       | :threads           | :above(4, 50)           | "many threads"
+  few_threads        | :threads           | :below(0, 20)           | "missing threads"
+  one_spinning       | :spinning_threads  | :one_above              | "one spinning thread"
+  several_spinning   | :spinning_threads  | :above(1, 0)            | "several spinning threads"
+  stuck_threads      | :stuck_threads     | :above(0, 0)            | "threads stuck in the kernel"
+  busy               | :cpu               | :above(20, 50)          | "high CPU use"
+  idle               | :cpu               | :below(2, 75)           | "gone idle"
+  busy_in_kernel     | :kernel_cpu        | :above(20, 50)          | "high CPU use in the kernel"
+  main_stopped       | :main_stopped      | :above(0, 0)            | "stopped main process"
+  stopped_helpers    | :stopped_helpers   | :above(0, 0)            | "stopped helpers"
+  dead_helpers       | :dead_helpers      | :above(0, 50)           | "dead helpers (zombies)"
+  missing_helpers    | :helpers           | :below(0, 0)            | "missing helpers"
+  extra_helpers      | :helpers           | :above(1, 50)           | "extra helpers"
+  restarting_helpers | :helper_starts     | :above(20, 100)         | "helpers keep starting"
+  extra_locks        | :held_locks        | :above(0, 50)           | "holding extra file locks"
+  awaiting_lock      | :awaited_locks     | :above(0, 0)            | "waiting for a file lock"
+  many_files         | :open_files        | :above(16, 50)          | "many open files"
+  many_channels      | :channels          | :above(16, 50)          | "many pipes or sockets"
+  many_connections   | :connections       | :above(16, 50)          | "many connections"
+  lost_connections   | :connections       | :below(0, 50)           | "lost connections"
+  connecting         | :connecting        | :above(0, 50)           | "connections get no answer"
+  half_closed        | :half_closed       | :above(2, 50)           | "connections left half closed"
+  backlog            | :backlog           | :above(1, 100)          | "connections aren't accepted"
+  unread_data        | :unread_bytes      | :above(4096, 100)       | "received data isn't read"
+  unsent_data        | :unsent_bytes      | :above(4096, 100)       | "sent data isn't delivered"
+  awaiting_mutex     | :mutex_waits       | :above(0, 25)           | "threads waiting for each other"
+  full_pipe          | :pipe_waits        | :above(0, 0)            | "blocked on a full pipe"
+  awaiting_child     | :child_waits       | :above(0, 0)            | "waiting for a helper to end"
+  many_mappings      | :mappings          | :above(100, 50)         | "many memory maps"
+  deleted_code       | :deleted_code      | :above(0, 0)            | "running deleted code"
+  heavy_reading      | :bytes_read        | :above(10_000_000, 200) | "heavy reading"
+  heavy_writing      | :bytes_written     | :above(10_000_000, 200) | "heavy writing"
+  silent             | :bytes_written     | :below(0, 95)           | "has stopped writing"
+  many_calls         | :io_calls          | :above(60_000, 200)     | "many read or write calls"
 }
 
 // What was measured for a symptom, beside the range of the healthy recordings at the time.

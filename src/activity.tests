@@ -1,0 +1,62 @@
+import system { FakeDisk }
+import tasks
+import unix { FakeProcess }
+import ./fake_proc { MadeUp }
+
+with Fs, Disk, FileInfo, FileControl = FakeDisk.new(), Process = FakeProcess.new()
+
+fn start(processes: [MadeUp]) -> Service {
+  for process in processes {
+    for (path, contents) in process.files() { Fs.write_file(path, contents) }
+  }
+
+  service.find(processes[0].number)
+}
+
+test "sleeping threads are counted by what they wait for" {
+  running = start([
+    MadeUp { number: 70, waits_in: "do_wait" },
+    MadeUp { number: 71, parent: 70, waits_in: "anon_pipe_write" },
+    MadeUp { number: 72, parent: 70, waits_in: "futex_wait_queue" },
+    MadeUp { number: 73, parent: 70, waits_in: "futex_do_wait" },
+    MadeUp { number: 74, parent: 70, waits_in: "0", state: "R" },
+  ])
+
+  expect waits(running.processes()) == [(:mutex_waits, 2), (:pipe_waits, 1), (:child_waits, 1)]
+}
+
+test "a wait that Linux hides is unread, and not absent" {
+  running = start([MadeUp { number: 70, waits_in: "0" }])
+  expect waits(running.processes()) fails Unreadable { .. }
+}
+
+test "only code from a file that's gone counts as deleted" {
+  running = start([MadeUp { number: 70 }])
+  maps = """
+    1000-2000 r-xp 00000000 fe:00 11   /usr/bin/relay (deleted)
+    2000-3000 rw-p 00000000 fe:00 11   /usr/bin/relay (deleted)
+    3000-4000 r-xp 00000000 fe:00 12   /usr/lib/libc.so.6
+    4000-5000 r-xs 00000000 00:01 13   /memfd:jit (deleted)
+    """
+  Fs.write_file("/proc/70/maps", maps)
+  expect mappings(running.processes()) == [(:mappings, 4), (:deleted_code, 1)]
+}
+
+fn traffic_if_written_becomes(written: Int) -> Snapshot {
+  running = start([MadeUp { number: 70, written: 1000 }])
+  (rates, _) = tasks.all(
+    () => traffic(running, 60s),
+    () => {
+      pause(1s)
+      _ = start([MadeUp { number: 70, written }])
+    },
+  )
+
+  rates
+}
+
+test "traffic is the rise in the totals, and is unread if they fall" {
+  expect traffic_if_written_becomes(4000)
+    == [(:bytes_read, 0), (:bytes_written, 3000), (:io_calls, 0)]
+  expect traffic_if_written_becomes(10) fails Unreadable { .. }
+}
