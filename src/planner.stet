@@ -1,0 +1,67 @@
+// Picks the next reading to take.
+import ./similarity { Weights, count_signs }
+import ./symptoms { Findings, Reading, Symptom }
+
+// For each pair of candidates, adds up the weight of this reading's symptoms that one has and the
+// other is known to lack. A candidate that never had the reading can't be told apart by it.
+fn separation(reading: Reading, candidates: [Findings], weights: Weights) -> Size {
+  Symptom.all.sum(symptom => {
+    if symptom.measure.reading != reading { return 0 }
+    pairs = count_signs(candidates, symptom, :present) * count_signs(candidates, symptom, :absent)
+    pairs * weights.of(symptom)
+  })
+}
+
+// The weight of the candidates' symptoms that this reading would look for.
+fn support(reading: Reading, candidates: [Findings], weights: Weights) -> Int {
+  Symptom.all.sum(symptom => {
+    if symptom.measure.reading != reading { return 0 }
+    count_signs(candidates, symptom, :present) * weights.of(symptom)
+  })
+}
+
+pub type Purpose = separate | confirm | search
+pub data Step { reading: Reading, purpose: Purpose }
+
+// `close` has the close matches so far, and `past` every labeled incident. Of two readings that are
+// equally good, this picks the earlier in `untaken`. It returns none when there's no need for more.
+pub fn next_step(
+  untaken: [Reading],
+  close: [Findings],
+  past: [Findings],
+  weights: Weights,
+) -> Step? {
+  claim if result is some(step) { untaken.has(step.reading) }
+
+  // No other reading would tell the close matches apart better.
+  claim if result is some(step) and not close.is_empty() {
+    every other in untaken {
+      separation(other, close, weights) <= separation(step.reading, close, weights)
+    }
+  }
+
+  // It doesn't stop while a reading could tell close matches apart, or while there's no match.
+  claim if result is none {
+    every other in untaken {
+      not close.is_empty() and separation(other, close, weights) == 0
+    }
+  }
+
+  if close.is_empty() {
+    reading = try untaken.max_by(other => separation(other, past, weights))
+    return Step { reading, purpose: :search }
+  }
+
+  sharpest = try untaken.max_by(other => separation(other, close, weights))
+  if separation(sharpest, close, weights) > 0 {
+    return Step { reading: sharpest, purpose: :separate }
+  }
+
+  // The candidates agree, but this incident may still be a new one that only looks like them.
+  telling = try untaken.max_by(other => support(other, close, weights))
+  if support(telling, close, weights) > 0 {
+    Step { reading: telling, purpose: :confirm }
+  } else {
+    none
+  }
+}

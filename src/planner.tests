@@ -1,0 +1,61 @@
+import ./sample_findings { showing }
+import ./similarity { relation, weigh }
+import ./symptoms { sign }
+
+fn plan(close: [Findings], distant: [Findings] = [], taken: [Reading] = []) -> Step? {
+  past = close + distant
+  untaken = Reading.all.filter(reading => reading != :overview and not taken.has(reading))
+  next_step(untaken, close, past, weigh(past))
+}
+
+test "the reading that splits the candidates most evenly comes first" {
+  close = [
+    showing([:half_closed, :awaiting_lock]),
+    showing([:half_closed]),
+    showing([]),
+    showing([]),
+  ]
+
+  distant = [showing([:awaiting_lock])]
+  expect plan(close, distant) == Step { reading: :sockets, purpose: :separate }
+  expect plan(close, distant, taken: [:sockets]) == Step { reading: :locks, purpose: :separate }
+  expect plan(close, distant, taken: [:sockets, :locks]) is none
+}
+
+test "a reading that one candidate never had doesn't separate them" {
+  close = [showing([:awaiting_lock, :many_files]), showing([], unread: [:awaiting_lock])]
+  expect plan(close) == Step { reading: :files, purpose: :separate }
+}
+
+test "a lone match is confirmed by its own symptoms" {
+  expect plan([showing([:busy, :heavy_writing])]) == Step { reading: :traffic, purpose: :confirm }
+  expect plan([showing([:busy])]) is none
+}
+
+test "with no match, it goes on until every reading is taken" {
+  expect plan([], [showing([:full_pipe]), showing([])])
+    == Step { reading: :waits, purpose: :search }
+  expect plan([]) == Step { reading: :locks, purpose: :search }
+  expect plan([], taken: Reading.all) is none
+}
+
+data Candidate { present: List<Symptom>, unread: List<Symptom> }
+
+test "separation is the weight of the differences between every two candidates" (
+  drawn: List<Candidate>,
+  reading: Reading,
+) {
+  candidates = drawn.map(one => showing(one.present, one.unread))
+  weights = weigh(candidates)
+  var expected = 0
+  for later in 0..candidates.size {
+    for earlier in 0..later {
+      for symptom in Symptom.all.filter(one => one.measure.reading == reading) {
+        how = relation(sign(candidates[earlier], symptom), sign(candidates[later], symptom))
+        if how is :only_now | :only_then { expected += weights.of(symptom) }
+      }
+    }
+  }
+
+  expect separation(reading, candidates, weights) == expected
+}
