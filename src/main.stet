@@ -6,12 +6,12 @@ import system
 import unicode
 import ./casebook { Healthy, Incident, Refusal, Repair }
 import ./history
+import ./investigation { investigate }
 import ./procfs { Unreadable }
 import ./readings { take_reading }
 import ./recording { Recording }
 import ./report
 import ./service
-import ./similarity
 import ./storage
 import ./symptoms { Reading }
 
@@ -36,6 +36,7 @@ data Watch {
 
 data Check {
   length: Length = 5s,  // how long to watch the service
+  full: Bool,           // take every reading, and not just those that help
   top: Top = 5,         // how many close matches to show
 }
 
@@ -82,25 +83,19 @@ fn check(folder: Path, name: Str, pid: Int, options: Check) -> u8 {
   if healthy.is_empty() { fail NoHealthyRecording { service: name } }
   past = history.gather(book, name)
 
-  running = service.find(pid)
-  var found = Recording {}
-  for reading in Reading.all { take_reading(reading, running, options.length, edit found) }
-  findings = symptoms.find(found.measurements, healthy)
-  close = similarity.close_matches(findings, past.findings, past.weights)
-  text = "Symptoms of {report.safe(name)}:\n{report.symptom_lines(findings)}"
-    + "{report.problem_lines(found.problems)}\n"
-    + report.verdict(findings, close, past, options.top)
+  found = investigate(service.find(pid), options.length, options.full, healthy, past)
+  text = report.investigation(name, found, past, options.top)
 
   // Saving comes before printing, so that a closed pipe can't lose the evidence. But a full disk
   // may be the very trouble, so the report is printed even if the save fails.
-  incident = Incident { service: name, recorded: Clock.now(), findings }
+  incident = Incident { service: name, recorded: Clock.now(), findings: found.findings }
   number = storage.change(folder, latest => latest.add(:incident(incident))) catch failure {
     print(text)
     return complain(exit_not_saved, "this incident wasn't saved: {failure}")
   }
 
   print("{text}\nSaved as #{number}. Once it's solved: seen label {number} FAULT --repair NOTES\n")
-  if close.is_empty() { exit_new } else { 0 }
+  if found.close.is_empty() { exit_new } else { 0 }
 }
 
 fn label(folder: Path, number: Int, fault: Str, notes: Str) {

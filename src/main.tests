@@ -1,5 +1,5 @@
 // These tests run the real main on a simulated machine, whose /proc holds made-up processes.
-import server/scenarios { CommandResult, main_host, run_command, write_file }
+import server/scenarios { CommandResult, main_host, move_clock, run_command, write_file }
 import ./fake_proc { MadeUp, machine_files }
 
 fn start(processes: [MadeUp]) {
@@ -61,6 +61,9 @@ test "a close match is shown with its differences and its repair notes" with sce
   with_history(() => {
     start_service(MadeUp { number: 300, started: 99_000 }, "T")
     expected = """
+      Took the overview.
+        Not needed: file locks; waits; memory maps; open files; sockets; reads and writes. (--full takes them all.)
+
       Symptoms of relay:
         stopped helpers  1  (healthy: 0)
 
@@ -115,5 +118,70 @@ test "a check needs a healthy recording, and a label needs an incident" with sce
     expect run_command("label 1 x --repair y")
       == refusal("#1 is a healthy recording, not an incident")
     expect run_command("label 9 x --repair y") == refusal("there's no #9 in the casebook")
+  })
+}
+
+// Adds #3, which has the same overview as #2, but whose main process is blocked on a pipe.
+fn add_lookalike() {
+  start_service(MadeUp { number: 400, memory: 90_000, waits_in: "pipe_write" }, "T")
+  expect run_command("check relay 400 --full").stdout.starts_with("Took every reading.\n")
+  expect run_command("label 3 'jammed log' --repair 'Restart the logger.'").exit_code == 0
+}
+
+test "a further reading separates two close matches" with scenarios {
+  with_history(() => {
+    add_lookalike()
+    (pid, verdict) = each((200, "#2 paused uploader"), (400, "#3 jammed log"))
+    shown = run_command("check relay {pid}").stdout
+    expect shown.starts_with(
+      "Took the overview.\n  Then read waits, to tell apart #3, #2.\n  Not needed"
+    )
+    expect shown.contains("Seen before: {verdict}\n\n")
+  })
+}
+
+test "if that reading can't be taken, the tie is admitted" with scenarios {
+  with_history(() => {
+    add_lookalike()
+    start_service(MadeUp { number: 500, memory: 90_000, waits_in: "0" }, "T")
+    shown = run_command("check relay 500").stdout
+    expect shown.count("Then read") == 1 and shown.contains("Linux won't say")
+    expect shown.contains("Seen before: #3 jammed log\nBut #2 paused uploader is just as similar.")
+  })
+}
+
+test "a fault that the overview misses is still found" with scenarios {
+  with_history(() => {
+    start_service(MadeUp { number: 500, waits_in: "futex_wait" })
+    first = run_command("check relay 500")
+    expect first.exit_code == 1
+    for reading in Reading.all[1..] { expect first.stdout.count("Then read {reading.title},") == 1 }
+
+    expect run_command("label 3 deadlock --repair 'Restart it.'").exit_code == 0
+    second = run_command("check relay 500").stdout
+    expect second.count("Then read") == 1 and second.contains("Seen before: #3 deadlock")
+  })
+}
+
+test "process numbers and dates never change the report" (
+  main_number: u8,
+  helper_number: u8,
+  started: u32,
+  days_later: u8,
+) with scenarios {
+  with_history(() => {
+    add_lookalike()
+    expected = run_command("check relay 400").stdout
+
+    // The helper's number may be on either side of its parent's.
+    number = 1000 + 2 * Int(main_number)
+    start([
+      MadeUp { number, started, memory: 90_000, waits_in: "pipe_write" },
+      MadeUp { number: 1001 + 2 * Int(helper_number), parent: number, started, state: "T" },
+    ])
+
+    move_clock(24h * Int(days_later))
+    expect run_command("check relay {number}").stdout.cut_text("Saved as").0
+      == expected.cut_text("Saved as").0
   })
 }

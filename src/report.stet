@@ -4,6 +4,7 @@ import time
 import unicode
 import ./casebook { Casebook, Repair }
 import ./history { Case, History }
+import ./investigation { Followup, Investigation }
 import ./similarity { Match, Relation, relation }
 import ./symptoms { Finding, Findings, Symptom, sign }
 
@@ -132,4 +133,42 @@ fn seen_before(now: Findings, close: [Match], past: History, top: Size) -> Text 
 // `close` has the matches that are close enough, and the first `top` of them are shown.
 pub fn verdict(now: Findings, close: [Match], past: History, top: Size) -> Text {
   if close.is_empty() { new_incident(now, past) } else { seen_before(now, close, past, top) }
+}
+
+fn followup_line(followup: Followup) -> Text {
+  numbers = followup.candidates
+  named = if numbers.size > 5 {
+    "{numbers.size} close matches"
+  } else {
+    numbers.map(number => "#{number}").join(", ")
+  }
+
+  reason = match followup.purpose {
+    :separate => "to tell apart {named}"
+    :confirm => "to confirm {named}"
+    :search => "since nothing was close yet"
+  }
+
+  "  Then read {followup.reading.title}, {reason}.\n"
+}
+
+fn reading_lines(found: Investigation) -> Text {
+  var lines = if found.followups.is_empty() and found.untaken.is_empty() {
+    "Took every reading.\n"
+  } else {
+    "Took the overview.\n"
+  }
+
+  for followup in found.followups { lines.add(followup_line(followup)) }
+  if not found.untaken.is_empty() {
+    titles = found.untaken.map(reading => reading.title).join("; ")
+    lines.add("  Not needed: {titles}. (--full takes them all.)\n")
+  }
+
+  lines + problem_lines(found.problems)
+}
+
+pub fn investigation(service: Str, found: Investigation, past: History, top: Size) -> Text {
+  "{reading_lines(found)}\nSymptoms of {safe(service)}:\n{symptom_lines(found.findings)}\n"
+    + verdict(found.findings, found.close, past, top)
 }
