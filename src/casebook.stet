@@ -37,12 +37,6 @@ pub fn Casebook.add(edit self, take entry: Entry) -> Int {
   @last_number
 }
 
-pub fn Casebook.incident(self, number: Int) -> read Incident {
-  entry = @entries.get(number) else fail Refusal.no_entry(number)
-  :incident(incident) = entry else fail Refusal.not_incident(number)
-  incident
-}
-
 // A new name replaces the old one, but notes are only ever added.
 fn Incident.add_label(edit self, name: Str, repair: Repair) {
   claim @label == name and @repairs.any(kept => kept.notes == repair.notes)
@@ -69,6 +63,17 @@ pub fn Casebook.label(edit self, number: Int, name: Str, repair: Repair) {
     :incident(incident) => incident.add_label(name, repair)
     :healthy(_) => fail Refusal.not_incident(number)
   }
+}
+
+pub fn Casebook.forget(edit self, number: Int) {
+  claim succeeds == (old @entries).has(number)
+  claim not @entries.has(number) and @last_number == old @last_number
+  claim every other: Int {
+    other == number or identical(@entries.get(other), (old @entries).get(other))
+  }
+
+  if not @entries.has(number) { fail Refusal.no_entry(number) }
+  @entries.retain((other, _) => other != number)
 }
 
 pub fn Casebook.healthy_recordings(self, service: Str) -> List<Measurements> {

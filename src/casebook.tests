@@ -15,8 +15,9 @@ test "labeling again renames the fault and adds to its notes" {
   book.label(number, "leak", repair("Restart it."))
   book.label(number, "socket leak", repair("Restart it."))
   book.label(number, "socket leak", repair("Upgrade to 2.1."))
-  expect book.incident(number).label == "socket leak"
-  expect book.incident(number).repairs == [repair("Restart it."), repair("Upgrade to 2.1.")]
+  :incident(labeled) = book.entries[number] else panic("it was added as an incident")
+  expect labeled.label == "socket leak"
+  expect labeled.repairs == [repair("Restart it."), repair("Upgrade to 2.1.")]
 }
 
 test "only an incident can be labeled" {

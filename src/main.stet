@@ -4,7 +4,7 @@ import io
 import settings
 import system
 import unicode
-import ./casebook { Healthy, Incident, Refusal, Repair }
+import ./casebook { Casebook, Healthy, Incident, Refusal, Repair }
 import ./history
 import ./investigation { investigate }
 import ./procfs { Unreadable }
@@ -29,6 +29,8 @@ type Command =
   | check(service: Words, pid: Int, Check)    // record a troubled service, and look for past cases
   | label(number: Int, fault: Words, Label)   // name an incident's fault, and say what repaired it
   | list                                      // list the recordings and incidents
+  | show(number: Int, Show)                   // print one of them, without taking any reading
+  | forget(number: Int)                       // remove one of them, with any notes
 
 data Watch {
   length: Length = 5s,  // how long to watch the service
@@ -44,6 +46,10 @@ data Label {
   repair: Words,  // what was done, for whoever meets this fault next
 }
 
+data Show {
+  top: Top = 5,  // how many close matches to show
+}
+
 type Top = Size where it >= 1
 type Words = Text where not unicode.trim(it).is_empty(), "can't be blank"
 
@@ -53,6 +59,7 @@ type Length = Duration where it >= 1s, "has to be at least 1s"
 Options is cli.Cli { book as "--book FOLDER", command as "COMMAND" }
 Watch is cli.Cli { length as "--for TIME" }
 Check is cli.Cli { length as "--for TIME" }
+Show is cli.Cli
 Label is cli.Cli { repair as "--repair NOTES" }
 
 data NoHealthyRecording { service: Text }
@@ -72,9 +79,22 @@ fn record_healthy(folder: Path, name: Str, pid: Int, length: Duration) {
   var found = Recording {}
   for reading in Reading.all { take_reading(reading, running, length, edit found) }
   healthy = Healthy { service: name, recorded: Clock.now(), measurements: found.measurements }
-  number = storage.change(folder, book => book.add(:healthy(healthy)))
+  (number, earlier) = storage.change(folder, book => {
+    before = book.healthy_recordings(name)
+    (book.add(:healthy(healthy)), before)
+  })
+
   print("Saved as #{number}, a healthy recording of {report.safe(name)}.\n")
   print(report.problem_lines(found.problems))
+
+  // A recording of a service that was in fact unwell would hide those symptoms from now on.
+  oddities = symptoms.find(found.measurements, earlier)
+  if oddities.any((_, finding) => finding.is_present) {
+    print(
+      "\nThese used to be symptoms, and now count as healthy:\n{report.symptom_lines(oddities)}"
+    )
+    print("If that's wrong: seen forget {number}\n")
+  }
 }
 
 fn check(folder: Path, name: Str, pid: Int, options: Check) -> u8 {
@@ -104,6 +124,20 @@ fn label(folder: Path, number: Int, fault: Str, notes: Str) {
   print("Labeled #{number} as {report.safe(fault)}.\n")
 }
 
+fn show(book: Casebook, number: Int, top: Size) {
+  entry = book.entries.get(number) else fail Refusal.no_entry(number)
+  print(match entry {
+    :healthy(healthy) => report.healthy_recording(number, healthy)
+    :incident(incident) =>
+      report.saved_incident(number, incident, history.gather(book, incident.service), top)
+  })
+}
+
+fn forget(folder: Path, number: Int) {
+  storage.change(folder, book => book.forget(number))
+  print("Forgot #{number}.\n")
+}
+
 fn run(options: Options) -> u8 {
   folder = options.book?.path()
     else settings.path("SEEN_BOOK")
@@ -115,6 +149,8 @@ fn run(options: Options) -> u8 {
     :check(name, pid, how) => return check(folder, name, pid, how)
     :label(number, fault, how) => label(folder, number, fault, how.repair)
     :list => print(report.listing(storage.load(folder)))
+    :show(number, how) => show(storage.load(folder), number, how.top)
+    :forget(number) => forget(folder, number)
   }
 
   0

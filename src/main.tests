@@ -1,5 +1,8 @@
 // These tests run the real main on a simulated machine, whose /proc holds made-up processes.
-import server/scenarios { CommandResult, main_host, move_clock, run_command, write_file }
+import server/scenarios {
+  CommandResult, check_all_or_nothing, check_concurrent, main_host, move_clock, run_command,
+  start_command, wait, write_file,
+}
 import ./fake_proc { MadeUp, machine_files }
 
 fn start(processes: [MadeUp]) {
@@ -183,5 +186,71 @@ test "process numbers and dates never change the report" (
     move_clock(24h * Int(days_later))
     expect run_command("check relay {number}").stdout.cut_text("Saved as").0
       == expected.cut_text("Saved as").0
+  })
+}
+
+test "an unsolved incident is compared again when it's shown" with scenarios {
+  with_history(() => {
+    start_service(MadeUp { number: 500, descriptors: 40 })
+    expect run_command("check relay 500").exit_code == 1
+    expect run_command("check relay 500").exit_code == 1
+    expect run_command("show 3").stdout.contains("This incident is new")
+    expect run_command("label 4 leak --repair 'Close them.'").exit_code == 0
+    expect run_command("show 3").stdout.contains("Seen before: #4 leak")
+    expect run_command("show 4").stdout
+      .ends_with("Labeled as leak\n  Repair notes of 2027-03-01:\n    Close them.\n")
+    expect run_command("show 1").stdout.contains("4,000 KiB")
+    expect run_command("show 5") == refusal("there's no #5 in the casebook")
+  })
+}
+
+test "a healthy recording that was a mistake is pointed out, and can be forgotten" with scenarios {
+  with_history(() => {
+    expect run_command("healthy relay 200").stdout.ends_with("If that's wrong: seen forget 3\n")
+    expect run_command("check relay 200").stdout.contains("none in what was read")
+    expect run_command("forget 3") == CommandResult { stdout: "Forgot #3.\n" }
+    expect run_command("forget 3") == refusal("there's no #3 in the casebook")
+    expect run_command("check relay 200").stdout.contains("Seen before: #2")
+  })
+}
+
+test "notes can't send commands to the reader's terminal" with scenarios {
+  with_history(() => {
+    expect run_command("label 2 'a\u{1b}[2Jb' --repair 'c\u{1b}[2Jd'").exit_code == 0
+    shown = run_command(each("check relay 200", "show 2", "list")).stdout
+    expect shown.contains("[2Jb") and not shown.has('\u{1b}')
+  })
+}
+
+table Writer | arguments: Str {
+  label      | "label 2 one --repair 'First idea.'"
+  relabel    | "label 2 two --repair 'Second idea.'"
+  healthy    | "healthy alarms 100"
+  forget     | "forget 2"
+}
+
+test "two colleagues at once act as if one came after the other" with scenarios {
+  (first, second) = each(
+    (Writer.label, Writer.relabel),
+    (Writer.healthy, Writer.label),
+    (Writer.label, Writer.healthy),
+    (Writer.forget, Writer.label),
+  )
+
+  with_history(() => check_concurrent(first.arguments, second.arguments, reads: ["list", "show 2"]))
+}
+
+test "whatever fails, the notes are the old ones, or those and the new" with scenarios {
+  with_history(() => check_all_or_nothing(Writer.label.arguments, reads: ["list", "show 2"]))
+}
+
+test "notes that are written during a check aren't lost when it saves" with scenarios {
+  with_history(() => {
+    checking = start_command("check relay 200")
+    wait(2s)
+    expect run_command(Writer.label.arguments).exit_code == 0
+    expect checking.wait_for_exit(1m) == 0
+    expect run_command("show 2").stdout.contains("First idea.")
+    expect run_command("show 3").exit_code == 0
   })
 }

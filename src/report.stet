@@ -2,11 +2,11 @@
 import printf
 import time
 import unicode
-import ./casebook { Casebook, Repair }
+import ./casebook { Casebook, Healthy, Incident, Repair }
 import ./history { Case, History }
 import ./investigation { Followup, Investigation }
 import ./similarity { Match, Relation, relation }
-import ./symptoms { Finding, Findings, Symptom, sign }
+import ./symptoms { Finding, Findings, Measure, Symptom, sign }
 
 pub fn safe(text: Str) -> Text { printf.replace_control_chars(text) }
 
@@ -58,7 +58,7 @@ pub fn symptom_lines(findings: Findings) -> Text {
   indented(unicode.format_table(rows, []), "  ")
 }
 
-pub fn repair_lines(repairs: [Repair]) -> Text {
+fn repair_lines(repairs: [Repair]) -> Text {
   repairs
     .map(
       repair => "  Repair notes of {time.date(repair.written)}:\n{indented(repair.notes, "    ")}"
@@ -131,7 +131,7 @@ fn seen_before(now: Findings, close: [Match], past: History, top: Size) -> Text 
 }
 
 // `close` has the matches that are close enough, and the first `top` of them are shown.
-pub fn verdict(now: Findings, close: [Match], past: History, top: Size) -> Text {
+fn verdict(now: Findings, close: [Match], past: History, top: Size) -> Text {
   if close.is_empty() { new_incident(now, past) } else { seen_before(now, close, past, top) }
 }
 
@@ -171,4 +171,29 @@ fn reading_lines(found: Investigation) -> Text {
 pub fn investigation(service: Str, found: Investigation, past: History, top: Size) -> Text {
   "{reading_lines(found)}\nSymptoms of {safe(service)}:\n{symptom_lines(found.findings)}\n"
     + verdict(found.findings, found.close, past, top)
+}
+
+pub fn healthy_recording(number: Int, healthy: Healthy) -> Text {
+  rows = Measure.all.map(measure => {
+    value = healthy.measurements.get(measure).map(amount => "{amount.with_commas()}{measure.unit}")
+    row: List<Text> = [measure.name.replace("_", " "), value else "couldn't be read"]
+    row
+  })
+
+  "#{number}, a healthy recording of {safe(healthy.service)} at {time.format(healthy.recorded)}:\n"
+    + indented(unicode.format_table(rows, []), "  ")
+}
+
+// An incident that nobody has solved is compared again, since the casebook may have grown.
+pub fn saved_incident(number: Int, incident: Incident, past: History, top: Size) -> Text {
+  heading =
+    "#{number}, an incident of {safe(incident.service)} at {time.format(incident.recorded)}:\n"
+  ending = if incident.label is some(label) {
+    "Labeled as {safe(label)}\n{repair_lines(incident.repairs)}"
+  } else {
+    close = similarity.close_matches(incident.findings, past.findings, past.weights)
+    verdict(incident.findings, close, past, top)
+  }
+
+  "{heading}{symptom_lines(incident.findings)}\n{ending}"
 }
