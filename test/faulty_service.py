@@ -1,0 +1,98 @@
+"""A service with two helpers and the fault that its argument names.
+
+It prints a line once the fault has set in, and ends with its helpers when its input closes.
+"""
+import fcntl
+import os
+import resource
+import signal
+import socket
+import sys
+import tempfile
+import threading
+import time
+
+kept = []
+
+
+def start_helper():
+    pid = os.fork()
+    if pid == 0:
+        os.read(0, 1)
+        os._exit(0)
+    return pid
+
+
+def in_background(work):
+    threading.Thread(target=work, daemon=True).start()
+
+
+def leak(open_one):
+    def keep_leaking():
+        while True:
+            kept.append(open_one())
+            time.sleep(0.05)
+
+    kept.extend(open_one() for _ in range(40))
+    in_background(keep_leaking)
+
+
+def abandoned_connection():
+    socket.create_connection(listener.getsockname()).close()
+    return listener.accept()[0]
+
+
+def spin():
+    while True:
+        pass
+
+
+def wait_for_lock():
+    with tempfile.NamedTemporaryFile() as holder:
+        waiter = open(holder.name)
+        fcntl.flock(holder, fcntl.LOCK_EX)
+        kept.append(os.dup(holder.fileno()))
+    in_background(lambda: fcntl.flock(waiter, fcntl.LOCK_EX))
+
+
+def deadlock():
+    lock = threading.Lock()
+    lock.acquire()
+    in_background(lock.acquire)
+
+
+def crowd():
+    helpers.extend(start_helper() for _ in range(300))
+    kept.extend(os.open(os.devnull, os.O_RDONLY) for _ in range(min(most_files - 100, 15_000)))
+    for _ in range(500):
+        in_background(lambda: time.sleep(600))
+
+
+def end_with_input():
+    os.read(0, 1)
+    os.killpg(0, signal.SIGKILL)
+
+
+faults = {
+    "none": lambda: None,
+    "file-leak": lambda: leak(lambda: open(os.devnull)),
+    "socket-leak": lambda: leak(abandoned_connection),
+    "memory-leak": lambda: leak(lambda: b"x" * 100_000),
+    "stopped-helper": lambda: os.kill(helpers[0], signal.SIGSTOP),
+    "dead-helper": lambda: os.kill(helpers[0], signal.SIGKILL),
+    "spin": lambda: in_background(spin),
+    "lock-wait": wait_for_lock,
+    "deadlock": deadlock,
+    "full-pipe": lambda: in_background(lambda: os.write(os.pipe()[1], bytes(1 << 21))),
+    "crowd": crowd,
+}
+
+os.setsid()
+most_files = resource.getrlimit(resource.RLIMIT_NOFILE)[1]
+resource.setrlimit(resource.RLIMIT_NOFILE, (most_files, most_files))
+helpers = [start_helper(), start_helper()]
+listener = socket.create_server(("127.0.0.1", 0))
+faults[sys.argv[1]]()
+time.sleep(0.3)
+print("ready", flush=True)
+end_with_input()

@@ -1,0 +1,51 @@
+#!/usr/bin/env python3
+"""Gives real processes real faults, labels them, and expects to recognize each in a new process."""
+import os
+import re
+from concurrent.futures import ThreadPoolExecutor
+
+from harness import expect_in, seen, service
+
+SYMPTOMS = {
+    "file-leak": ["rising descriptors", "many open files"],
+    "socket-leak": ["rising descriptors", "connections left half closed"],
+    "stopped-helper": ["stopped helpers"],
+    "dead-helper": ["dead helpers", "missing helpers"],
+    "spin": ["one spinning thread"],
+    "lock-wait": ["waiting for a file lock"],
+    "deadlock": ["threads waiting for each other"],
+    "full-pipe": ["blocked on a full pipe"],
+}
+
+
+def check(fault, exit_code):
+    with service(fault) as pid:
+        return seen("check", "relay", pid, "--for", "1s", exit_code=exit_code)
+
+
+def label(fault, report):
+    for symptom in SYMPTOMS[fault]:
+        expect_in(symptom, report)
+    number = re.search(r"Saved as #(\d+)", report)[1]
+    seen("label", number, fault, "--repair", f"touch repaired-{fault}")
+
+
+with service("none") as pid:
+    seen("healthy", "relay", pid, "--for", "1s")
+
+with ThreadPoolExecutor(len(SYMPTOMS)) as pool:
+    first = list(pool.map(lambda fault: check(fault, 1), SYMPTOMS))
+    list(pool.map(label, SYMPTOMS, first))
+    well, unheard_of = pool.map(lambda fault: check(fault, 1), ["none", "memory-leak"])
+    again = dict(zip(SYMPTOMS, pool.map(lambda fault: check(fault, 0), SYMPTOMS)))
+
+expect_in("none in what was read", well)
+expect_in("rising memory", unheard_of)
+expect_in("This incident is new", unheard_of)
+for fault, report in again.items():
+    assert re.search(rf"Seen before: #\d+ {fault}\n\n", report), report
+    expect_in(f"touch repaired-{fault}", report)
+
+# The two leaks have the same overview.
+expect_in("to tell apart", again["file-leak"])
+assert os.listdir(".") == ["book"], "a repair was run"
