@@ -1,7 +1,7 @@
 // The further readings that say what a service has open: its files, sockets and file locks.
 import ./procfs { Stat, garbled, labeled_number }
 import ./recording { Snapshot }
-import ./service { read_each }
+import ./service { folder_of, read_each }
 
 // Returns the fdinfo text of each descriptor, and whether it's a file. Pipes, sockets and event
 // descriptors are told from files by belonging to a mount that isn't listed.
@@ -43,10 +43,10 @@ fn parse_socket(line: Str) -> Socket? {
 }
 
 // The tables list every socket in the network namespace. The one for IPv6 is missing if that's off.
-fn read_sockets(main: Stat, protocol: Str, inodes: Set<Int>) -> List<Socket> {
+fn read_sockets(main: Path, protocol: Str, inodes: Set<Int>) -> List<Socket> {
   tables = [
-    procfs.read("/proc/{main.id.number}/net/{protocol}"),
-    procfs.read_if_present("/proc/{main.id.number}/net/{protocol}6") else "",
+    procfs.read("{main}/net/{protocol}"),
+    procfs.read_if_present("{main}/net/{protocol}6") else "",
   ]
 
   var own = List<Socket>()
@@ -69,9 +69,9 @@ pub fn sockets(processes: [Stat]) -> Snapshot {
   })
 
   inodes = Set.of(each_process.flat_map(all => all))
-  tcp = read_sockets(processes[0], "tcp", inodes)
-  carrying =
-    tcp.filter(socket => socket.state != listening) + read_sockets(processes[0], "udp", inodes)
+  main = folder_of(processes[0])
+  tcp = read_sockets(main, "tcp", inodes)
+  carrying = tcp.filter(socket => socket.state != listening) + read_sockets(main, "udp", inodes)
   [
     (:connections, tcp.count(socket => socket.state == established)),
     (:connecting, tcp.count(socket => socket.state == syn_sent)),

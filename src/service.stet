@@ -58,6 +58,15 @@ fn has_gone(process: Stat) -> Bool {
   now.id != process.id or now.has_ended()
 }
 
+// Once a process's first thread has ended, its folder shows no descriptors or memory. But each of
+// its other threads has an unlisted folder that shows the whole process.
+pub fn folder_of(process: Stat) -> Path {
+  own: Path = "/proc/{process.id.number}"
+  if process.state != :dead { return own }
+  survivor = living_threads(own).first() else fail Unreadable { reason: "a process is ending" }
+  "/proc/{survivor.id.number}"
+}
+
 // Calls `read_one` with the folder of each living process. A helper that ends meanwhile is left
 // out. Any other failure fails them all, since a part of a total would be a false reading.
 pub fn read_each<T: Owned>(processes: [Stat], read_one: fn(Path) -> T fails Unreadable) -> List<T>
@@ -65,7 +74,7 @@ pub fn read_each<T: Owned>(processes: [Stat], read_one: fn(Path) -> T fails Unre
   var results = List<T>()
   for at, process in processes {
     if process.has_ended() { continue }
-    value = read_one("/proc/{process.id.number}") catch failure {
+    value = read_one(folder_of(process)) catch failure {
       if at > 0 and has_gone(process) { continue }
       fail failure
     }

@@ -2,6 +2,7 @@
 
 It prints a line once the fault has set in, and ends with its helpers when its input closes.
 """
+import ctypes
 import fcntl
 import os
 import resource
@@ -84,6 +85,7 @@ faults = {
     "lock-wait": wait_for_lock,
     "deadlock": deadlock,
     "full-pipe": lambda: in_background(lambda: os.write(os.pipe()[1], bytes(1 << 21))),
+    "first-thread-ends": lambda: in_background(end_with_input),
     "crowd": crowd,
 }
 
@@ -95,4 +97,6 @@ listener = socket.create_server(("127.0.0.1", 0))
 faults[sys.argv[1]]()
 time.sleep(0.3)
 print("ready", flush=True)
+if sys.argv[1] == "first-thread-ends":
+    ctypes.CDLL(None).pthread_exit(None)
 end_with_input()

@@ -33,6 +33,11 @@ def label(fault, report):
 with service("none") as pid:
     seen("healthy", "relay", pid, "--for", "1s")
 
+# This one looks like a zombie, but can be read like any other.
+with service("first-thread-ends") as pid:
+    assert seen("healthy", "headless", pid, "--for", "1s").count("\n") == 1
+assert re.search(r"\n  descriptors +10\n", seen("show", 2))
+
 with ThreadPoolExecutor(len(SYMPTOMS)) as pool:
     first = list(pool.map(lambda fault: check(fault, 1), SYMPTOMS))
     list(pool.map(label, SYMPTOMS, first))
