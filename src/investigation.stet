@@ -5,7 +5,7 @@ import ./readings { take_reading }
 import ./recording { Recording }
 import ./service { Service }
 import ./similarity { Match }
-import ./symptoms { Findings, Measurements, Reading }
+import ./symptoms { Findings, Measure, Measurements, Reading }
 
 // A further reading, with the numbers of the incidents that were close when it was picked.
 pub data Followup { reading: Reading, purpose: Purpose, candidates: List<Int> }
@@ -16,6 +16,7 @@ pub data Investigation {
   followups: List<Followup>,
   untaken: List<Reading>,
   problems: List<Text>,
+  unjudged: List<Measure>,  // these were measured, but no healthy recording has them
 }
 
 // With `is_full`, it takes every reading at once, and picks none.
@@ -48,8 +49,18 @@ pub fn investigate(
     findings = symptoms.find(found.measurements, healthy)
     close = similarity.close_matches(findings, past.findings, past.weights)
     candidates = close.map(one => past.findings[one.at])
-    step = planner.next_step(untaken, candidates, past.findings, past.weights)
-      else return Investigation { findings, close, followups, untaken, problems: found.problems }
+    step = planner.next_step(untaken, candidates, past.findings, past.weights) else {
+      unjudged =
+        found.measurements.keys().filter(measure => not healthy.any(one => one.has(measure)))
+      return Investigation {
+        findings,
+        close,
+        followups,
+        untaken,
+        problems: found.problems,
+        unjudged,
+      }
+    }
 
     take_reading(step.reading, service, length, edit found)
     untaken.retain(reading => reading != step.reading)

@@ -50,7 +50,7 @@ data Show {
   top: Top = 5,  // how many close matches to show
 }
 
-type Top = Size where it >= 1
+type Top = Int where it >= 1
 type Words = Text where not unicode.trim(it).is_empty(), "can't be blank"
 
 // Linux counts CPU time in hundredths of a second, so a shorter look would be mostly rounding.
@@ -124,7 +124,7 @@ fn label(folder: Path, number: Int, fault: Str, notes: Str) {
   print("Labeled #{number} as {report.safe(fault)}.\n")
 }
 
-fn show(book: Casebook, number: Int, top: Size) {
+fn show(book: Casebook, number: Int, top: Top) {
   entry = book.entries.get(number) else fail Refusal.no_entry(number)
   print(match entry {
     :healthy(healthy) => report.healthy_recording(number, healthy)

@@ -105,6 +105,27 @@ test "what can't be read is neither a match nor a mismatch" with scenarios {
   })
 }
 
+test "what no healthy recording could read isn't judged" with scenarios {
+  with_tool(() => {
+    main_host().edit_disk(disk => { disk.denied = ["/proc/100/status"] })
+    expect run_command("healthy relay 100").stdout.contains("Couldn't read")
+    start_service(MadeUp { number: 200, memory: 90_000 })
+    shown = run_command("check relay 200").stdout
+    expect shown.contains("No healthy value to compare with: memory, memory growth.")
+    expect shown.contains("none in what was read")
+  })
+}
+
+test "--top limits the matches that are shown" with scenarios {
+  with_history(() => {
+    expect run_command("check relay 200").exit_code == 0
+    expect run_command("label 3 'Paused Uploader' --repair 'Same again.'").exit_code == 0
+    shown = run_command("check relay 200 --top 1").stdout
+    expect shown.contains("Seen before: #3 Paused Uploader\n\n") and not shown.contains("CONT")
+    expect shown.contains("Close matches not shown: 1 (see --top).")
+  })
+}
+
 test "the report is printed even if the disk is full" with scenarios {
   with_history(() => {
     main_host().edit_disk(disk => { disk.free_bytes = 0 })
@@ -127,7 +148,7 @@ test "a check needs a healthy recording, and a label needs an incident" with sce
 // Adds #3, which has the same overview as #2, but whose main process is blocked on a pipe.
 fn add_lookalike() {
   start_service(MadeUp { number: 400, memory: 90_000, waits_in: "pipe_write" }, "T")
-  expect run_command("check relay 400 --full").stdout.starts_with("Took every reading.\n")
+  expect run_command("check relay 400 --full").stdout.starts_with("Tried every reading.\n")
   expect run_command("label 3 'jammed log' --repair 'Restart the logger.'").exit_code == 0
 }
 

@@ -39,6 +39,8 @@ pub fn listing(book: Casebook) -> Text {
 
 fn indented(text: Str, by: Str) -> Text { text.lines().map(line => "{by}{safe(line)}\n").join("") }
 
+fn measure_name(measure: Measure) -> Text { measure.name.replace("_", " ") }
+
 fn healthy_range(finding: Finding) -> Text {
   low = finding.healthy_low.with_commas()
   high = finding.healthy_high.with_commas()
@@ -107,7 +109,7 @@ fn new_incident(now: Findings, past: History) -> Text {
   text
 }
 
-fn seen_before(now: Findings, close: [Match], past: History, top: Size) -> Text {
+fn seen_before(now: Findings, close: [Match], past: History, top: Int) -> Text {
   best = past.cases[close[0].at]
   var text = "Seen before: {case_name(best)}\n"
   tie = close.first_where(other => {
@@ -124,14 +126,14 @@ fn seen_before(now: Findings, close: [Match], past: History, top: Size) -> Text 
   }
 
   if close.size > top {
-    text.add("\n{close.size - top} more are close. --top shows more.\n")
+    text.add("\nClose matches not shown: {close.size - top} (see --top).\n")
   }
 
   text
 }
 
 // `close` has the matches that are close enough, and the first `top` of them are shown.
-fn verdict(now: Findings, close: [Match], past: History, top: Size) -> Text {
+fn verdict(now: Findings, close: [Match], past: History, top: Int) -> Text {
   if close.is_empty() { new_incident(now, past) } else { seen_before(now, close, past, top) }
 }
 
@@ -154,7 +156,7 @@ fn followup_line(followup: Followup) -> Text {
 
 fn reading_lines(found: Investigation) -> Text {
   var lines = if found.followups.is_empty() and found.untaken.is_empty() {
-    "Took every reading.\n"
+    "Tried every reading.\n"
   } else {
     "Took the overview.\n"
   }
@@ -165,10 +167,16 @@ fn reading_lines(found: Investigation) -> Text {
     lines.add("  Not needed: {titles}. (--full takes them all.)\n")
   }
 
+  if not found.unjudged.is_empty() {
+    lines.add(
+      "  No healthy value to compare with: {found.unjudged.map(measure_name).join(", ")}.\n"
+    )
+  }
+
   lines + problem_lines(found.problems)
 }
 
-pub fn investigation(service: Str, found: Investigation, past: History, top: Size) -> Text {
+pub fn investigation(service: Str, found: Investigation, past: History, top: Int) -> Text {
   "{reading_lines(found)}\nSymptoms of {safe(service)}:\n{symptom_lines(found.findings)}\n"
     + verdict(found.findings, found.close, past, top)
 }
@@ -176,7 +184,7 @@ pub fn investigation(service: Str, found: Investigation, past: History, top: Siz
 pub fn healthy_recording(number: Int, healthy: Healthy) -> Text {
   rows = Measure.all.map(measure => {
     value = healthy.measurements.get(measure).map(amount => "{amount.with_commas()}{measure.unit}")
-    row: List<Text> = [measure.name.replace("_", " "), value else "couldn't be read"]
+    row: List<Text> = [measure_name(measure), value else "couldn't be read"]
     row
   })
 
@@ -185,7 +193,7 @@ pub fn healthy_recording(number: Int, healthy: Healthy) -> Text {
 }
 
 // An incident that nobody has solved is compared again, since the casebook may have grown.
-pub fn saved_incident(number: Int, incident: Incident, past: History, top: Size) -> Text {
+pub fn saved_incident(number: Int, incident: Incident, past: History, top: Int) -> Text {
   heading =
     "#{number}, an incident of {safe(incident.service)} at {time.format(incident.recorded)}:\n"
   ending = if incident.label is some(label) {
