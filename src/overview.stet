@@ -61,16 +61,19 @@ fn level(samples: [Sample], value: fn(Sample) -> Int?) -> Int? {
   values.sorted()[values.size / 2]
 }
 
-// A leak raises the lowest value of each third of the recording above that of the one before. A
-// single step doesn't, and nor does a sawtooth, so those are no growth.
+// A leak lifts each third of the recording above the one before, from its lowest value to its
+// highest. A single step or a sawtooth doesn't, and random noise does about once in 75 times.
 fn growth(samples: [Sample], value: fn(Sample) -> Int?) -> Int? {
   values = try series(samples, value)
   third = values.size / 3
-  early = try values[..third].min()
-  middle = try values[third..2 * third].min()
-  late = try values[2 * third..].min()
-  if not (early < middle < late) { return 0 }
-  per_minute(late - early, samples[2 * third].time - samples[0].time)
+  early = values[..third].sorted()
+  middle = values[third..2 * third].sorted()
+  late = values[2 * third..].sorted()
+  for at in 0..third {
+    if not (early[at] < middle[at] < late[at]) { return 0 }
+  }
+
+  per_minute(late[0] - early[0], samples[2 * third].time - samples[0].time)
 }
 
 fn duration(samples: [Sample]) -> Duration { samples[samples.size - 1].time - samples[0].time }

@@ -37,6 +37,11 @@ test "a leak is growth, even under a sawtooth, but a step or a sawtooth alone is
   expect descriptor_growth(second => 90 - second) == 0
 }
 
+test "noise whose low points happen to rise isn't growth" {
+  noise = [30, 10, 35, 22, 31, 12, 20, 28, 15, 33, 19, 27]
+  expect descriptor_growth(second => noise[second]) == 0
+}
+
 test "a gap in the samples leaves the measure unread" {
   expect descriptor_growth(second => if second == 5 { none } else { 10 }) is none
 }
