@@ -106,6 +106,11 @@ pub proof fn unread_is_ignored(
 }
 
 pub fn Score.percent(self) -> Percent {
+  claim if @shared == 0 { result == 0 }
+  claim if @shared > 0 {
+    result * (@shared + @differing) <= 100 * @shared < (result + 1) * (@shared + @differing)
+  }
+
   if @shared == 0 { 0 } else { 100 * @shared / (@shared + @differing) }
 }
 
@@ -142,7 +147,13 @@ pub fn rank(now: Findings, past: [Findings], weights: Weights) -> List<Match> {
 pub fn close_matches(now: Findings, past: [Findings], weights: Weights) -> List<Match> {
   claim result.is_empty() == not past.any(then => score(now, then, weights).is_close())
   claim every found in result {
-    found.at < past.size and score(now, past[found.at], weights).is_close()
+    found.at < past.size
+      and found.score == score(now, past[found.at], weights)
+      and found.score.is_close()
+  }
+
+  claim if result.first() is some(best) {
+    every then in past { score(now, then, weights).percent() <= best.score.percent() }
   }
 
   rank(now, past, weights).filter(found => found.score.is_close())
