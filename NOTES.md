@@ -16,3 +16,25 @@
 5. A rare symptom never counts for less than a common one, and the most similar case comes first.
 6. The next reading is the one that best tells the close matches apart, and none is taken twice.
 7. A colleague's repair notes are never lost, even in a crash or when two of us write at once.
+
+## Other rules
+- Every check saves an incident, but only labeled ones are compared with, or affect the weights.
+- An incident keeps its symptoms as they were judged then. Later healthy recordings don't alter them.
+- A check needs a healthy recording under exactly the same service name.
+- With a close match, readings that would separate the matches come first, then those in which a
+  match had a symptom, and no others are taken. With none, every reading is tried before "new".
+- Equally similar cases are ordered by the weight that they share, then the same service first, then
+  the latest first. If a differently named fault ties with the best, the report says so.
+- An incident with no symptoms is new. A new incident's nearest case is shown without its notes.
+- Labeling again renames the fault and adds the notes. Only `forget` removes notes. Numbers aren't
+  reused.
+- A damaged casebook is refused and left as it is. Dates are in UTC.
+- If the main process ends during the overview, that's an error and nothing is saved. If it ends
+  later, the remaining readings are unread.
+- If one living process of the service can't be read, the whole measure is unread, and not a partial
+  total. If /proc lists any process that it won't describe (hidepid=1), the overview fails.
+- These aren't seen: helpers that have detached from the main process or that /proc doesn't list
+  (hidepid=2), the CPU time of helpers that live for less than two samples, sockets in another
+  network namespace than the main process's, and open-file-description locks. Before Linux 5.14 the
+  sockets are unread.
+- Growth has to be steady through the recording. For a slow leak, give a longer `--for`.
