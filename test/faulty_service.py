@@ -12,6 +12,7 @@ import sys
 import tempfile
 import threading
 import time
+from pathlib import Path
 
 kept = []
 
@@ -69,9 +70,21 @@ def crowd():
         in_background(lambda: time.sleep(600))
 
 
-def end_with_input():
+def serve():
+    time.sleep(0.3)
+    print("ready", flush=True)
     os.read(0, 1)
     os.killpg(0, signal.SIGKILL)
+
+
+def end_first_thread():
+    def carry_on():
+        while Path("/proc/self/stat").read_text().rpartition(")")[2].split()[0] != "Z":
+            time.sleep(0.01)
+        serve()
+
+    in_background(carry_on)
+    ctypes.CDLL(None).pthread_exit(None)
 
 
 faults = {
@@ -85,7 +98,7 @@ faults = {
     "lock-wait": wait_for_lock,
     "deadlock": deadlock,
     "full-pipe": lambda: in_background(lambda: os.write(os.pipe()[1], bytes(1 << 21))),
-    "first-thread-ends": lambda: in_background(end_with_input),
+    "first-thread-ends": end_first_thread,
     "crowd": crowd,
 }
 
@@ -95,8 +108,4 @@ resource.setrlimit(resource.RLIMIT_NOFILE, (most_files, most_files))
 helpers = [start_helper(), start_helper()]
 listener = socket.create_server(("127.0.0.1", 0))
 faults[sys.argv[1]]()
-time.sleep(0.3)
-print("ready", flush=True)
-if sys.argv[1] == "first-thread-ends":
-    ctypes.CDLL(None).pthread_exit(None)
-end_with_input()
+serve()

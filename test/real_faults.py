@@ -35,7 +35,8 @@ with service("none") as pid:
 
 # This one looks like a zombie, but can be read like any other.
 with service("first-thread-ends") as pid:
-    assert seen("healthy", "headless", pid, "--for", "1s").count("\n") == 1
+    saved = seen("healthy", "headless", pid, "--for", "1s")
+assert saved == "Saved as #2, a healthy recording of headless.\n", saved
 assert re.search(r"\n  descriptors +10\n", seen("show", 2))
 
 with ThreadPoolExecutor(len(SYMPTOMS)) as pool:
