@@ -6,12 +6,12 @@ import ./service { Service, living_threads, read_each, read_stat }
 
 // Returns the kernel function that a thread sleeps in, or none if it isn't asleep. Linux writes "0"
 // both for a thread that has just woken and for one that we may not look at, so this asks again.
+// Likewise, wchan is missing both if the thread has just ended and if the kernel has no such files.
 fn waiting_in(thread: Path) -> Text? {
   for _ in 0..3 {
     stat = try read_stat(thread)
     if stat.state is not (:sleeping | :stuck) { return none }
-    place = try procfs.read_if_present("{thread}/wchan")
-    if place != "0" { return place }
+    if procfs.read_if_present("{thread}/wchan") is some(place) and place != "0" { return place }
   }
 
   fail Unreadable { reason: "Linux won't say what a thread is waiting for" }

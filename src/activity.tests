@@ -1,3 +1,4 @@
+import io
 import system { FakeDisk }
 import tasks
 import unix { FakeProcess }
@@ -28,6 +29,21 @@ test "sleeping threads are counted by what they wait for" {
 test "a wait that Linux hides is unread, and not absent" {
   running = start([MadeUp { number: 70, waits_in: "0" }])
   expect waits(running.processes()) fails Unreadable { .. }
+}
+
+test "a kernel without wchan files leaves the waits unread, and not absent" {
+  running = start([MadeUp { number: 70 }, MadeUp { number: 71, parent: 70 }])
+  pid = each(70, 71)
+  io.remove("/proc/{pid}/task/{pid}/wchan")
+  expect waits(running.processes()) fails Unreadable { .. }
+}
+
+test "a thread that ends before its wchan is read is left out" {
+  _ = start([MadeUp { number: 70 }])
+
+  // Thread 71 has no folder any more, but the first read still finds it asleep.
+  Fs.read.answer_next(:ok(io.read("/proc/70/stat")))
+  expect waiting_in("/proc/70/task/71") is none
 }
 
 test "only code from a file that's gone counts as deleted" {
