@@ -2,14 +2,12 @@ import io
 import system { FakeDisk }
 import tasks
 import unix { FakeProcess }
-import ./fake_proc { MadeUp }
+import ./fake_proc { MadeUp, proc_files }
 
 with Fs, Disk, FileInfo, FileControl = FakeDisk.new(), Process = FakeProcess.new()
 
 fn start(processes: [MadeUp]) -> Service {
-  for process in processes {
-    for (path, contents) in process.files() { Fs.write_file(path, contents) }
-  }
+  for (path, contents) in proc_files(processes) { Fs.write_file(path, contents) }
 
   service.find(processes[0].number)
 }

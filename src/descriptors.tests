@@ -1,5 +1,5 @@
 import system { FakeDisk }
-import ./fake_proc { MadeUp, machine_files, socket_line }
+import ./fake_proc { MadeUp, proc_files, socket_line }
 import ./procfs { Unreadable }
 
 with Fs, Disk, FileInfo, FileControl = FakeDisk.new()
@@ -7,7 +7,7 @@ with Fs, Disk, FileInfo, FileControl = FakeDisk.new()
 // Process 70 has three files open, and sockets with the inodes 501 to 506.
 fn start() -> List<Stat> {
   process = MadeUp { number: 70, sockets: [501, 502, 503, 504, 505, 506] }
-  for (path, contents) in machine_files() + process.files() { Fs.write_file(path, contents) }
+  for (path, contents) in proc_files([process]) { Fs.write_file(path, contents) }
   [procfs.parse_stat(procfs.read("/proc/70/stat"))]
 }
 

@@ -1,39 +1,73 @@
 // Writes the files that /proc would have for made-up processes.
 
+// A thread other than a process's first.
+pub data Thread { number: Int, state: Text = "S", waits_in: Text = "do_poll" }
+
+pub table TcpState | code: Str {
+  established      | "01"
+  syn_sent         | "02"
+  close_wait       | "08"
+  listening        | "0A"
+}
+
+pub data Tcp { state: TcpState = :established, unsent: Int = 0, unread: Int = 0 }
+
 pub data MadeUp {
   number: Int,
   parent: Int = 0,
   started: Int = 500,
   state: Text = "S",
   ticks: Int = 0,
+  kernel_ticks: Int = 0,
+  more_threads: List<Thread> = [],
   descriptors: Int = 3,     // these are files
-  sockets: List<Int> = [],  // their inodes
+  sockets: List<Int> = [],  // the inodes of sockets that no table lists
+  tcp: List<Tcp> = [],
+  limit: Int = 1024,
+  held_locks: Int = 0,
+  awaited_locks: Int = 0,
   memory: Int = 2000,
+  mappings: Int = 1,
+  deleted_mappings: Int = 0,
   waits_in: Text = "do_poll",
+  bytes_read: Int = 0,
   written: Int = 0,
+  read_calls: Int = 0,
+  write_calls: Int = 0,
 }
 
-fn MadeUp.stat(self) -> Text {
-  "{@number} (fake) {@state} {@parent} 1 1 0 -1 4194304 0 0 0 0 {@ticks} 0 0 0 20 0 1 0 {@started} 0\n"
+fn MadeUp.stat(self, number: Int, state: Str) -> Text {
+  times = "{@ticks} {@kernel_ticks} 0 0"
+  threads = 1 + @more_threads.size
+  "{number} (fake) {state} {@parent} 1 1 0 -1 4194304 0 0 0 0 {times} 20 0 {threads} 0 {@started} 0\n"
 }
 
-// Returns each file's path and contents.
-pub fn MadeUp.files(self) -> List<(Text, Text)> {
+fn MadeUp.tcp_inode(self, at: Int) -> Int { 1000 * @number + at }
+
+fn MadeUp.files(self, tcp_table: Str) -> List<(Text, Text)> {
+  mapping = "1000-2000 r-xp 00000000 fe:00 11   /usr/bin/fake"
   var files: List<(Text, Text)> = [
-    ("stat", @stat()),
-    ("task/{@number}/stat", @stat()),
+    ("stat", @stat(@number, @state)),
     ("status", "Name:\tfake\nVmRSS:\t{@memory} kB\n"),
-    ("limits", "Max open files            1024                 4096                 files\n"),
+    ("limits", "Max open files            {@limit}                 4096                 files\n"),
     ("mountinfo", "28 1 254:0 / / rw - ext4 /dev/vda rw\n"),
-    ("task/{@number}/wchan", @waits_in),
-    ("maps", "1000-2000 r-xp 00000000 fe:00 11   /usr/bin/fake\n"),
-    ("io", "rchar: 0\nwchar: {@written}\nsyscr: 0\nsyscw: 0\n"),
-    ("net/tcp", "headings\n"),
+    ("maps", "{mapping}\n".repeat(@mappings) + "{mapping} (deleted)\n".repeat(@deleted_mappings)),
+    (
+      "io",
+      "rchar: {@bytes_read}\nwchar: {@written}\nsyscr: {@read_calls}\nsyscw: {@write_calls}\n",
+    ),
+    ("net/tcp", "headings\n{tcp_table}"),
     ("net/udp", "headings\n"),
   ]
 
+  for thread in [Thread { number: @number, state: @state, waits_in: @waits_in }] + @more_threads {
+    files.push(("task/{thread.number}/stat", @stat(thread.number, thread.state)))
+    files.push(("task/{thread.number}/wchan", thread.waits_in))
+  }
+
+  sockets = @sockets + List.filled_by(@tcp.size, at => @tcp_inode(at))
   for number, (mount, inode) in List.filled(@descriptors, (28, 1))
-      + @sockets.map(inode => (9, inode)) {
+      + sockets.map(inode => (9, inode)) {
     files.push(("fd/{number}", ""))
     files.push(("fdinfo/{number}", "pos:\t0\nflags:\t02\nmnt_id:\t{mount}\nino:\t{inode}\n"))
   }
@@ -41,8 +75,31 @@ pub fn MadeUp.files(self) -> List<(Text, Text)> {
   files.map(((name, contents)) => ("/proc/{@number}/{name}", contents))
 }
 
-pub fn machine_files() -> List<(Text, Text)> { [("/proc/locks", "")] }
+fn MadeUp.lock_lines(self) -> Text {
+  lock = "FLOCK  ADVISORY  WRITE {@number} 08:01:5 0 EOF\n"
+  "1: {lock}".repeat(@held_locks) + "1: -> {lock}".repeat(@awaited_locks)
+}
 
 pub fn socket_line(inode: Int, state: Str, queues: Str = "00000000:00000000") -> Text {
   "   0: 0100007F:1F90 0100007F:D431 {state} {queues} 00:00000000 00000000  0  0 {inode} 1 0 100\n"
+}
+
+fn MadeUp.tcp_lines(self) -> Text {
+  var lines = ""
+  for at, tcp in @tcp {
+    lines.add(
+      socket_line(@tcp_inode(at), tcp.state.code, "{tcp.unsent.hex(8)}:{tcp.unread.hex(8)}")
+    )
+  }
+
+  lines
+}
+
+// Returns each file's path and contents. The tables of locks and sockets list just these
+// processes'.
+pub fn proc_files(processes: [MadeUp]) -> List<(Text, Text)> {
+  tcp_table = processes.map(process => process.tcp_lines()).join("")
+  var files = processes.flat_map(process => process.files(tcp_table))
+  files.push(("/proc/locks", processes.map(process => process.lock_lines()).join("")))
+  files
 }

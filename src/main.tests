@@ -3,12 +3,10 @@ import server/scenarios {
   CommandResult, check_all_or_nothing, check_concurrent, main_host, move_clock, run_command,
   start_command, wait, write_file,
 }
-import ./fake_proc { MadeUp, machine_files }
+import ./fake_proc { MadeUp, proc_files }
 
 fn start(processes: [MadeUp]) {
-  for process in processes {
-    for (path, contents) in machine_files() + process.files() { write_file(path, contents) }
-  }
+  for (path, contents) in proc_files(processes) { write_file(path, contents) }
 }
 
 // The machine starts with a healthy service, whose main process is 100.

@@ -1,13 +1,11 @@
 import system { FakeDisk }
 import unix { FakeProcess }
-import ./fake_proc { MadeUp }
+import ./fake_proc { MadeUp, proc_files }
 
 with Fs, Disk, FileInfo, FileControl = FakeDisk.new(), Process = FakeProcess.new()
 
 fn start(processes: [MadeUp]) {
-  for process in processes {
-    for (path, contents) in process.files() { Fs.write_file(path, contents) }
-  }
+  for (path, contents) in proc_files(processes) { Fs.write_file(path, contents) }
 }
 
 fn numbers(service: Service) -> List<Int> { service.processes().map(stat => stat.id.number) }

@@ -1,0 +1,162 @@
+// These tests take every reading of a made-up service, whose /proc changes each second.
+import io
+import sim
+import system { FakeDisk }
+import tasks
+import unix { FakeProcess }
+import ./fake_proc { MadeUp, Tcp, Thread, proc_files }
+import ./symptoms { Amount, Measure, Measurements }
+
+with Fs, Disk, FileInfo, FileControl = FakeDisk.new(), Process = FakeProcess.new()
+
+// With this, the overview takes one sample a second, and all the readings take 33 seconds.
+const length = 11s
+
+// Makes /proc show `after` in place of `before`.
+fn update_proc(before: [MadeUp], after: [MadeUp]) {
+  if before == after { return }
+  old_files = Map.of_pairs(proc_files(before))
+  new_files = Map.of_pairs(proc_files(after))
+  for path, contents in new_files {
+    if old_files.get(path) != contents { Fs.write_file(path, contents) }
+  }
+
+  for gone in before.filter(was => not after.any(now => now.number == was.number)) {
+    io.remove_tree("/proc/{gone.number}")
+  }
+}
+
+fn read_everything(main_number: Int) -> Recording {
+  running = service.find(main_number)
+  var found = Recording {}
+  for reading in Reading.all { take_reading(reading, running, length, edit found) }
+  found
+}
+
+// `at_second` lists the processes, the main one first. They change halfway between two samples.
+fn record(at_second: fn(Int) -> List<MadeUp>) -> Recording {
+  sim.set_max_delay(0ms)  // The expected rates are for samples that are exactly a second apart.
+  io.remove_tree("/proc")
+  update_proc([], at_second(0))
+  main_number = at_second(0)[0].number
+  (_, found) = tasks.all(
+    () => for second in 1..=33 {
+      recording.pause(if second == 1 { 500ms } else { 1s })
+      update_proc(at_second(second - 1), at_second(second))
+    },
+    () => read_everything(main_number),
+  )
+
+  found
+}
+
+// None of this service's measures is zero, and its helpers have a share in most. Process 90 isn't
+// part of it.
+fn hectic_service(second: Int) -> List<MadeUp> {
+  growing = min(second, 11)
+  main = MadeUp {
+    number: 100,
+    state: "T",
+    ticks: 30 * second,
+    kernel_ticks: 10 * second,
+    descriptors: 3 + growing,
+    tcp: [Tcp { state: :listening, unread: 7 }, Tcp { unsent: 300, unread: 20 }],
+    held_locks: 2,
+    memory: 2000 + 10 * second,
+    mappings: 5,
+    bytes_read: 100 * second,
+    written: 200 * second,
+    read_calls: second,
+    more_threads: List.filled_by(growing / 2, at => Thread { number: 110 + at }),
+  }
+
+  worker = MadeUp {
+    number: 101,
+    parent: 100,
+    state: "R",
+    ticks: 5 * second,
+    kernel_ticks: 2 * second,
+    tcp: [Tcp { state: :syn_sent }, Tcp { state: :close_wait, unread: 1 }, Tcp {}],
+    limit: 8,
+    held_locks: 1,
+    awaited_locks: 1,
+    deleted_mappings: 2,
+    written: 50 * second,
+    write_calls: 2 * second,
+    more_threads: [
+      Thread { number: 102, waits_in: "futex_wait" },
+      Thread { number: 103, waits_in: "pipe_write", state: "D" },
+      Thread { number: 104, waits_in: "do_wait" },
+    ],
+  }
+
+  [
+    main,
+    worker,
+    MadeUp { number: 105, parent: 101, state: "Z" },
+    MadeUp { number: 120 + growing / 4, parent: 100, state: "T", descriptors: 1 },
+    MadeUp { number: 90, state: "R", held_locks: 1, awaited_locks: 1, tcp: [Tcp { unread: 9 }] },
+  ]
+}
+
+// These were worked out by hand. A level in the overview is the one at the sixth second.
+table hectic_value(measure: Measure) -> Int {
+  :descriptors       => 18
+  :descriptor_growth => 60
+  :descriptor_use    => 75
+  :memory            => 6060
+  :memory_growth     => 600
+  :threads           => 9
+  :thread_growth     => 30
+  :spinning_threads  => 1
+  :stuck_threads     => 1
+  :cpu               => 47
+  :kernel_cpu        => 12
+  :main_stopped      => 1
+  :helpers           => 2
+  :stopped_helpers   => 1
+  :dead_helpers      => 1
+  :helper_starts     => 11
+  :held_locks        => 3
+  :awaited_locks     => 1
+  :open_files        => 18
+  :channels          => 5
+  :connections       => 2
+  :connecting        => 1
+  :half_closed       => 1
+  :backlog           => 7
+  :unread_bytes      => 21
+  :unsent_bytes      => 300
+  :mutex_waits       => 1
+  :pipe_waits        => 1
+  :child_waits       => 1
+  :mappings          => 9
+  :deleted_code      => 2
+  :bytes_read        => 6000
+  :bytes_written     => 15_000
+  :io_calls          => 180
+}
+
+fn hectic_measurements() -> Measurements {
+  Map.of(Measure.all, measure => (measure, Amount(hectic_value(measure))))
+}
+
+test "every measure has the value that /proc shows" {
+  expect record(hectic_service) == Recording { measurements: hectic_measurements() }
+}
+
+test "a further reading ignores what only one of its three snapshots shows" {
+  // Its snapshots come at the seconds 11, 12 and 13.
+  odd_second = each(11, 12, 13)
+  odd_count = each(0, 9)
+  found = record(second => {
+    [MadeUp { number: 100, held_locks: if second == odd_second { odd_count } else { 4 } }]
+  })
+
+  expect found.measurements.get(:held_locks) == 4
+}
+
+test "a process that has lowered its limit isn't running out of descriptors" {
+  (limit, percent) = each((4, 75), (3, 100), (2, 0), (0, 0))
+  expect record(_ => [MadeUp { number: 100, limit }]).measurements.get(:descriptor_use) == percent
+}
