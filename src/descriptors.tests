@@ -57,3 +57,11 @@ test "locks that are held are told from those that are awaited" {
   Fs.write_file("/proc/locks", listed)
   expect locks(processes) == [(:held_locks, 1), (:awaited_locks, 2)]
 }
+
+test "a table in an unknown form is unread, and not empty" {
+  processes = start()
+  Fs.write_file("/proc/locks", "1: FLOCK ADVISORY\n")
+  expect locks(processes) fails Unreadable { reason: "/proc gave a lock in an unknown form" }
+  Fs.write_file("/proc/70/net/tcp", "headings\n" + each("0: 501\n", socket_line(501, "??")))
+  expect sockets(processes) fails Unreadable { reason: "/proc gave a socket in an unknown form" }
+}

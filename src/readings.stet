@@ -27,6 +27,11 @@ fn steady(
 // A further reading that fails leaves its measures unread. But if the overview can't even follow
 // the main process, there's nothing to compare, so that's a failure.
 pub fn take_reading(reading: Reading, service: Service, length: Duration, edit into: Recording) {
+  // A further reading that fails records nothing, not even a zero.
+  claim if steady failed _ or activity.traffic failed _ {
+    identical(into.measurements, (old into).measurements)
+  }
+
   found = match reading {
     :overview => return overview.record(service, length, edit into)
     :locks => into.attempt(() => steady(service, length, descriptors.locks))

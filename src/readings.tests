@@ -12,12 +12,14 @@ with Fs, Disk, FileInfo, FileControl = FakeDisk.new(), Process = FakeProcess.new
 // With this, the overview takes one sample a second, and all the readings take 33 seconds.
 const length = 11s
 
-// Makes /proc show `after` in place of `before`.
-fn update_proc(before: [MadeUp], after: [MadeUp]) {
+// Makes /proc show `after` in place of `before`. It writes nothing whose path starts with
+// `lacking`.
+fn update_proc(before: [MadeUp], after: [MadeUp], lacking: Str?) {
   if before == after { return }
   old_files = Map.of_pairs(proc_files(before))
   new_files = Map.of_pairs(proc_files(after))
   for path, contents in new_files {
+    if lacking is some(start) and path.starts_with(start) { continue }
     if old_files.get(path) != contents { Fs.write_file(path, contents) }
   }
 
@@ -34,15 +36,16 @@ fn read_everything(main_number: Int) -> Recording {
 }
 
 // `at_second` lists the processes, the main one first. They change halfway between two samples.
-fn record(at_second: fn(Int) -> List<MadeUp>) -> Recording {
+fn record(at_second: fn(Int) -> List<MadeUp>, lacking: Str? = none) -> Recording {
   sim.set_max_delay(0ms)  // The expected rates are for samples that are exactly a second apart.
-  io.remove_tree("/proc")
-  update_proc([], at_second(0))
+  Fs.files.clear()
+  Fs.folders.clear()
+  update_proc([], at_second(0), lacking)
   main_number = at_second(0)[0].number
   (_, found) = tasks.all(
     () => for second in 1..=33 {
       recording.pause(if second == 1 { 500ms } else { 1s })
-      update_proc(at_second(second - 1), at_second(second))
+      update_proc(at_second(second - 1), at_second(second), lacking)
     },
     () => read_everything(main_number),
   )
@@ -159,4 +162,79 @@ test "a further reading ignores what only one of its three snapshots shows" {
 test "a process that has lowered its limit isn't running out of descriptors" {
   (limit, percent) = each((4, 75), (3, 100), (2, 0), (0, 0))
   expect record(_ => [MadeUp { number: 100, limit }]).measurements.get(:descriptor_use) == percent
+}
+
+fn measures_of(readings: [Reading]) -> List<Measure> {
+  Measure.all.filter(measure => readings.has(measure.reading))
+}
+
+// The parts of the hectic service's /proc, each with the measures that can't be had without it.
+fn sources() -> List<(Text, List<Measure>)> {
+  of_descriptors: List<Measure> = [:descriptors, :descriptor_growth, :descriptor_use]
+  of_threads: List<Measure> = [:threads, :thread_growth, :spinning_threads, :stuck_threads]
+  var all: List<(Text, List<Measure>)> = [
+    ("/proc/locks", measures_of([:locks])),
+    ("/proc/100/net/tcp", measures_of([:sockets])),
+    ("/proc/100/net/udp", measures_of([:sockets])),
+    ("/proc/101/task/102/stat", of_threads + measures_of([:waits])),
+    ("/proc/101/task/102/wchan", measures_of([:waits])),
+  ]
+
+  for folder in ["/proc/100", "/proc/101"] {
+    all.push(("{folder}/fd/", of_descriptors))
+    all.push(("{folder}/limits", of_descriptors))
+    all.push(("{folder}/status", [:memory, :memory_growth]))
+    all.push(("{folder}/task/", of_threads + measures_of([:waits])))
+    all.push(("{folder}/maps", measures_of([:mappings])))
+    all.push(("{folder}/mountinfo", measures_of([:files, :sockets])))
+    all.push(("{folder}/fdinfo/", measures_of([:files, :sockets])))
+    all.push(("{folder}/io", measures_of([:traffic])))
+  }
+
+  all
+}
+
+fn expect_only_unread(found: Recording, unread: [Measure]) {
+  var expected = hectic_measurements()
+  expected.retain((measure, _) => not unread.has(measure))
+  expect found.measurements == expected
+  expect not found.problems.is_empty()
+}
+
+test "what's denied is unread, never zero or a partial total, and the rest is still read" {
+  (path, unread) = sources()[each(0..sources().size)]
+  Fs.denied = [path.trim_suffix("/")]
+  expect_only_unread(record(hectic_service), unread)
+}
+
+test "what's missing is unread, never zero or a partial total, and the rest is still read" {
+  (path, unread) = sources()[each(0..sources().size)]
+  expect_only_unread(record(hectic_service, lacking: path), unread)
+}
+
+test "a file that may be missing is still unread if it's denied" {
+  (path, unread) = each(
+    ("/proc/100/net/tcp6", measures_of([:sockets])),
+    ("/proc/100/net/udp6", measures_of([:sockets])),
+    ("/proc/101/fdinfo/4", measures_of([:files, :sockets])),
+  )
+
+  Fs.denied = [path]
+  expect_only_unread(record(hectic_service), unread)
+}
+
+test "if the main process ends after the overview, the other readings are unread" {
+  found = record(second => {
+    var processes = hectic_service(second)
+    if second > 11 { processes[0] = MadeUp { number: 100, state: "Z" } }
+    processes
+  })
+
+  expect_only_unread(found, measures_of(Reading.all[1..]))
+}
+
+test "if the main process ends during the overview, there's no recording" {
+  expect record(second => [
+    MadeUp { number: 100, state: if second < 8 { "S" } else { "Z" } },
+  ]) fails Unreadable { reason: "the main process has ended" }
 }
