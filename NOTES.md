@@ -34,7 +34,9 @@
 - If one living process of the service can't be read, the whole measure is unread, and not a partial
   total. If /proc lists any process that it won't describe (hidepid=1), the overview fails.
 - These aren't seen: helpers that have detached from the main process or that /proc doesn't list
-  (hidepid=2), the CPU time of helpers that live for less than two samples, sockets in another
-  network namespace than the main process's, and open-file-description locks. Before Linux 5.14 the
-  sockets are unread.
+  (hidepid=2), the CPU time of helpers that live for less than two samples, sockets other than TCP
+  and UDP ones, sockets from a network namespace that none of the service's processes is in (as
+  systemd can hand over), and open-file-description locks. They count as absent and not as unread,
+  in healthy recordings and incidents alike.
+- Before Linux 5.14 the sockets are unread. On a kernel without wchan files the waits are unread.
 - Growth has to be steady through the recording. For a slow leak, give a longer `--for`.

@@ -1,7 +1,7 @@
 // The further readings that say what a service has open: its files, sockets and file locks.
 import ./procfs { Stat, garbled, labeled_number }
 import ./recording { Snapshot }
-import ./service { folder_of, read_each }
+import ./service { read_each }
 
 // Returns the fdinfo text of each descriptor, and whether it's a file. Pipes, sockets and event
 // descriptors are told from files by belonging to a mount that isn't listed.
@@ -42,36 +42,43 @@ fn parse_socket(line: Str) -> Socket? {
   }
 }
 
-// The tables list every socket in the network namespace. The one for IPv6 is missing if that's off.
-fn read_sockets(main: Path, protocol: Str, inodes: Set<Int>) -> List<Socket> {
+// The tables list every socket in the process's network namespace. The one for IPv6 is missing if
+// that's off.
+fn read_sockets(process: Path, protocol: Str, edit by_inode: Map<Int, Socket>) {
   tables = [
-    procfs.read("{main}/net/{protocol}"),
-    procfs.read_if_present("{main}/net/{protocol}6") else "",
+    procfs.read("{process}/net/{protocol}"),
+    procfs.read_if_present("{process}/net/{protocol}6") else "",
   ]
 
-  var own = List<Socket>()
   for table in tables {
     for at, line in table.lines() {
       if at == 0 { continue }  // The first line has the headings.
       socket = parse_socket(line) else fail garbled("a socket")
-      if inodes.has(socket.inode) { own.push(socket) }
+      by_inode[socket.inode] = socket
     }
   }
-
-  own
 }
 
 pub fn sockets(processes: [Stat]) -> Snapshot {
+  var namespaces = Set<Int>(), all_tcp = Map<Int, Socket>(), all_udp = Map<Int, Socket>()
   each_process = read_each(processes, folder => {
+    // A helper may have a namespace of its own. Processes that share one show the same file here.
+    namespace = procfs.inode("{folder}/net/tcp")
+    if not namespaces.has(namespace) {
+      read_sockets(folder, "tcp", edit all_tcp)
+      read_sockets(folder, "udp", edit all_udp)
+      namespaces.add(namespace)
+    }
+
     read_descriptors(folder)
       .filter(((_, is_file)) => not is_file)
       .map(((info, _)) => Int(labeled_number(info, "ino:")))
   })
 
   inodes = Set.of(each_process.flat_map(all => all))
-  main = folder_of(processes[0])
-  tcp = read_sockets(main, "tcp", inodes)
-  carrying = tcp.filter(socket => socket.state != listening) + read_sockets(main, "udp", inodes)
+  tcp = inodes.filter_map(inode => all_tcp.get(inode))
+  udp = inodes.filter_map(inode => all_udp.get(inode))
+  carrying = tcp.filter(socket => socket.state != listening) + udp
   [
     (:connections, tcp.count(socket => socket.state == established)),
     (:connecting, tcp.count(socket => socket.state == syn_sent)),

@@ -1,14 +1,19 @@
+import file_details
+import io
 import system { FakeDisk }
-import ./fake_proc { MadeUp, proc_files, socket_line }
+import ./fake_proc { MadeUp, Tcp, proc_files, socket_line }
 import ./procfs { Unreadable }
 
 with Fs, Disk, FileInfo, FileControl = FakeDisk.new()
 
+fn start_all(processes: [MadeUp]) -> List<Stat> {
+  for (path, contents) in proc_files(processes) { Fs.write_file(path, contents) }
+  processes.map(process => procfs.parse_stat(procfs.read("/proc/{process.number}/stat")))
+}
+
 // Process 70 has three files open, and sockets with the inodes 501 to 506.
 fn start() -> List<Stat> {
-  process = MadeUp { number: 70, sockets: [501, 502, 503, 504, 505, 506] }
-  for (path, contents) in proc_files([process]) { Fs.write_file(path, contents) }
-  [procfs.parse_stat(procfs.read("/proc/70/stat"))]
+  start_all([MadeUp { number: 70, sockets: [501, 502, 503, 504, 505, 506] }])
 }
 
 test "files are told from sockets and pipes" {
@@ -36,6 +41,31 @@ test "only the service's own sockets count" {
     (:unread_bytes, 48),
     (:unsent_bytes, 4096),
   ]
+}
+
+test "a helper's sockets count in whichever network namespace it's in" {
+  processes = start_all([
+    MadeUp { number: 70, tcp: [Tcp {}] },
+    MadeUp { number: 71, parent: 70, tcp: [Tcp {}, Tcp {}], network: each(0, 1) },
+  ])
+
+  expect sockets(processes).has((:connections, 3))
+}
+
+test "a helper's namespace that can't be read leaves the sockets unread" {
+  processes = start_all([MadeUp { number: 70 }, MadeUp { number: 71, parent: 70, network: 1 }])
+  Fs.denied = [each("/proc/71/net/tcp", "/proc/71/net/udp")]
+  expect sockets(processes) fails Unreadable { .. }
+}
+
+test "a namespace's tables are read only once, however many helpers are in it" {
+  processes = start_all([MadeUp { number: 70 }, MadeUp { number: 71, parent: 70, tcp: [Tcp {}] }])
+  io.remove_tree("/proc/71/net")
+  io.make_folders("/proc/71/net")
+
+  // This leaves the helper no UDP table, so reading its tables would fail.
+  file_details.make_hard_link("/proc/70/net/tcp", "/proc/71/net/tcp")
+  expect sockets(processes).has((:connections, 1))
 }
 
 test "a kernel that gives no inodes leaves the sockets unread" {

@@ -23,6 +23,7 @@ pub data MadeUp {
   descriptors: Int = 3,     // these are files
   sockets: List<Int> = [],  // the inodes of sockets that no table lists
   tcp: List<Tcp> = [],
+  network: Int = 0,  // which network namespace it's in
   limit: Int = 1024,
   held_locks: Int = 0,
   awaited_locks: Int = 0,
@@ -98,8 +99,11 @@ fn MadeUp.tcp_lines(self) -> Text {
 // Returns each file's path and contents. The tables of locks and sockets list just these
 // processes'.
 pub fn proc_files(processes: [MadeUp]) -> List<(Text, Text)> {
-  tcp_table = processes.map(process => process.tcp_lines()).join("")
-  var files = processes.flat_map(process => process.files(tcp_table))
+  var files = processes.flat_map(process => {
+    neighbors = processes.filter(other => other.network == process.network)
+    process.files(neighbors.map(other => other.tcp_lines()).join(""))
+  })
+
   files.push(("/proc/locks", processes.map(process => process.lock_lines()).join("")))
   files
 }

@@ -23,6 +23,11 @@ pub fn read_if_present(path: Path) -> Text? {
   contents.utf8_lossy()
 }
 
+pub fn inode(path: Path) -> Int {
+  found = io.stat(path) catch e { fail Unreadable { reason: e.unquoted() } }
+  found?.inode else fail Unreadable { reason: io.error(path, :missing).unquoted() }
+}
+
 // Returns the names in a folder that are numbers, as for processes, threads and descriptors.
 pub fn list_numbers(folder: Path) -> List<Int> {
   names = io.list_names(folder) catch e { fail Unreadable { reason: e.unquoted() } }

@@ -80,6 +80,7 @@ fn hectic_service(second: Int) -> List<MadeUp> {
     ticks: 5 * second,
     kernel_ticks: 2 * second,
     tcp: [Tcp { state: :syn_sent }, Tcp { state: :close_wait, unread: 1 }, Tcp {}],
+    network: 1,
     limit: 8,
     held_locks: 1,
     awaited_locks: 1,
@@ -174,8 +175,6 @@ fn sources() -> List<(Text, List<Measure>)> {
   of_threads: List<Measure> = [:threads, :thread_growth, :spinning_threads, :stuck_threads]
   var all: List<(Text, List<Measure>)> = [
     ("/proc/locks", measures_of([:locks])),
-    ("/proc/100/net/tcp", measures_of([:sockets])),
-    ("/proc/100/net/udp", measures_of([:sockets])),
     ("/proc/101/task/102/stat", of_threads + measures_of([:waits])),
     ("/proc/101/task/102/wchan", measures_of([:waits])),
   ]
@@ -188,6 +187,8 @@ fn sources() -> List<(Text, List<Measure>)> {
     all.push(("{folder}/maps", measures_of([:mappings])))
     all.push(("{folder}/mountinfo", measures_of([:files, :sockets])))
     all.push(("{folder}/fdinfo/", measures_of([:files, :sockets])))
+    all.push(("{folder}/net/tcp", measures_of([:sockets])))
+    all.push(("{folder}/net/udp", measures_of([:sockets])))
     all.push(("{folder}/io", measures_of([:traffic])))
   }
 

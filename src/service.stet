@@ -60,7 +60,7 @@ fn has_gone(process: Stat) -> Bool {
 
 // Once a process's first thread has ended, its folder shows no descriptors or memory. But each of
 // its other threads has an unlisted folder that shows the whole process.
-pub fn folder_of(process: Stat) -> Path {
+fn folder_of(process: Stat) -> Path {
   own: Path = "/proc/{process.id.number}"
   if process.state != :dead { return own }
   survivor = living_threads(own).first() else fail Unreadable { reason: "a process is ending" }
