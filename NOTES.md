@@ -39,4 +39,6 @@
   systemd can hand over), and open-file-description locks. They count as absent and not as unread,
   in healthy recordings and incidents alike.
 - Before Linux 5.14 the sockets are unread. On a kernel without wchan files the waits are unread.
+- A descriptor is a file if its process lists its mount, and otherwise counts as a pipe or a socket.
+  If a process lists no mounts at all, as after a chroot, the open files are unread.
 - Growth has to be steady through the recording. For a slow leak, give a longer `--for`.

@@ -1,13 +1,15 @@
 // The further readings that say what a service has open: its files, sockets and file locks.
-import ./procfs { Stat, garbled, labeled_number }
+import ./procfs { Stat, Unreadable, garbled, labeled_number }
 import ./recording { Snapshot }
 import ./service { read_each }
 
+fn read_mounts(process: Path) -> Set<Int> {
+  Set.of(procfs.read("{process}/mountinfo").lines().filter_map(line => line.cut(' ').0.to_int()))
+}
+
 // Returns the fdinfo text of each descriptor, and whether it's a file. Pipes, sockets and event
 // descriptors are told from files by belonging to a mount that isn't listed.
-fn read_descriptors(process: Path) -> List<(Text, Bool)> {
-  mounts =
-    Set.of(procfs.read("{process}/mountinfo").lines().filter_map(line => line.cut(' ').0.to_int()))
+fn read_descriptors(process: Path, mounts: Set<Int>) -> List<(Text, Bool)> {
   procfs.list_numbers("{process}/fdinfo").filter_map(number => {
     info = try procfs.read_if_present("{process}/fdinfo/{number}")  // It may have been closed.
     is_file = mounts.has(labeled_number(info, "mnt_id:"))
@@ -16,8 +18,17 @@ fn read_descriptors(process: Path) -> List<(Text, Bool)> {
 }
 
 pub fn files(processes: [Stat]) -> Snapshot {
-  is_file = read_each(processes, folder => read_descriptors(folder).map(found => found.1))
-    .flat_map(all => all)
+  each_process = read_each(processes, folder => {
+    // After a chroot there may be none, and then every file would pass for a pipe.
+    mounts = read_mounts(folder)
+    if mounts.is_empty() {
+      fail Unreadable { reason: "/proc lists no mounts for a process" }
+    }
+
+    read_descriptors(folder, mounts).map(found => found.1)
+  })
+
+  is_file = each_process.flat_map(all => all)
   [(:open_files, is_file.count(yes => yes)), (:channels, is_file.count(yes => not yes))]
 }
 
@@ -70,7 +81,7 @@ pub fn sockets(processes: [Stat]) -> Snapshot {
       namespaces.add(namespace)
     }
 
-    read_descriptors(folder)
+    read_descriptors(folder, read_mounts(folder))
       .filter(((_, is_file)) => not is_file)
       .map(((info, _)) => Int(labeled_number(info, "ino:")))
   })

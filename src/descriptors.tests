@@ -2,7 +2,6 @@ import file_details
 import io
 import system { FakeDisk }
 import ./fake_proc { MadeUp, Tcp, proc_files, socket_line }
-import ./procfs { Unreadable }
 
 with Fs, Disk, FileInfo, FileControl = FakeDisk.new()
 
@@ -18,6 +17,13 @@ fn start() -> List<Stat> {
 
 test "files are told from sockets and pipes" {
   expect files(start()) == [(:open_files, 3), (:channels, 6)]
+}
+
+test "if a process lists no mounts, its files are unread, but its sockets are still counted" {
+  processes = start_all([MadeUp { number: 70 }, MadeUp { number: 71, parent: 70, tcp: [Tcp {}] }])
+  Fs.write_file("/proc/71/mountinfo", "")
+  expect files(processes) fails Unreadable { .. }
+  expect sockets(processes).has((:connections, 1))
 }
 
 test "only the service's own sockets count" {
