@@ -41,4 +41,6 @@
 - Before Linux 5.14 the sockets are unread. On a kernel without wchan files the waits are unread.
 - A descriptor is a file if its process lists its mount, and otherwise counts as a pipe or a socket.
   If a process lists no mounts at all, as after a chroot, the open files are unread.
+- "Running out of descriptors" needs a process's use of its limit to rise by over 50 points, so it
+  never shows for a service that uses half of its limit when it's healthy.
 - Growth has to be steady through the recording. For a slow leak, give a longer `--for`.

@@ -5,7 +5,8 @@ import system { FakeDisk }
 import tasks
 import unix { FakeProcess }
 import ./fake_proc { MadeUp, Tcp, Thread, proc_files }
-import ./symptoms { Amount, Measure, Measurements }
+import ./sample_faults { service_with, symptoms_of }
+import ./symptoms { Amount, Measure, Measurements, Symptom }
 
 with Fs, Disk, FileInfo, FileControl = FakeDisk.new(), Process = FakeProcess.new()
 
@@ -20,7 +21,7 @@ fn update_proc(before: [MadeUp], after: [MadeUp], lacking: Str?) {
   new_files = Map.of_pairs(proc_files(after))
   for path, contents in new_files {
     if lacking is some(start) and path.starts_with(start) { continue }
-    if old_files.get(path) != contents { Fs.write_file(path, contents) }
+    if before.is_empty() or old_files.get(path) != contents { Fs.write_file(path, contents) }
   }
 
   for gone in before.filter(was => not after.any(now => now.number == was.number)) {
@@ -238,4 +239,13 @@ test "if the main process ends during the overview, there's no recording" {
   expect record(second => [
     MadeUp { number: 100, state: if second < 8 { "S" } else { "Z" } },
   ]) fails Unreadable { reason: "the main process has ended" }
+}
+
+test "every symptom is shown by a fault that causes it, and by no other" {
+  healthy = record(second => service_with(none, second)).measurements
+  for fault in Symptom.all {
+    findings = symptoms.find(record(second => service_with(fault, second)).measurements, [healthy])
+    expect findings.size == Symptom.all.size
+    expect Symptom.all.filter(symptom => findings[symptom].is_present) == symptoms_of(fault)
+  }
 }

@@ -126,6 +126,13 @@ fn departs(departure: Departure, value: Amount, low: Amount, high: Amount) -> Bo
   }
 }
 
+// No shortage asks for a fall that can't happen: losing all of three or more is always a symptom.
+pub proof fn total_loss_shows(symptom: Symptom, low: Amount, high: Amount) {
+  require symptom.departure is :below(_, _) and low >= 3
+
+  claim departs(symptom.departure, 0, low, high)
+}
+
 fn judge(symptom: Symptom, now: Measurements, healthy: [Measurements]) -> Finding? {
   claim (result is not none)
     == (now.has(symptom.measure) and healthy.any(past => past.has(symptom.measure)))
@@ -133,6 +140,16 @@ fn judge(symptom: Symptom, now: Measurements, healthy: [Measurements]) -> Findin
   // A value that a healthy recording had is never a symptom.
   claim if result is some(finding) and finding.is_present {
     every past in healthy { past.get(symptom.measure) != now.get(symptom.measure) }
+  }
+
+  // The value is judged against the whole range of the healthy recordings.
+  claim if result is some(finding) {
+    values = healthy.filter_map(past => past.get(symptom.measure))
+    now.get(symptom.measure) == finding.value
+      and values.min() == finding.healthy_low
+      and values.max() == finding.healthy_high
+      and finding.is_present
+        == departs(symptom.departure, finding.value, finding.healthy_low, finding.healthy_high)
   }
 
   value = try now.get(symptom.measure)
@@ -156,8 +173,14 @@ pub fn find(now: Measurements, healthy: [Measurements]) -> Findings {
     }
   }
 
+  claim every symptom: Symptom { result.get(symptom) == judge(symptom, now, healthy) }
+
   var findings = Map<Symptom, Finding>()
-  for symptom in Symptom.all {
+  for at, symptom in Symptom.all {
+    invariant every other: Symptom {
+      findings.get(other) == if Int(other) < at { judge(other, now, healthy) } else { none }
+    }
+
     if judge(symptom, now, healthy) is some(finding) { findings[symptom] = finding }
   }
 

@@ -33,3 +33,46 @@ test "a measure that's missing on either side is unread" {
 test "every measure has a symptom" {
   expect Measure.all.all(measure => Symptom.all.any(symptom => symptom.measure == measure))
 }
+
+// For a service whose healthy value is 0, 8 or a billion, the nearest value that shows the symptom.
+// These were worked out by hand, so that a slip in the table of symptoms can't change them too.
+table first_shown(symptom: Symptom) -> (Amount?, Amount, Amount) {
+  :rising_descriptors or :rising_threads       => (21, 29, 2_000_000_001)
+  :restarting_helpers                          => (21, 29, 2_000_000_001)
+  :many_descriptors or :many_files             => (17, 25, 1_500_000_001)
+  :many_channels or :many_connections          => (17, 25, 1_500_000_001)
+  :near_limit                                  => (51, 59, 1_000_000_051)
+  :rising_memory                               => (8193, 8201, 2_000_000_001)
+  :much_memory                                 => (32_769, 32_777, 1_500_000_001)
+  :many_threads                                => (5, 13, 1_500_000_001)
+  :few_threads                                 => (none, 6, 799_999_999)
+  :one_spinning or :stuck_threads or :main_stopped => (1, 9, 1_000_000_001)
+  :stopped_helpers or :awaiting_lock or :full_pipe => (1, 9, 1_000_000_001)
+  :awaiting_child or :deleted_code             => (1, 9, 1_000_000_001)
+  :several_spinning                            => (2, 10, 1_000_000_002)
+  :busy or :busy_in_kernel                     => (21, 29, 1_500_000_001)
+  :idle                                        => (none, 1, 249_999_999)
+  :dead_helpers or :extra_locks or :connecting => (1, 13, 1_500_000_001)
+  :missing_helpers                             => (none, 7, 999_999_999)
+  :extra_helpers                               => (2, 13, 1_500_000_001)
+  :lost_connections                            => (none, 3, 499_999_999)
+  :half_closed                                 => (3, 13, 1_500_000_001)
+  :backlog                                     => (2, 17, 2_000_000_001)
+  :unread_data or :unsent_data                 => (4097, 4105, 2_000_000_001)
+  :awaiting_mutex                              => (1, 11, 1_250_000_001)
+  :many_mappings                               => (101, 109, 1_500_000_001)
+  :heavy_reading or :heavy_writing             => (10_000_001, 10_000_009, 3_000_000_001)
+  :silent                                      => (none, 0, 49_999_999)
+  :many_calls                                  => (60_001, 60_009, 3_000_000_001)
+}
+
+test "each symptom starts to show exactly where it should" {
+  symptom = each(Symptom.all)
+  (from_zero, from_few, from_many) = first_shown(symptom)
+  edges: List<(Amount, Amount?)> = [(0, from_zero), (8, from_few), (1_000_000_000, from_many)]
+  for (usual, edge) in edges {
+    first = edge else continue
+    expect sign_of(symptom, first, [usual]) == :present
+    expect sign_of(symptom, if first > usual { first - 1 } else { first + 1 }, [usual]) == :absent
+  }
+}
