@@ -107,3 +107,27 @@ pub fn proc_files(processes: [MadeUp]) -> List<(Text, Text)> {
   files.push(("/proc/locks", processes.map(process => process.lock_lines()).join("")))
   files
 }
+
+// Linux gives out numbers up to 4,194,304. This is the largest prime among them.
+const prime = 4_194_301
+
+// As the stride isn't a multiple of the prime, different numbers stay different, in any order.
+pub data Renumbering { offset: u32, stride: u32, started: u32 } where stride % prime != 0
+
+fn Renumbering.of(self, number: Int) -> Int {
+  if number == 0 { 0 } else { 1 + (Int(@offset) + number * Int(@stride)) % prime }
+}
+
+// Gives each process and thread another number, and each process another start time.
+pub fn Renumbering.apply(self, processes: [MadeUp]) -> List<MadeUp> {
+  processes.map(process => MadeUp {
+    ..process,
+    number: @of(process.number),
+    parent: @of(process.parent),
+    started: Int(@started) * process.number,
+    more_threads: process.more_threads.map(thread => Thread {
+      ..thread,
+      number: @of(thread.number),
+    }),
+  })
+}

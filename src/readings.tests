@@ -4,7 +4,7 @@ import sim
 import system { FakeDisk }
 import tasks
 import unix { FakeProcess }
-import ./fake_proc { MadeUp, Tcp, Thread, proc_files }
+import ./fake_proc { MadeUp, Renumbering, Tcp, Thread, proc_files }
 import ./sample_faults { service_with, symptoms_of }
 import ./symptoms { Amount, Measure, Measurements, Symptom }
 
@@ -248,4 +248,25 @@ test "every symptom is shown by a fault that causes it, and by no other" {
     expect findings.size == Symptom.all.size
     expect Symptom.all.filter(symptom => findings[symptom].is_present) == symptoms_of(fault)
   }
+}
+
+fn expect_same_measures(renumbering: Renumbering) {
+  Process.own_pid = 5_000_000  // No process of the service can have this program's number.
+  expect record(second => renumbering.apply(hectic_service(second)))
+    == Recording { measurements: hectic_measurements() }
+}
+
+test "no measure depends on process numbers or start times" (renumbering: Renumbering) {
+  expect_same_measures(renumbering)
+}
+
+test "no measure depends on how many digits the numbers have, or on their order" {
+  // The main process, which was 100, becomes this. From the last, the others wrap around.
+  main_number: u32 = each(1, 9, 99, 32_767, 65_535, 99_999, 999_999, 4_000_000, 4_194_301)
+  expect_same_measures(Renumbering { offset: main_number + 4_194_200, stride: 1, started: 0 })
+  expect_same_measures(Renumbering {
+    offset: main_number + 99,
+    stride: 4_194_300,
+    started: 1 << 31,
+  })
 }
