@@ -43,4 +43,8 @@
   If a process lists no mounts at all, as after a chroot, the open files are unread.
 - "Running out of descriptors" needs a process's use of its limit to rise by over 50 points, so it
   never shows for a service that uses half of its limit when it's healthy.
+- A helper that starts and ends between two samples shows as "helpers end as they start", and not as
+  "helpers keep starting". It isn't seen if its parent ignores SIGCHLD. Both symptoms count one
+  restart of a helper between two of the 12 samples at most, so a `--for` over 30s can hide them, and
+  one that's shorter than the healthy recordings' can overstate them.
 - Growth has to be steady through the recording. For a slow leak, give a longer `--for`.

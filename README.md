@@ -41,7 +41,7 @@ the options. `check` exits with 0 if the incident was seen before, 1 if it's new
 ## How it decides
 | Reading | Looks for |
 |-|-|
-| overview, always taken | rising or many descriptors, memory and threads; spinning or stuck threads; CPU use; stopped, dead, missing, extra or restarting helpers |
+| overview, always taken | rising or many descriptors, memory and threads; spinning or stuck threads; CPU use; stopped, dead, missing, extra or restarting helpers, and those that end as they start |
 | file locks | locks that are held or waited for |
 | waits | threads that wait for each other, for a full pipe or for a helper |
 | memory maps | too many of them, and code whose file was deleted or replaced |

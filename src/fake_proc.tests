@@ -19,6 +19,7 @@ pub data MadeUp {
   state: Text = "S",
   ticks: Int = 0,
   kernel_ticks: Int = 0,
+  child_faults: Int = 0,
   more_threads: List<Thread> = [],
   descriptors: Int = 3,     // these are files
   sockets: List<Int> = [],  // the inodes of sockets that no table lists
@@ -38,9 +39,9 @@ pub data MadeUp {
 }
 
 fn MadeUp.stat(self, number: Int, state: Str) -> Text {
-  times = "{@ticks} {@kernel_ticks} 0 0"
+  usage = "0 {@child_faults} 0 0 {@ticks} {@kernel_ticks} 0 0"
   threads = 1 + @more_threads.size
-  "{number} (fake) {state} {@parent} 1 1 0 -1 4194304 0 0 0 0 {times} 20 0 {threads} 0 {@started} 0\n"
+  "{number} (fake) {state} {@parent} 1 1 0 -1 4194304 {usage} 20 0 {threads} 0 {@started} 0\n"
 }
 
 fn MadeUp.tcp_inode(self, at: Int) -> Int { 1000 * @number + at }

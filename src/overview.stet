@@ -111,6 +111,26 @@ fn helper_starts(samples: [Sample]) -> Int? {
   per_minute(seen.size - samples[0].helpers().size, duration(samples))
 }
 
+// A helper that starts and ends between two samples is in neither, but its page faults are added to
+// its parent's count. This counts the parents whose count rose though no child that was seen left.
+fn unseen_endings(before: Sample, after: Sample) -> Int {
+  faults_before = Map.of(before.processes, process => (process.id, process.child_faults))
+  remaining = Set.of(after.processes.map(process => process.id))
+  lost_a_child =
+    Set.of(before.helpers().filter(one => not remaining.has(one.id)).map(one => one.parent))
+  after.processes.count(process => {
+    faults_before.get(process.id) is some(faults)
+      and process.child_faults > faults
+      and not lost_a_child.has(process.id.number)
+  })
+}
+
+fn brief_helpers(samples: [Sample]) -> Int? {
+  var endings = 0
+  for at in 1..samples.size { endings += unseen_endings(samples[at - 1], samples[at]) }
+  per_minute(endings, duration(samples))
+}
+
 fn summarize(samples: [Sample], edit into: Recording) {
   into.put(:descriptors, level(samples, sample => sample.descriptors?.open))
   into.put(:descriptor_growth, growth(samples, sample => sample.descriptors?.open))
@@ -137,6 +157,7 @@ fn summarize(samples: [Sample], edit into: Recording) {
   }))
 
   into.put(:helper_starts, helper_starts(samples))
+  into.put(:brief_helpers, brief_helpers(samples))
 }
 
 pub fn record(service: Service, length: Duration, edit into: Recording) {

@@ -73,6 +73,15 @@ test "a helper that's replaced each second keeps starting, and brings no CPU tim
   expect found.get(:helper_starts) == 60 and found.get(:helpers) == 1 and found.get(:cpu) == 0
 }
 
+test "a helper that's never seen is noticed by its parent's count, and one that's seen isn't" {
+  parent_at = List.filled_by(sample_count, second => Stat { ..stat(1), child_faults: 80 * second })
+  unseen = measured(second => sample_of(second, [parent_at[second], stat(2)]))
+  expect unseen.get(:brief_helpers) == 60 and unseen.get(:helper_starts) == 0
+
+  seen = measured(second => sample_of(second, [parent_at[second], stat(100 + second)]))
+  expect seen.get(:brief_helpers) == 0 and seen.get(:helper_starts) == 60
+}
+
 // Each item is a sample, with the state and the ticks of each helper that's there.
 test "process numbers and start times change nothing that's measured" (
   history: [[(State, u8)?; 3]; 12],

@@ -53,6 +53,7 @@ pub data Stat {
   user_ticks: Size,
   kernel_ticks: Size,
   threads: Size,
+  child_faults: Size = 0,  // the minor page faults of all the children that it has collected
 }
 
 // A process whose first thread has ended looks dead, but lives as long as it has other threads.
@@ -82,6 +83,7 @@ fn try_parse_stat(text: Str) -> Stat? {
     user_ticks: try to_size(fields[11]),
     kernel_ticks: try to_size(fields[12]),
     threads: try to_size(fields[17]),
+    child_faults: try to_size(fields[8]),
   }
 }
 

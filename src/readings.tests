@@ -63,6 +63,7 @@ fn hectic_service(second: Int) -> List<MadeUp> {
     state: "T",
     ticks: 30 * second,
     kernel_ticks: 10 * second,
+    child_faults: 80 * second,
     descriptors: 3 + growing,
     tcp: [Tcp { state: :listening, unread: 7 }, Tcp { unsent: 300, unread: 20 }],
     held_locks: 2,
@@ -122,6 +123,7 @@ table hectic_value(measure: Measure) -> Int {
   :stopped_helpers   => 1
   :dead_helpers      => 1
   :helper_starts     => 11
+  :brief_helpers     => 49
   :held_locks        => 3
   :awaited_locks     => 1
   :open_files        => 18

@@ -43,6 +43,7 @@ pub fn service_with(fault: Symptom?, second: Int) -> List<MadeUp> {
     :missing_helpers => helpers.truncate(1)
     :extra_helpers => helpers.append([helper(103), helper(104)])
     :restarting_helpers => helpers[1] = helper(102 + min(second, 11))
+    :brief_helpers => main.child_faults = 80 * second
     :extra_locks => helpers[0].held_locks = 1
     :awaiting_lock => helpers[0].awaited_locks = 1
     :many_channels => main.sockets = List.filled_by(30, at => 500 + at)

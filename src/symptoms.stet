@@ -29,6 +29,7 @@ pub table Measure   | reading: Reading | unit: Str = "" {
   stopped_helpers   | :overview
   dead_helpers      | :overview
   helper_starts     | :overview        | " a minute"
+  brief_helpers     | :overview        | " a minute"
   held_locks        | :locks
   awaited_locks     | :locks
   open_files        | :files
@@ -80,6 +81,7 @@ pub table Symptom    | measure: Measure   | departure: Departure    | title: Str
   missing_helpers    | :helpers           | :below(0, 0)            | "missing helpers"
   extra_helpers      | :helpers           | :above(1, 50)           | "extra helpers"
   restarting_helpers | :helper_starts     | :above(20, 100)         | "helpers keep starting"
+  brief_helpers      | :brief_helpers     | :above(20, 100)         | "helpers end as they start"
   extra_locks        | :held_locks        | :above(0, 50)           | "holding extra file locks"
   awaiting_lock      | :awaited_locks     | :above(0, 0)            | "waiting for a file lock"
   many_files         | :open_files        | :above(16, 50)          | "many open files"

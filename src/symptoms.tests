@@ -38,7 +38,7 @@ test "every measure has a symptom" {
 // These were worked out by hand, so that a slip in the table of symptoms can't change them too.
 table first_shown(symptom: Symptom) -> (Amount?, Amount, Amount) {
   :rising_descriptors or :rising_threads       => (21, 29, 2_000_000_001)
-  :restarting_helpers                          => (21, 29, 2_000_000_001)
+  :restarting_helpers or :brief_helpers        => (21, 29, 2_000_000_001)
   :many_descriptors or :many_files             => (17, 25, 1_500_000_001)
   :many_channels or :many_connections          => (17, 25, 1_500_000_001)
   :near_limit                                  => (51, 59, 1_000_000_051)

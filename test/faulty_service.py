@@ -63,6 +63,20 @@ def deadlock():
     in_background(lock.acquire)
 
 
+def crash_loop():
+    def keep_restarting():
+        while True:
+            pid = os.fork()
+            if pid == 0:
+                os._exit(1)
+            os.waitpid(pid, 0)
+            time.sleep(0.3)
+
+    os.kill(helpers[0], signal.SIGKILL)
+    os.waitpid(helpers[0], 0)
+    in_background(keep_restarting)
+
+
 def crowd():
     helpers.extend(start_helper() for _ in range(300))
     kept.extend(os.open(os.devnull, os.O_RDONLY) for _ in range(min(most_files - 100, 15_000)))
@@ -94,6 +108,7 @@ faults = {
     "memory-leak": lambda: leak(lambda: b"x" * 100_000),
     "stopped-helper": lambda: os.kill(helpers[0], signal.SIGSTOP),
     "dead-helper": lambda: os.kill(helpers[0], signal.SIGKILL),
+    "crash-loop": crash_loop,
     "spin": lambda: in_background(spin),
     "lock-wait": wait_for_lock,
     "deadlock": deadlock,

@@ -39,6 +39,12 @@ with service("first-thread-ends") as pid:
 assert saved == "Saved as #2, a healthy recording of headless.\n", saved
 assert re.search(r"\n  descriptors +10\n", seen("show", 2))
 
+# No sample is likely to catch a helper that dies at once.
+with service("crash-loop") as pid:
+    report = seen("check", "relay", pid, "--for", "3s", exit_code=1)
+expect_in("helpers end as they start", report)
+expect_in("missing helpers", report)
+
 with ThreadPoolExecutor(len(SYMPTOMS)) as pool:
     first = list(pool.map(lambda fault: check(fault, 1), SYMPTOMS))
     list(pool.map(label, SYMPTOMS, first))
