@@ -77,6 +77,19 @@ pub fn Casebook.forget(edit self, number: Int) {
 }
 
 pub fn Casebook.healthy_recordings(self, service: Str) -> List<Measurements> {
+  // They're all of the service's own healthy recordings, however old, and no others.
+  claim every _, entry in @entries {
+    if entry is :healthy(healthy) and healthy.service == service {
+      result.has(healthy.measurements)
+    }
+  }
+
+  claim every found in result {
+    any _, entry in @entries {
+      entry is :healthy(healthy) and healthy.service == service and healthy.measurements == found
+    }
+  }
+
   @entries.filter_map((_, entry) => {
     if entry is :healthy(healthy) and healthy.service == service {
       healthy.measurements

@@ -12,8 +12,9 @@ import ./readings { take_reading }
 import ./recording { Recording }
 import ./report
 import ./service
+import ./similarity { Weights }
 import ./storage
-import ./symptoms { Reading }
+import ./symptoms { Findings, Reading }
 
 // Repair notes are only ever shown.
 claim never uses programs
@@ -97,7 +98,23 @@ fn record_healthy(folder: Path, name: Str, pid: Int, length: Duration) {
   }
 }
 
+spec fn has_close_case(book: Casebook, now: Findings, weights: Weights) -> Bool {
+  any _, entry in book.entries {
+    entry is :incident(then)
+      and then.label is not none
+      and similarity.score(now, then.findings, weights).is_close()
+  }
+}
+
 fn check(folder: Path, name: Str, pid: Int, options: Check) -> u8 {
+  // It exits with "new" exactly when no labeled incident in the whole casebook is close enough.
+  claim if succeeds and result != exit_not_saved {
+    last storage.load returned book
+      and last investigate returned found
+      and (result == exit_new)
+        != has_close_case(book, found.findings, history.gather(book, name).weights)
+  }
+
   book = storage.load(folder)
   healthy = book.healthy_recordings(name)
   if healthy.is_empty() { fail NoHealthyRecording { service: name } }

@@ -189,7 +189,7 @@ test "process numbers and dates never change the report" (
   main_number: u8,
   helper_number: u8,
   started: u32,
-  days_later: u8,
+  days_later: u16,
 ) with scenarios {
   with_history(() => {
     add_lookalike()
@@ -205,6 +205,42 @@ test "process numbers and dates never change the report" (
     move_clock(24h * Int(days_later))
     expect run_command("check relay {number}").stdout.cut_text("Saved as").0
       == expected.cut_text("Saved as").0
+  })
+}
+
+test "neither an incident nor a healthy recording expires, even if the clock is wrong"
+    with scenarios {
+  with_history(() => {
+    expected = run_command("check relay 200").stdout.cut_text("Saved as").0
+    expect expected.contains("Seen before: #2 paused uploader\n")
+    move_clock(24h * each(366, 100 * 366, -366))
+    expect run_command("check relay 200").stdout.cut_text("Saved as").0 == expected
+    expect run_command("show 3").stdout.contains("Seen before: #2 paused uploader\n")
+  })
+}
+
+test "another service's incident counts, and is shown under that service's name" with scenarios {
+  with_history(() => {
+    expect run_command("healthy alarms 100").exit_code == 0
+    outcome = run_command("check alarms 200")
+    expect outcome.exit_code == 0 and outcome.stdout.contains("kill -CONT it.")
+    expect outcome.stdout.contains("#2 paused uploader (relay, 2027-03-01): 100% similar")
+    expect run_command("show 4").stdout.contains("Seen before: #2 paused uploader\n")
+  })
+}
+
+test "of equal matches, the service's own come first, and then the latest" with scenarios {
+  with_history(() => {
+    expect run_command("healthy alarms 100").exit_code == 0
+    for (number, name) in [(4, "alarms"), (5, "relay"), (6, "alarms")] {
+      expect run_command("check {name} 200 --full").exit_code == 0
+      expect run_command("label {number} paused --repair Resume.").exit_code == 0
+    }
+
+    (name, order) = each(("relay", "#5 #2 #6 #4"), ("alarms", "#6 #4 #5 #2"))
+    shown = run_command("check {name} 200").stdout
+    headings = shown.lines().filter(line => line.ends_with("% similar"))
+    expect headings.map(line => line.cut(' ').0).join(" ") == order
   })
 }
 
