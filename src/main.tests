@@ -162,6 +162,30 @@ test "a further reading separates two close matches" with scenarios {
   })
 }
 
+test "each close match is shown with its own differences and notes" with scenarios {
+  with_history(() => {
+    add_lookalike()
+    expected = """
+      Seen before: #3 jammed log
+
+      #3 jammed log (relay, 2027-03-01): 100% similar
+        Both have:    much memory, stopped helpers, blocked on a full pipe
+        Repair notes of 2027-03-01:
+          Restart the logger.
+
+      #2 paused uploader (relay, 2027-03-01): 58% similar
+        Both have:    much memory, stopped helpers
+        Only now:     blocked on a full pipe
+        Repair notes of 2027-03-01:
+          kill -CONT it.
+          Then drain the queue.
+
+      Saved as #4.
+      """
+    expect run_command("check relay 400").stdout.contains(expected)
+  })
+}
+
 test "if that reading can't be taken, the tie is admitted" with scenarios {
   with_history(() => {
     add_lookalike()

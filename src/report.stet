@@ -110,6 +110,13 @@ fn new_incident(now: Findings, past: History) -> Text {
 }
 
 fn seen_before(now: Findings, close: [Match], past: History, top: Int) -> Text {
+  // Notes are those of the match that was described last, and each match that's shown gets its own.
+  claim before repair_lines(repairs) {
+    last match_lines(found: shown) returned _ and repairs == past.cases[shown.at].repairs
+  }
+
+  claim if top >= 0 { repair_lines.calls.size == min(top, close.size) }
+
   best = past.cases[close[0].at]
   var text = "Seen before: {case_name(best)}\n"
   tie = close.first_where(other => {
@@ -134,6 +141,9 @@ fn seen_before(now: Findings, close: [Match], past: History, top: Int) -> Text {
 
 // `close` has the matches that are close enough, and the first `top` of them are shown.
 fn verdict(now: Findings, close: [Match], past: History, top: Int) -> Text {
+  // A new incident is offered no repair, and one that has a close match is never called new.
+  claim if close.is_empty() { repair_lines never called } else { new_incident never called }
+
   if close.is_empty() { new_incident(now, past) } else { seen_before(now, close, past, top) }
 }
 

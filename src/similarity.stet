@@ -152,6 +152,17 @@ pub fn close_matches(now: Findings, past: [Findings], weights: Weights) -> List<
       and found.score.is_close()
   }
 
+  // No close match is left out, and none comes before a more similar one.
+  claim every at in 0..past.size {
+    if score(now, past[at], weights).is_close() { result.any(found => found.at == at) }
+  }
+
+  claim every later in 0..result.size {
+    every earlier in 0..later {
+      result[earlier].score.percent() >= result[later].score.percent()
+    }
+  }
+
   claim if result.first() is some(best) {
     every then in past { score(now, then, weights).percent() <= best.score.percent() }
   }
