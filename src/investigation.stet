@@ -19,6 +19,12 @@ pub data Investigation {
   unjudged: List<Measure>,  // these were measured, but no healthy recording has them
 }
 
+// The findings of the matches that are close so far. Only the claims below use this.
+fn close_findings(so_far: Measurements, healthy: [Measurements], past: History) -> List<Findings> {
+  similarity.close_matches(symptoms.find(so_far, healthy), past.findings, past.weights)
+    .map(one => past.findings[one.at])
+}
+
 // With `is_full`, it takes every reading at once, and picks none.
 pub fn investigate(
   service: Service,
@@ -36,8 +42,38 @@ pub fn investigate(
 
   claim if succeeds and result.close.is_empty() { result.untaken.is_empty() }
 
+  // It doesn't stop while a reading that's left could tell the close matches apart.
+  claim if succeeds {
+    close = result.close.map(one => past.findings[one.at])
+    every other: Reading {
+      take_reading(reading: other) called or planner.separation(other, close, past.weights) == 0
+    }
+  }
+
+  // No reading is taken twice.
+  claim before take_reading(next, _, _, _) { not take_reading(reading: next) called }
+
+  // Of the readings that are left, the next is the one that best tells apart the matches that are
+  // close on all the evidence so far.
+  claim before take_reading(next, _, _, so_far) {
+    close = close_findings(so_far.measurements, healthy, past)
+    is_full or next == :overview or close.is_empty() or every other: Reading {
+      take_reading(reading: other) called
+        or planner.separation(other, close, past.weights)
+          <= planner.separation(next, close, past.weights)
+    }
+  }
+
   var found = Recording {}, untaken = List<Reading>(), followups = List<Followup>()
-  for reading in Reading.all {
+  for at, reading in Reading.all {
+    invariant every other: Reading {
+      untaken.has(other) == (Int(other) < at and not is_full and other != :overview)
+    }
+
+    invariant every other: Reading {
+      (take_reading(reading: other) called) == (Int(other) < at and not untaken.has(other))
+    }
+
     if is_full or reading == :overview {
       take_reading(reading, service, length, edit found)
     } else {
@@ -46,6 +82,8 @@ pub fn investigate(
   }
 
   loop {
+    invariant every other: Reading { untaken.has(other) != (take_reading(reading: other) called) }
+
     findings = symptoms.find(found.measurements, healthy)
     close = similarity.close_matches(findings, past.findings, past.weights)
     candidates = close.map(one => past.findings[one.at])

@@ -162,6 +162,19 @@ test "a further reading separates two close matches" with scenarios {
   })
 }
 
+test "distant incidents have no say in which reading comes next" with scenarios {
+  with_history(() => {
+    add_lookalike()
+
+    // Over the whole casebook, the locks would tell more incidents apart than the waits.
+    start_service(MadeUp { number: 500, held_locks: 1, awaited_locks: 1 })
+    expect run_command("check relay 500").exit_code == 1
+    expect run_command("label 4 'stale lock' --repair 'Remove it.'").exit_code == 0
+    expect run_command("check relay 400").stdout
+      .starts_with("Took the overview.\n  Then read waits, to tell apart #3, #2.\n  Not needed")
+  })
+}
+
 test "each close match is shown with its own differences and notes" with scenarios {
   with_history(() => {
     add_lookalike()

@@ -1,15 +1,34 @@
 // Picks the next reading to take.
 import ./similarity { Weights, count_signs }
-import ./symptoms { Findings, Reading, Symptom }
+import ./symptoms { Findings, Reading, Symptom, sign }
+
+pub spec fn disagree(candidates: [Findings], symptom: Symptom) -> Bool {
+  candidates.any(one => sign(one, symptom) == :present)
+    and candidates.any(one => sign(one, symptom) == :absent)
+}
 
 // For each pair of candidates, adds up the weight of this reading's symptoms that one has and the
 // other is known to lack. A candidate that never had the reading can't be told apart by it.
-fn separation(reading: Reading, candidates: [Findings], weights: Weights) -> Size {
-  Symptom.all.sum(symptom => {
-    if symptom.measure.reading != reading { return 0 }
+pub fn separation(reading: Reading, candidates: [Findings], weights: Weights) -> Size {
+  // It's zero exactly when the candidates don't differ in anything that the reading looks for.
+  claim (result > 0) == Symptom.all.any(
+    symptom => symptom.measure.reading == reading and disagree(candidates, symptom)
+  )
+
+  var total = 0
+  for at, symptom in Symptom.all {
+    invariant total >= 0
+    invariant (total > 0) == Symptom.all[..at].any(
+      done => done.measure.reading == reading and disagree(candidates, done)
+    )
+
+    if symptom.measure.reading != reading { continue }
     pairs = count_signs(candidates, symptom, :present) * count_signs(candidates, symptom, :absent)
-    pairs * weights.of(symptom)
-  })
+    prove (pairs > 0) == disagree(candidates, symptom)
+    total += pairs * weights.of(symptom)
+  }
+
+  total
 }
 
 // The weight of the candidates' symptoms that this reading would look for.

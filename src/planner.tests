@@ -1,6 +1,5 @@
 import ./sample_findings { showing }
 import ./similarity { relation, weigh }
-import ./symptoms { sign }
 
 fn plan(close: [Findings], distant: [Findings] = [], taken: [Reading] = []) -> Step? {
   past = close + distant
