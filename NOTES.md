@@ -19,6 +19,8 @@
 
 ## Other rules
 - Every check saves an incident, but only labeled ones are compared with, or affect the weights.
+- A symptom's rarity is its share of the labeled incidents in which it was read, after adding one
+  that has it and one that doesn't. So one that has seldom been read counts as fairly common.
 - An incident keeps its symptoms as they were judged then. Later healthy recordings don't alter them.
 - A check needs a healthy recording under exactly the same service name.
 - With a close match, readings that would separate the matches come first, then those in which a

@@ -24,6 +24,36 @@ pub proof fn rarer_never_weighs_less(
   claim rarity(rare_present, rare_absent) >= rarity(common_present, common_absent)
 }
 
+// Two symptoms may have been read in different numbers of incidents. Then it's the odds that count.
+pub proof fn lower_odds_never_weigh_less(
+  rare_present: Size,
+  rare_absent: Size,
+  common_present: Size,
+  common_absent: Size,
+) {
+  require (rare_present + 1) * (common_absent + 1) <= (common_present + 1) * (rare_absent + 1)
+
+  claim rarity(rare_present, rare_absent) >= rarity(common_present, common_absent)
+
+  quotients_keep_order(
+    1000 * (rare_present + rare_absent + 2),
+    10 * (rare_present + 1) + rare_absent + 1,
+    1000 * (common_present + common_absent + 2),
+    10 * (common_present + 1) + common_absent + 1,
+  )
+}
+
+proof fn quotients_keep_order(top: Int, bottom: Int, other_top: Int, other_bottom: Int) {
+  require top >= 0 and bottom > 0 and other_top >= 0 and other_bottom > 0
+  require top * other_bottom >= other_top * bottom
+
+  claim top / bottom >= other_top / other_bottom
+
+  spec quotient = other_top / other_bottom
+  prove quotient * other_bottom * bottom <= other_top * bottom
+  prove quotient * bottom <= top
+}
+
 pub fn count_signs(incidents: [Findings], symptom: Symptom, wanted: Sign) -> Size {
   incidents.count(findings => sign(findings, symptom) == wanted)
 }

@@ -13,6 +13,18 @@ test "sharing a rare symptom counts for more than sharing a common one" {
   expect ranked(showing([:busy, :stopped_helpers]), past) == [(3, 63), (0, 36), (1, 36), (2, 36)]
 }
 
+test "a symptom's rarity is among the incidents in which it was read" {
+  // Both are in two incidents, but the locks were read in only four of the hundred.
+  var past = List.filled(96, showing([], unread: [:awaiting_lock]))
+  past.append([
+    showing([:busy, :awaiting_lock]),
+    showing([:busy, :awaiting_lock]),
+    showing([]),
+    showing([]),
+  ])
+  expect weigh(past).of(:busy) == 790 and weigh(past).of(:awaiting_lock) == 181
+}
+
 test "an unread symptom is neither a match nor a mismatch" {
   past = [showing([:busy, :many_threads])]
   expect ranked(showing([:busy], unread: [:many_threads]), past) == [(0, 100)]
