@@ -21,6 +21,19 @@ pub type Casebook { last_number: Size = 0, pub readonly entries: Map<Int, Entry>
   // A number is never given out twice, even after its entry has been forgotten.
   claim every number, _ in @entries { number <= @last_number }
 
+  // Nothing but `forget` loses a note, or changes what was found in an incident.
+  claim every method except [forget] { keeps_incidents((old self).entries, @entries) }
+
+spec fn keeps_incidents(earlier: Map<Int, Entry>, later: Map<Int, Entry>) -> Bool {
+  every number, entry in earlier {
+    if entry is :incident(before) {
+      later.get(number) is some(:incident(after))
+        and identical(after.findings, before.findings)
+        and before.repairs.all(repair => after.repairs.has(repair))
+    }
+  }
+}
+
 pub Casebook is Json { is_saved = true }
 
 pub type Refusal = no_entry(Int) | not_incident(Int)

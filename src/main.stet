@@ -19,6 +19,9 @@ import ./symptoms { Findings, Reading }
 // Repair notes are only ever shown.
 claim never uses programs
 
+// Every write is a change to the casebook, which takes its turn and is saved whole or not at all.
+claim never uses files except [files.read, storage.change]
+
 // Compares a troubled service's symptoms with labeled past incidents. It never runs a repair.
 data Options {
   book: cli.File?,  // the casebook's folder (default: $SEEN_BOOK, or ~/.local/share/seen)
@@ -156,6 +159,9 @@ fn forget(folder: Path, number: Int) {
 }
 
 fn run(options: Options) -> u8 {
+  // An entry is removed only when somebody asks to forget that very one.
+  claim before Casebook.forget(_, number) { options.command is :forget(asked) and asked == number }
+
   folder = options.book?.path()
     else settings.path("SEEN_BOOK")
     else settings.path("HOME/.local/share/seen")

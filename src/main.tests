@@ -1,7 +1,7 @@
 // These tests run the real main on a simulated machine, whose /proc holds made-up processes.
 import server/scenarios {
-  CommandResult, check_all_or_nothing, check_concurrent, main_host, move_clock, run_command,
-  start_command, wait, write_file,
+  CommandResult, check_all_or_nothing, check_concurrent, main_host, move_clock, read_file,
+  run_command, start_command, wait, write_file,
 }
 import ./fake_proc { MadeUp, proc_files }
 
@@ -311,6 +311,34 @@ test "notes can't send commands to the reader's terminal" with scenarios {
     expect run_command("label 2 'a\u{1b}[2Jb' --repair 'c\u{1b}[2Jd'").exit_code == 0
     shown = run_command(each("check relay 200", "show 2", "list")).stdout
     expect shown.contains("[2Jb") and not shown.has('\u{1b}')
+  })
+}
+
+test "no command takes a damaged or denied casebook for an empty one" with scenarios {
+  with_history(() => {
+    saved = read_file("book/casebook.json") else panic("the history was saved")
+    is_denied = each(false, true)
+    kept = if is_denied { saved } else { saved.first_bytes(saved.size - 10) }
+    write_file("book/casebook.json", kept)
+    if is_denied {
+      main_host().edit_disk(disk => { disk.denied = ["book/casebook.json"] })
+    }
+
+    for command in [
+      "healthy relay 100",
+      "check relay 200",
+      "label 2 x --repair y",
+      "list",
+      "show 2",
+      "forget 1",
+    ] {
+      outcome = run_command(command)
+      expect outcome.exit_code == 2 and outcome.stdout == ""
+      expect outcome.stderr.contains(if is_denied { "access is denied" } else { "is damaged" })
+    }
+
+    main_host().edit_disk(disk => { disk.denied = [] })
+    expect read_file("book/casebook.json") == kept
   })
 }
 
