@@ -19,6 +19,13 @@ test "files are told from sockets and pipes" {
   expect files(start()) == [(:open_files, 3), (:channels, 6)]
 }
 
+test "a descriptor that's closed while the others are read is left out" {
+  processes = start()
+  Fs.read.answer_next(:ok(io.read("/proc/70/mountinfo")))
+  Fs.read.answer_next(:failed(:missing))
+  expect files(processes) == [(:open_files, 2), (:channels, 6)]
+}
+
 test "if a process lists no mounts, its files are unread, but its sockets are still counted" {
   processes = start_all([MadeUp { number: 70 }, MadeUp { number: 71, parent: 70, tcp: [Tcp {}] }])
   Fs.write_file("/proc/71/mountinfo", "")

@@ -60,6 +60,15 @@ test "one thread that keeps running spins, and threads that take turns don't" {
   expect taking_turns.get(:spinning_threads) == 0
 }
 
+test "a spinning thread may be asleep in one sample, but not in two" {
+  (asleep, spinning) = each((1, 1), (2, 0))
+  found = measured(second => {
+    sample_of(second, [stat(1, if second < asleep { :sleeping } else { :running })])
+  })
+
+  expect found.get(:spinning_threads) == spinning
+}
+
 test "helpers are counted by their state" {
   family = [stat(1), stat(2, :stopped), stat(3, :stopped), stat(4, :dead), stat(5, :stuck)]
   found = measured(second => sample_of(second, family))

@@ -28,3 +28,21 @@ test "a number is found by its label" {
   expect labeled_number("Name:\tkthreadd\n", "VmRSS:") fails Unreadable { .. }
   expect labeled_number("VmRSS:\t-1 kB\n", "VmRSS:") fails Unreadable { .. }
 }
+
+test "a process that's exiting has ended, before it's a zombie" {
+  exiting = after_name.replace("4194304", "4194308").replace(" 20 0 3 ", " 20 0 1 ")
+  expect parse_stat("1985 (cat) {exiting}").has_ended()
+}
+
+test state_of {
+  "R" => :running
+  "S" => :sleeping
+  "I" => :sleeping
+  "P" => :sleeping
+  "D" => :stuck
+  "T" => :stopped
+  "t" => :stopped
+  "Z" => :dead
+  "X" => :dead
+  "?" => none
+}

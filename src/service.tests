@@ -1,3 +1,4 @@
+import io
 import system { FakeDisk }
 import unix { FakeProcess }
 import ./fake_proc { MadeUp, proc_files }
@@ -41,6 +42,24 @@ test "a helper that ends while it's read is left out" {
   start([MadeUp { number: 71, parent: 70, state: "Z" }])
   Fs.write_file("/proc/71/status", "Name:\tfake\n")
   expect read_each(processes, memory) == [2000]
+}
+
+test "a helper that vanishes while it's read is left out, even if its number is reused" {
+  start([MadeUp { number: 70 }, MadeUp { number: 71, parent: 70 }])
+  processes = find(70).processes()
+  io.remove_tree("/proc/71")
+  expect read_each(processes, memory) == [2000]
+
+  start([MadeUp { number: 71, started: 900 }])
+  Fs.denied = ["/proc/71/status"]
+  expect read_each(processes, memory) == [2000]
+}
+
+test "a main process that vanishes while it's read spoils the total" {
+  start([MadeUp { number: 70 }, MadeUp { number: 71, parent: 70 }])
+  processes = find(70).processes()
+  io.remove_tree("/proc/70")
+  expect read_each(processes, memory) fails Unreadable { .. }
 }
 
 test "a helper that can't be read spoils the total" {
