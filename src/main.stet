@@ -118,6 +118,13 @@ fn check(folder: Path, name: Str, pid: Int, options: Check) -> u8 {
         != has_close_case(book, found.findings, history.gather(book, name).weights)
   }
 
+  // The investigation is given all of the service's healthy recordings, and the whole history.
+  claim before investigate(_, _, _, usual, solved) {
+    last storage.load returned book
+      and usual == book.healthy_recordings(name)
+      and identical(solved, history.gather(book, name))
+  }
+
   book = storage.load(folder)
   healthy = book.healthy_recordings(name)
   if healthy.is_empty() { fail NoHealthyRecording { service: name } }

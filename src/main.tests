@@ -93,6 +93,32 @@ test "a distant case makes the incident new, and its notes aren't offered" with 
   })
 }
 
+test "of several distant cases, the nearest is the one that's named" with scenarios {
+  with_history(() => {
+    start_service(
+      MadeUp { number: 500, memory: 90_000, waits_in: "futex_wait", held_locks: 1 },
+      "T",
+    )
+    expect run_command("check relay 500 --full").exit_code == 1
+    expect run_command("label 3 deadlock --repair 'Restart it.'").exit_code == 0
+    start_service(MadeUp { number: 300, descriptors: 40 }, "T")
+    expect run_command("check relay 300").stdout.contains("The nearest is #2 paused uploader")
+  })
+}
+
+test "a check is judged by all of the service's healthy recordings" with scenarios {
+  with_tool(() => {
+    start_service(MadeUp { number: 200, memory: 90_000 })
+    start_service(MadeUp { number: 300, memory: 900_000 })
+    for pid in each([100, 200], [200, 100]) {
+      expect run_command("healthy relay {pid}").exit_code == 0
+    }
+
+    expect run_command("check relay 300").stdout
+      .contains("much memory  902,000 KiB  (healthy: 4,000 to 92,000)")
+  })
+}
+
 test "what can't be read is neither a match nor a mismatch" with scenarios {
   with_history(() => {
     start_service(MadeUp { number: 300 }, "T")

@@ -29,6 +29,10 @@ test "a reading that one candidate never had doesn't separate them" {
 test "a lone match is confirmed by its own symptoms" {
   expect plan([showing([:busy, :heavy_writing])]) == Step { reading: :traffic, purpose: :confirm }
   expect plan([showing([:busy])]) is none
+
+  // What only distant incidents had isn't looked for.
+  expect plan([showing([:heavy_writing])], [showing([:awaiting_lock, :extra_locks])])
+    == Step { reading: :traffic, purpose: :confirm }
 }
 
 test "with no match, it goes on until every reading is taken" {
