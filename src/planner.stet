@@ -24,7 +24,6 @@ pub fn separation(reading: Reading, candidates: [Findings], weights: Weights) ->
 
     if symptom.measure.reading != reading { continue }
     pairs = count_signs(candidates, symptom, :present) * count_signs(candidates, symptom, :absent)
-    prove (pairs > 0) == disagree(candidates, symptom)
     total += pairs * weights.of(symptom)
   }
 

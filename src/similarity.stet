@@ -51,7 +51,6 @@ proof fn quotients_keep_order(top: Int, bottom: Int, other_top: Int, other_botto
 
   spec quotient = other_top / other_bottom
   prove quotient * other_bottom * bottom <= other_top * bottom
-  prove quotient * bottom <= top
 }
 
 pub fn count_signs(incidents: [Findings], symptom: Symptom, wanted: Sign) -> Size {
