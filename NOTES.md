@@ -6,6 +6,8 @@
 - **Do another service's incidents count?** They do here, since symptoms are relative to each
   service's own health. The report always names the service that a repair was made on.
 - **What is a service?** Here it's one process and all its descendants, which are its helpers.
+- **Is what /proc never shows an unread reading?** Not here, since the tool can't tell that anything
+  is missing. The things that aren't seen, listed below, count as absent.
 
 ## Rules that must always hold
 1. A reading that couldn't be taken, now or back then, counts as neither a match nor a mismatch.
@@ -46,7 +48,9 @@
 - "Running out of descriptors" needs a process's use of its limit to rise by over 50 points, so it
   never shows for a service that uses half of its limit when it's healthy.
 - A helper that starts and ends between two samples shows as "helpers end as they start", and not as
-  "helpers keep starting". It isn't seen if its parent ignores SIGCHLD. Both symptoms count one
-  restart of a helper between two of the 12 samples at most, so a `--for` over 30s can hide them, and
-  one that's shorter than the healthy recordings' can overstate them.
+  "helpers keep starting". It isn't seen if its parent ignores SIGCHLD, or has also lost a helper that
+  was seen.
+- The overview always takes 12 samples, and several restarts of a helper between two of them count as
+  one. So a `--for` over 30s can hide restarts, and one that's shorter than the healthy recordings'
+  can overstate them.
 - Growth has to be steady through the recording. For a slow leak, give a longer `--for`.

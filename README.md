@@ -54,31 +54,53 @@ src/symptoms.stet). It weighs from 100, if nearly every labeled incident has it,
 none does. Similarity is the weight of the symptoms that both incidents have, as a share of those
 that either has, counting only what was read in both. 50% is close enough.
 
-## What's proved
-- A symptom that's unread in either incident adds nothing to their score, for or against, whatever
-  the other one says about it. A symptom is unread exactly when its measure is missing now or from
-  every healthy recording.
-- A value that a healthy recording had is never a symptom.
-- A rarer symptom never weighs less than a commoner one. The ranking has every incident that it was
-  given, the most similar first.
-- A check finds no match exactly when none of the incidents that it was given is close enough, and
-  then it has no reading left untried.
-- Among close matches, no untaken reading scores higher for telling them apart than the one that's
-  picked, and picking doesn't stop while one could tell them apart. That the score is the weight of
-  their differences is only tested.
-- Adding, labeling or forgetting an entry changes no other entry, and labeling keeps the earlier
-  notes. This is about the casebook in memory.
+NOTES.md lists what can't be seen, such as a restarting helper during a very long `--for`.
 
-The compiler checks that the program can't start or signal another. At run time it's limited to
-reading /proc and editing the casebook's folder.
+## What's proved
+- **Unread readings.** A symptom that's unread in either incident adds nothing to their score, for or
+  against. A symptom is unread exactly when its measure is missing now or from every healthy
+  recording, and a further reading that fails records nothing. That a reading does fail when /proc
+  won't answer, and that the overview then leaves the measure out, is only tested.
+- **Symptoms.** A check judges each value against the range of all the service's healthy recordings,
+  and a value that one of them had is never a symptom. A symptom that's a shortage, such as "has
+  stopped writing", always shows on a fall from three or more to zero. The margins are only tested.
+- **What's compared.** A check compares with every labeled incident in the casebook that it loaded,
+  whatever its date or service, and with no other. Each is there once, with its own findings and
+  notes, in an order that no date affects.
+- **Ranking.** A rarer symptom never weighs less than a commoner one, by NOTES.md's meaning of rare.
+  That it weighs more is only tested. No close match is left out of the ranking, and none comes
+  before a more similar one.
+- **The verdict.** A check that saves its incident exits with "new" exactly when no labeled incident
+  is close enough, and then it has tried every reading.
+- **Notes.** The code that words the verdict puts no notes into words if it's given no close match,
+  and otherwise just the notes of the match that it has described last. The printed text is only
+  tested.
+- **The next reading.** A check takes no reading twice. While there are close matches, no untaken
+  reading scores higher for telling those apart than the one that's taken next, and it doesn't stop
+  while they differ in something that an untaken reading looks for. The score is above zero exactly
+  when they do. That it's the weight of their differences is only tested.
+- **The casebook.** Adding, labeling or forgetting an entry changes no other entry. None of the
+  casebook's methods but `forget` loses a note or changes an incident's findings, and that one is only
+  called for the number given to `seen forget`. This is about the casebook in memory.
+
+These are about calls that finish, and don't rule out a panic.
+
+The compiler checks that the program can't start or signal another, and that one function makes all
+of its writes to files. At run time it's limited to reading /proc and editing the casebook's folder.
 
 ## What's only tested
-- Reading /proc, turning samples into measures, and leaving a measure out when it can't be read.
-  The tests use made-up processes, and real ones with real leaks, spins, locks and stopped helpers.
-- That process numbers and dates change nothing. The comparison is never given them, and generated
-  tests renumber and redate a service and expect the same measures and the same report.
-- Gathering the labeled incidents, taking no reading twice, and the report, including that a new
-  incident is offered no repair notes.
-- That saved notes survive a kill, a power cut, a failing disk and two colleagues writing at once.
+- Reading /proc, and turning samples into measures. Made-up processes give every measure a known
+  value, and every symptom a fault that has to show it. Real processes have real leaks, spins, locks,
+  and stopped or crashing helpers. Network namespaces, chroots, kernels without wchan files and
+  denied files are only made up.
+- That what can't be read is unread. Each kind of file in /proc is denied and removed in turn, and
+  just the measures that need it have to be missing.
+- That process numbers and start times change no measure, for a service with threads, locks and
+  sockets, and numbers up to about 4 million. The comparison is never given them.
+- The report. Its matches, their order, their percentages and their notes are compared with a slow
+  model, on generated casebooks.
+- Which reading is taken to confirm a match, or when nothing is close yet.
+- That saved notes survive a kill, a power cut, a failing disk and two colleagues writing at once,
+  and that a damaged casebook is left as it is.
 - Size: with 10,000 incidents, and a service of 300 helpers and 15,000 descriptors,
-  `check --for 1s` took under 5 seconds.
+  `check --for 1s` took about 5 seconds. No test enforces that time.
