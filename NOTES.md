@@ -23,7 +23,8 @@
 - Every check saves an incident, but only labeled ones are compared with, or affect the weights.
 - A symptom's rarity is its share of the labeled incidents in which it was read, after adding one
   that has it and one that doesn't. So one that has seldom been read counts as fairly common.
-- An incident keeps its symptoms as they were judged then. Later healthy recordings don't alter them.
+- An incident keeps its symptoms as they were judged then. Later healthy recordings don't alter
+  them.
 - A check needs a healthy recording under exactly the same service name.
 - With a close match, readings that would separate the matches come first, then those in which a
   match had a symptom, and no others are taken. With none, every reading is tried before "new".
@@ -48,9 +49,9 @@
 - "Running out of descriptors" needs a process's use of its limit to rise by over 50 points, so it
   never shows for a service that uses half of its limit when it's healthy.
 - A helper that starts and ends between two samples shows as "helpers end as they start", and not as
-  "helpers keep starting". It isn't seen if its parent ignores SIGCHLD, or has also lost a helper that
-  was seen.
-- The overview always takes 12 samples, and several restarts of a helper between two of them count as
-  one. So a `--for` over 30s can hide restarts, and one that's shorter than the healthy recordings'
-  can overstate them.
+  "helpers keep starting". It isn't seen if its parent ignores SIGCHLD, or has also lost a helper
+  that was seen.
+- The overview always takes 12 samples, and several restarts of a helper between two of them count
+  as one. So a `--for` over 30s can hide restarts, and one that's shorter than the healthy
+  recordings' can overstate them.
 - Growth has to be steady through the recording. For a slow leak, give a longer `--for`.

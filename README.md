@@ -57,8 +57,8 @@ that either has, counting only what was read in both. 50% is close enough.
 NOTES.md lists what can't be seen, such as a restarting helper during a very long `--for`.
 
 ## What's proved
-- **Unread readings.** A symptom that's unread in either incident adds nothing to their score, for or
-  against. A symptom is unread exactly when its measure is missing now or from every healthy
+- **Unread readings.** A symptom that's unread in either incident adds nothing to their score, for
+  or against. A symptom is unread exactly when its measure is missing now or from every healthy
   recording, and a further reading that fails records nothing. That a reading does fail when /proc
   won't answer, and that the overview then leaves the measure out, is only tested.
 - **Symptoms.** A check judges each value against the range of all the service's healthy recordings,
@@ -72,16 +72,15 @@ NOTES.md lists what can't be seen, such as a restarting helper during a very lon
   before a more similar one.
 - **The verdict.** A check that saves its incident exits with "new" exactly when no labeled incident
   is close enough, and then it has tried every reading.
-- **Notes.** The code that words the verdict puts no notes into words if it's given no close match,
-  and otherwise just the notes of the match that it has described last. The printed text is only
-  tested.
+- **Notes.** A verdict with no close match formats no repair notes. Otherwise the notes that it
+  formats are always those of the match that it has just described. The printed text is only tested.
 - **The next reading.** A check takes no reading twice. While there are close matches, no untaken
   reading scores higher for telling those apart than the one that's taken next, and it doesn't stop
   while they differ in something that an untaken reading looks for. The score is above zero exactly
   when they do. That it's the weight of their differences is only tested.
 - **The casebook.** Adding, labeling or forgetting an entry changes no other entry. None of the
-  casebook's methods but `forget` loses a note or changes an incident's findings, and that one is only
-  called for the number given to `seen forget`. This is about the casebook in memory.
+  casebook's methods but `forget` loses a note or changes an incident's findings, and that one is
+  only called for the number given to `seen forget`. This is about the casebook in memory.
 
 These are about calls that finish, and don't rule out a panic.
 
@@ -90,9 +89,9 @@ of its writes to files. At run time it's limited to reading /proc and editing th
 
 ## What's only tested
 - Reading /proc, and turning samples into measures. Made-up processes give every measure a known
-  value, and every symptom a fault that has to show it. Real processes have real leaks, spins, locks,
-  and stopped or crashing helpers. Network namespaces, chroots, kernels without wchan files and
-  denied files are only made up.
+  value, and every symptom a fault that has to show it. Real processes have real leaks, spins,
+  locks, and stopped or crashing helpers. Network namespaces, chroots, kernels without wchan files
+  and denied files are only made up.
 - That what can't be read is unread. Each kind of file in /proc is denied and removed in turn, and
   just the measures that need it have to be missing.
 - That process numbers and start times change no measure, for a service with threads, locks and

@@ -40,7 +40,17 @@ pub fn investigate(
     )
   }
 
-  claim if succeeds and result.close.is_empty() { result.untaken.is_empty() }
+  claim if succeeds and result.close.is_empty() {
+    result.untaken.is_empty() and every other: Reading { take_reading(reading: other) called }
+  }
+
+  // It returns findings that were judged by all the healthy recordings, and their close matches.
+  claim if succeeds {
+    last symptoms.find(healthy: usual) returned judged
+      and usual == healthy
+      and identical(result.findings, judged)
+      and result.close == similarity.close_matches(result.findings, past.findings, past.weights)
+  }
 
   // It doesn't stop while a reading that's left could tell the close matches apart.
   claim if succeeds {
