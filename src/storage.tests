@@ -1,4 +1,6 @@
+import file_details
 import system { FakeDisk }
+import unix { Metadata }
 import ./casebook { Entry }
 
 with Fs, Disk, FileInfo, FileControl = FakeDisk.new()
@@ -19,4 +21,17 @@ test "a damaged casebook is left as it is" {
   expect load("book") fails Damaged { .. }
   expect change("book", _ => {}) fails Damaged { .. }
   expect io.read_text("book/casebook.json") == damaged
+}
+
+fn details_of(path: Path) -> Metadata {
+  file_details.metadata(path, follow: false) else panic("it has been made")
+}
+
+test "a casebook that root starts in the shift's folder can be written by the shift" {
+  io.make_folders("book")
+  file_details.chown("book", none, 50)
+  file_details.chmod("book", 0o770)
+  change("book", _ => {})
+  saved = details_of("book/casebook.json")
+  expect saved.group == 50 and saved.mode == 0o660
 }
