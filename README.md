@@ -7,7 +7,9 @@ incident is new. It never runs a repair.
 
 ## Try it
 Build it with `stet release -o out/seen`, and put out/ on your PATH. Run it as root or as the
-service's user, and set SEEN_BOOK to a folder that everyone on the shift can write.
+service's user, and set SEEN_BOOK to a folder that everyone on the shift can write, and that isn't
+sticky as /tmp is. A new casebook.json takes such a folder's permissions. If you share the folder
+later, share that file too.
 
     export SEEN_BOOK=$(mktemp -d)
     sleep 600 & pid=$!

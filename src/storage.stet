@@ -1,4 +1,5 @@
 // Keeps the casebook in one file, which is replaced whole or not at all.
+import file_details
 import io
 import json
 import ./casebook { Casebook }
@@ -23,15 +24,40 @@ pub fn load(folder: Path) -> Casebook {
   decode(saved)
 }
 
+const others_may_write = 0o022
+const sticky = 0o1000
+
+// A new file would be for its maker alone to write, so this gives the casebook the permissions of a
+// folder that others can write. In a sticky one, such as /tmp, they couldn't replace it anyway.
+fn share(folder: Path) {
+  opened = io.Folder.open_to_edit(folder)
+  file = opened.open_to_write("casebook.json", create: false)
+  rights = file_details.metadata_of(opened)
+  is_shared =
+    (rights.mode & others_may_write) != 0 or rights.user != file_details.metadata_of(file).user
+  if is_shared and (rights.mode & sticky) == 0 {
+    _ = file_details.copy_permissions(opened, file, mask: 0o666)
+    file.sync()
+  }
+}
+
 // Runs that change the casebook at the same time take turns, and each sees the other's change.
 pub fn change<R: Owned, E>(folder: Path, apply: readonly fn(edit Casebook) -> R fails E) -> R {
-  var outcome: R? = none
+  var outcome: R? = none, is_new = false
   io.make_folders(folder)
   io.update("{folder}/casebook.json", saved => {
+    is_new = saved is none
     var book = decode(saved)
     outcome = apply(edit book)
     json.encode(book).into_bytes()
   })
+
+  // The change has been saved, so this can't fail it. Some disks have no permissions to set.
+  if is_new {
+    share(folder) catch e {
+      Log.line("seen: colleagues may not be able to write the casebook: {e}")
+    }
+  }
 
   outcome else panic("an update that succeeds has called its function")
 }
