@@ -400,3 +400,17 @@ test "notes that are written during a check aren't lost when it saves" with scen
     expect run_command("show 3").exit_code == 0
   })
 }
+
+test "a tab in the notes is shown as a tab" with scenarios {
+  with_history(() => {
+    expect run_command("label 2 x --repair 'Add to /etc/hosts:\n10.0.0.7\trelay'").exit_code == 0
+    expect run_command(each("check relay 200", "show 2")).stdout.contains("    10.0.0.7\trelay\n")
+  })
+}
+
+test "notes that are given in two parts are both kept" with scenarios {
+  with_history(() => {
+    expect run_command("label 2 x --repair 'Drain it first.' --repair 'Restart it.'").exit_code == 0
+    expect run_command("show 2").stdout.ends_with("    Drain it first.\n    Restart it.\n")
+  })
+}
