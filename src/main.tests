@@ -3,6 +3,7 @@ import server/scenarios {
   CommandResult, check_all_or_nothing, check_concurrent, main_host, move_clock, read_file,
   run_command, start_command, wait, write_file,
 }
+import shlex
 import ./fake_proc { MadeUp, proc_files }
 
 fn start(processes: [MadeUp]) {
@@ -412,5 +413,36 @@ test "notes that are given in two parts are both kept" with scenarios {
   with_history(() => {
     expect run_command("label 2 x --repair 'Drain it first.' --repair 'Restart it.'").exit_code == 0
     expect run_command("show 2").stdout.ends_with("    Drain it first.\n    Restart it.\n")
+  })
+}
+
+// What people type or paste, including what a shell, JSON or the command line treats specially.
+const pieces: List<Text> = [
+  "x",
+  " ",
+  "\t",
+  "\n",
+  "'",
+  "\"",
+  "\\",
+  "\{",
+  "--top",
+  "$1",
+  "é",
+  "海",
+  "👩‍🔧",
+]
+
+test "all that's written in the notes is shown as it was written" (
+  first: List<u8>,
+  more: List<List<u8>>,
+) with scenarios {
+  parts =
+    ([first] + more).map(picks => "<{picks.map(pick => pieces[Int(pick) % pieces.size]).join("")}>")
+  with_history(() => {
+    options = parts.map(part => shlex.join(["--repair", part])).join(" ")
+    expect run_command("label 2 x {options}").exit_code == 0
+    expect run_command("show 2").stdout
+      .ends_with(":\n    {parts.join("\n").replace("\n", "\n    ")}\n")
   })
 }
