@@ -33,6 +33,8 @@
 - An incident with no symptoms is new. A new incident's nearest case is shown without its notes.
 - Labeling again renames the fault and adds the notes. Only `forget` removes notes. Numbers aren't
   reused.
+- Each `--repair` of one `label` is a line of its notes. Control characters other than tabs and line
+  breaks are shown as U+FFFD.
 - A damaged casebook is refused and left as it is. Dates are in UTC.
 - If the main process ends during the overview, that's an error and nothing is saved. If it ends
   later, the remaining readings are unread.

@@ -47,7 +47,7 @@ data Check {
 }
 
 data Label {
-  repair: Words,  // what was done, for whoever meets this fault next
+  repair: Lines,  // what was done, for whoever meets this fault next
 }
 
 data Show {
@@ -56,6 +56,7 @@ data Show {
 
 type Top = Int where it >= 1
 type Words = Text where not unicode.trim(it).is_empty(), "can't be blank"
+type Lines = List<Words> where it.size > 0
 
 // Linux counts CPU time in hundredths of a second, so a shorter look would be mostly rounding.
 type Length = Duration where it >= 1s, "has to be at least 1s"
@@ -177,7 +178,7 @@ fn run(options: Options) -> u8 {
   match options.command {
     :healthy(name, pid, watch) => record_healthy(folder, name, pid, watch.length)
     :check(name, pid, how) => return check(folder, name, pid, how)
-    :label(number, fault, how) => label(folder, number, fault, how.repair)
+    :label(number, fault, how) => label(folder, number, fault, how.repair.join("\n"))
     :list => print(report.listing(storage.load(folder)))
     :show(number, how) => show(storage.load(folder), number, how.top)
     :forget(number) => forget(folder, number)

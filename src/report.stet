@@ -37,7 +37,10 @@ pub fn listing(book: Casebook) -> Text {
   unicode.format_table(rows, [:right])
 }
 
-fn indented(text: Str, by: Str) -> Text { text.lines().map(line => "{by}{safe(line)}\n").join("") }
+// Tabs are harmless, and notes may quote a file that needs them.
+fn indented(text: Str, by: Str) -> Text {
+  text.lines().map(line => by + line.split('\t').map(part => safe(part)).join("\t") + "\n").join("")
+}
 
 fn measure_name(measure: Measure) -> Text { measure.name.replace("_", " ") }
 
