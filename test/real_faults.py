@@ -2,6 +2,7 @@
 """Gives real processes real faults, labels them, and expects to recognize each in a new process."""
 import os
 import re
+import signal
 from concurrent.futures import ThreadPoolExecutor
 
 from harness import expect_in, seen, service
@@ -36,6 +37,11 @@ with service("none") as pid:
 # This one looks like a zombie, but can be read like any other.
 with service("first-thread-ends") as pid:
     saved = seen("healthy", "headless", pid, "--for", "1s")
+    os.kill(pid, signal.SIGSTOP)
+    try:
+        expect_in("stopped main process", seen("check", "headless", pid, "--for", "1s", exit_code=1))
+    finally:
+        os.kill(pid, signal.SIGCONT)
 assert saved == "Saved as #2, a healthy recording of headless.\n", saved
 assert re.search(r"\n  descriptors +10\n", seen("show", 2))
 
