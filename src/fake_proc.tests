@@ -21,6 +21,7 @@ pub data MadeUp {
   kernel_ticks: Int = 0,
   child_faults: Int = 0,
   more_threads: List<Thread> = [],
+  has_lost_first_thread: Bool = false,
   descriptors: Int = 3,     // these are files
   sockets: List<Int> = [],  // the inodes of sockets that no table lists
   tcp: List<Tcp> = [],
@@ -74,7 +75,32 @@ fn MadeUp.files(self, tcp_table: Str) -> List<(Text, Text)> {
     files.push(("fdinfo/{number}", "pos:\t0\nflags:\t02\nmnt_id:\t{mount}\nino:\t{inode}\n"))
   }
 
-  files.map(((name, contents)) => ("/proc/{@number}/{name}", contents))
+  if @has_lost_first_thread { return @without_first_thread(files) }
+  in_folder(@number, files)
+}
+
+fn in_folder(number: Int, files: [(Text, Text)]) -> List<(Text, Text)> {
+  files.map(((name, contents)) => ("/proc/{number}/{name}", contents))
+}
+
+// The process's own folder then shows little but its threads, and theirs show all the rest. Linux
+// doesn't list a thread's folder. A fake disk has to, so here it's nobody's child.
+fn MadeUp.without_first_thread(self, files: [(Text, Text)]) -> List<(Text, Text)> {
+  var all = in_folder(@number, files.filter(((name, _)) => name == "stat" or name.starts_with("task/")))
+  for thread in @more_threads {
+    own_stat = ("stat", MadeUp { ..self, parent: 0 }.stat(thread.number, thread.state))
+    all.append(in_folder(thread.number, files.filter(((name, _)) => name != "stat") + [own_stat]))
+  }
+
+  all
+}
+
+// Another thread takes over the work of the first, which ends. It's the first of the others that's
+// listed, provided that their numbers have three digits.
+pub fn MadeUp.losing_first_thread(self) -> MadeUp {
+  if @state == "Z" { return self }
+  heir = Thread { number: 1_000_000 + @number, state: @state, waits_in: @waits_in }
+  MadeUp { ..self, state: "Z", has_lost_first_thread: true, more_threads: [heir] + @more_threads }
 }
 
 fn MadeUp.lock_lines(self) -> Text {

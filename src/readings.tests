@@ -152,6 +152,11 @@ test "every measure has the value that /proc shows" {
   expect record(hectic_service) == Recording { measurements: hectic_measurements() }
 }
 
+test "no measure changes when each process's first thread hands its work to another" {
+  expect record(second => hectic_service(second).map(process => process.losing_first_thread()))
+    == Recording { measurements: hectic_measurements() }
+}
+
 test "a further reading ignores what only one of its three snapshots shows" {
   // Its snapshots come at the seconds 11, 12 and 13.
   odd_second = each(11, 12, 13)
