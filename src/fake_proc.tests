@@ -86,7 +86,8 @@ fn in_folder(number: Int, files: [(Text, Text)]) -> List<(Text, Text)> {
 // The process's own folder then shows little but its threads, and theirs show all the rest. Linux
 // doesn't list a thread's folder. A fake disk has to, so here it's nobody's child.
 fn MadeUp.without_first_thread(self, files: [(Text, Text)]) -> List<(Text, Text)> {
-  var all = in_folder(@number, files.filter(((name, _)) => name == "stat" or name.starts_with("task/")))
+  var all =
+    in_folder(@number, files.filter(((name, _)) => name == "stat" or name.starts_with("task/")))
   for thread in @more_threads {
     own_stat = ("stat", MadeUp { ..self, parent: 0 }.stat(thread.number, thread.state))
     all.append(in_folder(thread.number, files.filter(((name, _)) => name != "stat") + [own_stat]))

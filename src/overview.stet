@@ -1,7 +1,7 @@
 // The first reading: a few seconds of samples of a service's processes and threads.
 import ./procfs { Identity, Stat, Unreadable, ticks_per_second }
 import ./recording { Recording, per_minute }
-import ./service { Service, living_threads, read_each }
+import ./service { Service, living_threads, read_each, read_stat }
 
 // A multiple of three, since trends are found by comparing thirds.
 const sample_count = 12
@@ -13,6 +13,7 @@ data Descriptors { open: Int, percent_used: Int }
 data Sample {
   time: Duration,
   processes: List<Stat>,
+  are_stopped: List<Bool>?,  // for each living process, the main one first
   threads: List<Stat>?,
   descriptors: Descriptors?,
   memory: Int?,
@@ -41,12 +42,18 @@ fn read_memory(processes: [Stat]) -> Int {
     .sum()
 }
 
+// A process's own state is that of its first thread, which may have ended.
+fn read_stopped(processes: [Stat]) -> List<Bool> {
+  read_each(processes, folder => read_stat(folder)?.state == :stopped)
+}
+
 fn take_sample(service: Service, time: Duration, edit into: Recording) -> Sample {
   processes = service.processes()
+  are_stopped = into.attempt(() => read_stopped(processes))
   threads = into.attempt(() => read_each(processes, living_threads).flat_map(all => all))
   descriptors = into.attempt(() => read_descriptors(processes))
   memory = into.attempt(() => read_memory(processes))
-  Sample { time, processes, threads, descriptors, memory }
+  Sample { time, processes, are_stopped, threads, descriptors, memory }
 }
 
 // Returns the value in every sample, or none if any sample lacks it.
@@ -147,13 +154,13 @@ fn summarize(samples: [Sample], edit into: Recording) {
   into.put(:cpu, cpu_percent(samples, process => process.user_ticks + process.kernel_ticks))
   into.put(:kernel_cpu, cpu_percent(samples, process => process.kernel_ticks))
   into.put(:main_stopped, level(samples, sample => {
-    if sample.processes[0].state == :stopped { 1 } else { 0 }
+    if (try sample.are_stopped)[0] { 1 } else { 0 }
   }))
 
   into.put(:helpers, level(samples, sample => sample.helpers().count(one => not one.has_ended())))
   into.put(:dead_helpers, level(samples, sample => sample.helpers().count(one => one.has_ended())))
   into.put(:stopped_helpers, level(samples, sample => {
-    sample.helpers().count(helper => helper.state == :stopped)
+    (try sample.are_stopped)[1..].count(is_stopped => is_stopped)
   }))
 
   into.put(:helper_starts, helper_starts(samples))

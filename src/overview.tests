@@ -15,7 +15,15 @@ fn stat(number: Int, state: State = :sleeping, ticks: Size = 0) -> Stat {
 
 fn sample_of(second: Int, processes: List<Stat>, open: Int? = 3) -> Sample {
   descriptors = open.map(count => Descriptors { open: count, percent_used: 1 })
-  Sample { time: 1s * second, processes, threads: processes, descriptors, memory: 2000 }
+  are_stopped = processes.filter(one => not one.has_ended()).map(one => one.state == :stopped)
+  Sample {
+    time: 1s * second,
+    processes,
+    are_stopped,
+    threads: processes,
+    descriptors,
+    memory: 2000,
+  }
 }
 
 // Takes one sample a second.
