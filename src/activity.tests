@@ -74,3 +74,21 @@ test "traffic is the rise in the totals, and is unread if they fall" {
     == [(:bytes_read, 0), (:bytes_written, 3000), (:io_calls, 0)]
   expect traffic_if_written_becomes(10) fails Unreadable { .. }
 }
+
+test "a dead helper's old reading isn't traffic when it's collected" {
+  running = start([
+    MadeUp { number: 70 },
+    MadeUp { number: 71, parent: 70, state: "Z", bytes_read: 500_000_000 },
+  ])
+
+  (rates, _) = tasks.all(
+    () => traffic(running, 60s),
+    () => {
+      pause(1s)
+      io.remove_tree("/proc/71")
+      _ = start([MadeUp { number: 70, bytes_read: 500_000_000 }])
+    },
+  )
+
+  expect rates == [(:bytes_read, 0), (:bytes_written, 0), (:io_calls, 0)]
+}
