@@ -92,3 +92,37 @@ test "a dead helper's old reading isn't traffic when it's collected" {
 
   expect rates == [(:bytes_read, 0), (:bytes_written, 0), (:io_calls, 0)]
 }
+
+// Only root may read a zombie's totals. A state of none means that the helper isn't there.
+fn traffic_without_root(before: Str?, after: Str?) -> Snapshot {
+  running = show_helper(before, written: 0)
+  (rates, _) = tasks.all(
+    () => traffic(running, 60s),
+    () => {
+      pause(1s)
+      _ = show_helper(after, written: 3000)
+    },
+  )
+
+  rates
+}
+
+fn show_helper(state: Str?, written: Int) -> Service {
+  Fs.denied = []
+  io.remove_tree("/proc/71")
+  var processes: List<MadeUp> = [MadeUp { number: 70, written }]
+  if state is some(letter) {
+    processes.push(MadeUp { number: 71, parent: 70, state: letter })
+  }
+
+  running = start(processes)
+  if state == "Z" { Fs.denied = ["/proc/71/io"] }
+  running
+}
+
+test "a zombie whose totals are denied leaves the traffic unread, unless it's there throughout" {
+  expect traffic_without_root("Z", "Z").has((:bytes_written, 3000))
+  expect traffic_without_root("Z", none) fails Unreadable { .. }
+  expect traffic_without_root("S", "Z") fails Unreadable { .. }
+  expect traffic_without_root(none, "Z") fails Unreadable { .. }
+}

@@ -6,6 +6,7 @@ import tasks
 import unix { FakeProcess }
 import ./fake_proc { MadeUp, Renumbering, Tcp, Thread, proc_files }
 import ./sample_faults { service_with, symptoms_of }
+import ./sample_lives { Life, service_of, work_between }
 import ./symptoms { Amount, Measure, Measurements, Symptom }
 
 with Fs, Disk, FileInfo, FileControl = FakeDisk.new(), Process = FakeProcess.new()
@@ -276,4 +277,14 @@ test "no measure depends on how many digits the numbers have, or on their order"
     stride: 4_194_300,
     started: 1 << 31,
   })
+}
+
+// The rate of an amount that took one reading's 11 seconds, to the nearest whole number.
+fn a_minute(amount: Int) -> Amount { Amount((120 * amount + 11) / 22) }
+
+test "traffic is what was done during the reading, however helpers come and go" (lives: [Life; 3]) {
+  found = record(second => service_of(lives, second)).measurements
+  work = work_between(lives, 22, 33)  // The traffic is the last reading.
+  expect found.get(:bytes_read) == a_minute(work)
+    and found.get(:bytes_written) == a_minute(2 * work)
 }
