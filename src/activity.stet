@@ -1,6 +1,6 @@
 // The further readings that say what a service is doing: what it waits for, what it has mapped,
 // and how much it reads and writes.
-import ./procfs { Stat, Unreadable, labeled_number }
+import ./procfs { Identity, Stat, Unreadable, labeled_number }
 import ./recording { Snapshot, pause, per_minute }
 import ./service { Service, living_threads, read_each, read_stat }
 
@@ -49,15 +49,29 @@ pub fn mappings(processes: [Stat]) -> Snapshot {
   [(:mappings, counts.sum(count => count.0)), (:deleted_code, counts.sum(count => count.1))]
 }
 
+// `left_out` has the dead helpers whose totals couldn't be read, since only root may.
+data Totals { sums: Snapshot, left_out: Set<Identity> }
+
 // When a process collects a dead child, Linux adds the child's totals to its own. So the sum over a
-// service goes on rising as helpers come and go.
-fn io_totals(processes: [Stat]) -> Snapshot {
-  texts = read_each(processes, folder => procfs.read("{folder}/io"))
-  [
+// service goes on rising as helpers come and go, provided that it includes the dead ones.
+fn io_totals(processes: [Stat]) -> Totals {
+  var texts = read_each(processes, folder => procfs.read("{folder}/io")), left_out = Set<Identity>()
+  for dead in processes.filter(process => process.has_ended()) {
+    text = procfs.read_if_present("/proc/{dead.id.number}/io") catch _ {
+      left_out.add(dead.id)
+      continue
+    }
+
+    if text is some(totals) { texts.push(totals) }
+  }
+
+  sums: Snapshot = [
     (:bytes_read, texts.sum(text => labeled_number(text, "rchar:"))),
     (:bytes_written, texts.sum(text => labeled_number(text, "wchar:"))),
     (:io_calls, texts.sum(text => labeled_number(text, "syscr:") + labeled_number(text, "syscw:"))),
   ]
+
+  Totals { sums, left_out }
 }
 
 pub fn traffic(service: Service, length: Duration) -> Snapshot {
@@ -66,14 +80,17 @@ pub fn traffic(service: Service, length: Duration) -> Snapshot {
   pause(length)
   after = io_totals(service.processes())
   elapsed = Clock.monotonic() - began
+  if before.left_out != after.left_out {
+    fail Unreadable { reason: "a helper ended, and only root may read its I/O totals" }
+  }
 
   var rates = Snapshot()
-  for at, (measure, total) in after {
-    if total < before[at].1 {
+  for at, (measure, total) in after.sums {
+    if total < before.sums[at].1 {
       fail Unreadable { reason: "a helper left, and took its I/O totals" }
     }
 
-    if per_minute(total - before[at].1, elapsed) is some(rate) { rates.push((measure, rate)) }
+    if per_minute(total - before.sums[at].1, elapsed) is some(rate) { rates.push((measure, rate)) }
   }
 
   rates
