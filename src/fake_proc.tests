@@ -19,6 +19,8 @@ pub data MadeUp {
   state: Text = "S",
   ticks: Int = 0,
   kernel_ticks: Int = 0,
+  child_ticks: Int = 0,
+  child_kernel_ticks: Int = 0,
   child_faults: Int = 0,
   more_threads: List<Thread> = [],
   has_lost_first_thread: Bool = false,
@@ -40,7 +42,7 @@ pub data MadeUp {
 }
 
 fn MadeUp.stat(self, number: Int, state: Str) -> Text {
-  usage = "0 {@child_faults} 0 0 {@ticks} {@kernel_ticks} 0 0"
+  usage = "0 {@child_faults} 0 0 {@ticks} {@kernel_ticks} {@child_ticks} {@child_kernel_ticks}"
   threads = 1 + @more_threads.size
   "{number} (fake) {state} {@parent} 1 1 0 -1 4194304 {usage} 20 0 {threads} 0 {@started} 0\n"
 }

@@ -288,3 +288,12 @@ test "traffic is what was done during the reading, however helpers come and go" 
   expect found.get(:bytes_read) == a_minute(work)
     and found.get(:bytes_written) == a_minute(2 * work)
 }
+
+test "a service that keeps a core busy with short jobs isn't idle" {
+  found = record(second => [
+    MadeUp { number: 100, child_ticks: 100 * second },
+    MadeUp { number: 101 + second, parent: 100 },
+  ])
+
+  expect found.measurements.get(:cpu) == 100
+}
