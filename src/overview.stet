@@ -85,16 +85,19 @@ fn growth(samples: [Sample], value: fn(Sample) -> Int?) -> Int? {
 
 fn duration(samples: [Sample]) -> Duration { samples[samples.size - 1].time - samples[0].time }
 
-// Each process counts from the first sample that has it to the last.
-fn cpu_percent(samples: [Sample], ticks: fn(Stat) -> Int) -> Int? {
-  var latest = Map<Identity, Int>(), used = 0
-  for sample in samples {
-    for process in sample.processes {
-      if latest.get(process.id) is some(before) { used += ticks(process) - before }
-      latest[process.id] = ticks(process)
-    }
-  }
+// A process's own time is counted up to the last sample that has it. The rest of a helper's time is
+// only known once it's collected, when Linux adds all of it to its parent's total for its children.
+fn cpu_percent(samples: [Sample], own: fn(Stat) -> Int, children: fn(Stat) -> Int) -> Int? {
+  first = samples[0].processes
+  latest = Map.of(samples.flat_map(sample => sample.processes), one => (one.id, one)).values()
+  remaining = Set.of(samples[samples.size - 1].processes.map(one => one.id))
+  departed = latest.filter(one => not remaining.has(one.id))
 
+  // What was seen of the departed is counted already. It's more than was collected if some of them
+  // detached, or their parent ignores SIGCHLD.
+  collected = latest.sum(children) - first.sum(children)
+  unseen = max(collected - departed.sum(own) - departed.sum(children), 0)
+  used = latest.sum(own) - first.sum(own) + unseen
   (try per_minute(used, duration(samples))) * 100 / (60 * ticks_per_second)
 }
 
@@ -151,8 +154,9 @@ fn summarize(samples: [Sample], edit into: Recording) {
     sample.threads?.count(thread => thread.state == :stuck)
   }))
 
-  into.put(:cpu, cpu_percent(samples, process => process.user_ticks + process.kernel_ticks))
-  into.put(:kernel_cpu, cpu_percent(samples, process => process.kernel_ticks))
+  into.put(:cpu, cpu_percent(samples, one => one.ticks(), one => one.child_ticks()))
+  kernel_cpu = cpu_percent(samples, one => one.kernel_ticks, one => one.child_kernel_ticks)
+  into.put(:kernel_cpu, kernel_cpu)
   into.put(:main_stopped, level(samples, sample => {
     if (try sample.are_stopped)[0] { 1 } else { 0 }
   }))

@@ -85,9 +85,9 @@ test "helpers are counted by their state" {
   expect found.get(:main_stopped) == 0 and found.get(:helper_starts) == 0
 }
 
-test "a helper that's replaced each second keeps starting, and brings no CPU time with it" {
-  found = measured(second => sample_of(second, [stat(1), stat(100 + second, ticks: 5000)]))
-  expect found.get(:helper_starts) == 60 and found.get(:helpers) == 1 and found.get(:cpu) == 0
+test "a helper that's replaced each second keeps starting, and each one's CPU time counts" {
+  found = measured(second => sample_of(second, [stat(1), stat(100 + second, ticks: 50)]))
+  expect found.get(:helper_starts) == 60 and found.get(:helpers) == 1 and found.get(:cpu) == 50
 }
 
 test "a helper that's never seen is noticed by its parent's count, and one that's seen isn't" {

@@ -53,8 +53,15 @@ pub data Stat {
   user_ticks: Size,
   kernel_ticks: Size,
   threads: Size,
-  child_faults: Size = 0,  // the minor page faults of all the children that it has collected
+
+  // These are the totals of all the children that it has collected.
+  child_faults: Size = 0,
+  child_user_ticks: Size = 0,
+  child_kernel_ticks: Size = 0,
 }
+
+pub fn Stat.ticks(self) -> Int { @user_ticks + @kernel_ticks }
+pub fn Stat.child_ticks(self) -> Int { @child_user_ticks + @child_kernel_ticks }
 
 // A process whose first thread has ended looks dead, but lives as long as it has other threads.
 pub fn Stat.has_ended(self) -> Bool { (@state == :dead or @is_exiting) and @threads <= 1 }
@@ -84,6 +91,8 @@ fn try_parse_stat(text: Str) -> Stat? {
     kernel_ticks: try to_size(fields[12]),
     threads: try to_size(fields[17]),
     child_faults: try to_size(fields[8]),
+    child_user_ticks: try to_size(fields[13]),
+    child_kernel_ticks: try to_size(fields[14]),
   }
 }
 
