@@ -108,3 +108,10 @@ test "a table in an unknown form is unread, and not empty" {
   Fs.write_file("/proc/70/net/tcp", "headings\n" + each("0: 501\n", socket_line(501, "??")))
   expect sockets(processes) fails Unreadable { reason: "/proc gave a socket in an unknown form" }
 }
+
+test "a lock isn't the service's just because its taker had the same number" {
+  // Process 70 took the lock, handed it to a stranger and ended. The service then got its number.
+  processes = start()
+  Fs.write_file("/proc/locks", "1: FLOCK  ADVISORY  WRITE 70 08:01:5 0 EOF\n")
+  expect locks(processes) == [(:held_locks, 0), (:awaited_locks, 0)]
+}

@@ -57,6 +57,16 @@ def wait_for_lock():
     in_background(lambda: fcntl.flock(waiter, fcntl.LOCK_EX))
 
 
+def inherit_lock():
+    """As after `exec 9>file; flock 9` in a script, the process that took the lock has ended."""
+    kept.append(tempfile.TemporaryFile())
+    pid = os.fork()
+    if pid == 0:
+        fcntl.flock(kept[-1], fcntl.LOCK_EX)
+        os._exit(0)
+    os.waitpid(pid, 0)
+
+
 def deadlock():
     lock = threading.Lock()
     lock.acquire()
@@ -111,6 +121,7 @@ faults = {
     "crash-loop": crash_loop,
     "spin": lambda: in_background(spin),
     "lock-wait": wait_for_lock,
+    "inherited-lock": inherit_lock,
     "deadlock": deadlock,
     "full-pipe": lambda: in_background(lambda: os.write(os.pipe()[1], bytes(1 << 21))),
     "first-thread-ends": end_first_thread,

@@ -51,6 +51,8 @@ with service("crash-loop") as pid:
 expect_in("helpers end as they start", report)
 expect_in("missing helpers", report)
 
+expect_in("holding extra file locks", check("inherited-lock", 1))
+
 with ThreadPoolExecutor(len(SYMPTOMS)) as pool:
     first = list(pool.map(lambda fault: check(fault, 1), SYMPTOMS))
     list(pool.map(label, SYMPTOMS, first))
