@@ -98,6 +98,7 @@ test "locks that are held are told from those that are awaited" {
     3: OFDLCK ADVISORY  READ -1 08:01:7 0 EOF
     """
   Fs.write_file("/proc/locks", listed)
+  Fs.write_file("/proc/70/fdinfo/0", "mnt_id:\t28\nlock:\t{listed.lines()[0]}\n")
   expect locks(processes) == [(:held_locks, 1), (:awaited_locks, 2)]
 }
 
@@ -114,4 +115,35 @@ test "a lock isn't the service's just because its taker had the same number" {
   processes = start()
   Fs.write_file("/proc/locks", "1: FLOCK  ADVISORY  WRITE 70 08:01:5 0 EOF\n")
   expect locks(processes) == [(:held_locks, 0), (:awaited_locks, 0)]
+}
+
+type LockKind = flock | ofdlck
+
+// Processes 70 and 71 are the service, and 72 isn't. Whoever took the lock may have been any of
+// them, or none. `open_in` says which of them hold it now, by two descriptors each.
+data Lock { kind: LockKind, taker: u8, open_in: [Bool; 3] }
+
+test "a lock counts once if the service holds it, whoever took it" (drawn: List<Lock>) {
+  all = start_all([MadeUp { number: 70 }, MadeUp { number: 71, parent: 70 }, MadeUp { number: 72 }])
+  var listed = "", held: List<Text> = List.filled(3, "mnt_id:\t28\n")
+  for at, lock in drawn {
+    taker = if lock.kind == :ofdlck { -1 } else { 70 + Int(lock.taker % 4) }
+    described = "{lock.kind.name.upper_ascii()} ADVISORY  WRITE {taker} 08:01:{at} 0 EOF\n"
+    listed.add("{at + 1}: {described}")
+    for holder, is_open in lock.open_in {
+      if is_open {
+        held[holder].add("lock:\t{held[holder].lines().size}: {described}")
+      }
+    }
+  }
+
+  Fs.write_file("/proc/locks", listed)
+  for holder, info in held {
+    for descriptor in 0..2 {
+      Fs.write_file("/proc/{70 + holder}/fdinfo/{descriptor}", info)
+    }
+  }
+
+  expected = drawn.count(lock => lock.open_in[0] or lock.open_in[1])
+  expect locks(all[..2]) == [(:held_locks, expected), (:awaited_locks, 0)]
 }

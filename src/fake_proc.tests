@@ -74,7 +74,8 @@ fn MadeUp.files(self, tcp_table: Str) -> List<(Text, Text)> {
   for number, (mount, inode) in List.filled(@descriptors, (28, 1))
       + sockets.map(inode => (9, inode)) {
     files.push(("fd/{number}", ""))
-    files.push(("fdinfo/{number}", "pos:\t0\nflags:\t02\nmnt_id:\t{mount}\nino:\t{inode}\n"))
+    locks = if number == 0 { @lock_lines("lock:\t1:", @held_locks) } else { "" }
+    files.push(("fdinfo/{number}", "pos:\t0\nflags:\t02\nmnt_id:\t{mount}\nino:\t{inode}\n{locks}"))
   }
 
   if @has_lost_first_thread { return @without_first_thread(files) }
@@ -106,9 +107,14 @@ pub fn MadeUp.losing_first_thread(self) -> MadeUp {
   MadeUp { ..self, state: "Z", has_lost_first_thread: true, more_threads: [heir] + @more_threads }
 }
 
-fn MadeUp.lock_lines(self) -> Text {
-  lock = "FLOCK  ADVISORY  WRITE {@number} 08:01:5 0 EOF\n"
-  "1: {lock}".repeat(@held_locks) + "1: -> {lock}".repeat(@awaited_locks)
+fn MadeUp.lock_lines(self, prefix: Str, count: Int) -> Text {
+  List
+    .filled_by(count, at => "{prefix} POSIX  ADVISORY  WRITE {@number} 08:01:5 {at} {at}\n")
+    .join("")
+}
+
+fn MadeUp.listed_locks(self) -> Text {
+  @lock_lines("1:", @held_locks) + @lock_lines("1: ->", @awaited_locks)
 }
 
 pub fn socket_line(inode: Int, state: Str, queues: Str = "00000000:00000000") -> Text {
@@ -134,7 +140,7 @@ pub fn proc_files(processes: [MadeUp]) -> List<(Text, Text)> {
     process.files(neighbors.map(other => other.tcp_lines()).join(""))
   })
 
-  files.push(("/proc/locks", processes.map(process => process.lock_lines()).join("")))
+  files.push(("/proc/locks", processes.map(process => process.listed_locks()).join("")))
   files
 }
 
