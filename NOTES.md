@@ -43,8 +43,10 @@
 - These aren't seen: helpers that have detached from the main process or that /proc doesn't list
   (hidepid=2), the last CPU time and the I/O of a helper whose parent ignores SIGCHLD, sockets other
   than TCP and UDP ones, sockets from a network namespace that none of the service's processes is in
-  (as systemd can hand over), and open-file-description locks. They count as absent and not as
-  unread, in healthy recordings and incidents alike.
+  (as systemd can hand over), and waits for open-file-description locks. They count as absent and
+  not as unread, in healthy recordings and incidents alike.
+- A service holds a lock if one of its descriptors does, whoever took it. Shared locks that /proc
+  describes in the same words count as one.
 - Before Linux 5.14 the sockets are unread. On a kernel without wchan files the waits are unread.
 - A descriptor is a file if its process lists its mount, and otherwise counts as a pipe or a socket.
   If a process lists no mounts at all, as after a chroot, the open files are unread.

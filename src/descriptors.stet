@@ -7,15 +7,15 @@ fn read_mounts(process: Path) -> Set<Int> {
   Set.of(procfs.read("{process}/mountinfo").lines().filter_map(line => line.cut(' ').0.to_int()))
 }
 
-// Returns the fdinfo text of each descriptor, and whether it's a file. Pipes, sockets and event
-// descriptors are told from files by belonging to a mount that isn't listed.
-fn read_descriptors(process: Path, mounts: Set<Int>) -> List<(Text, Bool)> {
-  procfs.list_numbers("{process}/fdinfo").filter_map(number => {
-    info = try procfs.read_if_present("{process}/fdinfo/{number}")  // It may have been closed.
-    is_file = mounts.has(labeled_number(info, "mnt_id:"))
-    (info, is_file)
-  })
+// Returns the fdinfo text of each descriptor. One that's closed meanwhile is left out.
+fn read_descriptors(process: Path) -> List<Text> {
+  procfs.list_numbers("{process}/fdinfo")
+    .filter_map(number => procfs.read_if_present("{process}/fdinfo/{number}"))
 }
+
+// Pipes, sockets and event descriptors are told from files by belonging to a mount that isn't
+// listed.
+fn is_file(info: Str, mounts: Set<Int>) -> Bool { mounts.has(labeled_number(info, "mnt_id:")) }
 
 pub fn files(processes: [Stat]) -> Snapshot {
   each_process = read_each(processes, folder => {
@@ -25,11 +25,11 @@ pub fn files(processes: [Stat]) -> Snapshot {
       fail Unreadable { reason: "/proc lists no mounts for a process" }
     }
 
-    read_descriptors(folder, mounts).map(found => found.1)
+    read_descriptors(folder).map(info => is_file(info, mounts))
   })
 
-  is_file = each_process.flat_map(all => all)
-  [(:open_files, is_file.count(yes => yes)), (:channels, is_file.count(yes => not yes))]
+  are_files = each_process.flat_map(all => all)
+  [(:open_files, are_files.count(yes => yes)), (:channels, are_files.count(yes => not yes))]
 }
 
 const established = 0x01
@@ -81,9 +81,10 @@ pub fn sockets(processes: [Stat]) -> Snapshot {
       namespaces.add(namespace)
     }
 
-    read_descriptors(folder, read_mounts(folder))
-      .filter(((_, is_file)) => not is_file)
-      .map(((info, _)) => Int(labeled_number(info, "ino:")))
+    mounts = read_mounts(folder)
+    read_descriptors(folder)
+      .filter(info => not is_file(info, mounts))
+      .map(info => Int(labeled_number(info, "ino:")))
   })
 
   inodes = Set.of(each_process.flat_map(all => all))
@@ -100,16 +101,31 @@ pub fn sockets(processes: [Stat]) -> Snapshot {
   ]
 }
 
-// A line is like "1: FLOCK ADVISORY WRITE 456 08:01:5 0 EOF", and has "->" second if it's a wait.
-pub fn locks(processes: [Stat]) -> Snapshot {
-  numbers = Set.of(processes.map(process => process.id.number))
-  var held = 0, awaited = 0
-  for line in procfs.read("/proc/locks").lines() {
-    is_wait = line.contains("->")
-    owner = line.words().get(if is_wait { 5 } else { 4 })?.to_int() else fail garbled("a lock")
-    if not numbers.has(owner) { continue }
-    if is_wait { awaited += 1 } else { held += 1 }
+// A lock can outlive the process that took it, so the number in /proc/locks may be anybody's by
+// now. But each descriptor that holds it has a line like "lock: 1: FLOCK ADVISORY WRITE 456 08:01:5
+// 0 EOF".
+fn held_locks(processes: [Stat]) -> Int {
+  var held = Set<Text>()
+  for info in read_each(processes, read_descriptors).flat_map(all => all) {
+    for line in info.lines() {
+      numbered = line.strip_prefix("lock:") else continue
+      held.add(numbered.cut(':').1 else fail garbled("a lock"))
+    }
   }
 
-  [(:held_locks, held), (:awaited_locks, awaited)]
+  held.size
+}
+
+// A line is like "1: FLOCK ADVISORY WRITE 456 08:01:5 0 EOF", and has "->" second if it's a wait.
+fn awaited_locks(processes: [Stat]) -> Int {
+  numbers = Set.of(processes.map(process => process.id.number))
+  procfs.read("/proc/locks").lines().count(line => {
+    is_wait = line.contains("->")
+    taker = line.words().get(if is_wait { 5 } else { 4 })?.to_int() else fail garbled("a lock")
+    is_wait and numbers.has(taker)
+  })
+}
+
+pub fn locks(processes: [Stat]) -> Snapshot {
+  [(:held_locks, held_locks(processes)), (:awaited_locks, awaited_locks(processes))]
 }

@@ -195,7 +195,7 @@ fn sources() -> List<(Text, List<Measure>)> {
     all.push(("{folder}/task/", of_threads + measures_of([:waits])))
     all.push(("{folder}/maps", measures_of([:mappings])))
     all.push(("{folder}/mountinfo", measures_of([:files, :sockets])))
-    all.push(("{folder}/fdinfo/", measures_of([:files, :sockets])))
+    all.push(("{folder}/fdinfo/", measures_of([:locks, :files, :sockets])))
     all.push(("{folder}/net/tcp", measures_of([:sockets])))
     all.push(("{folder}/net/udp", measures_of([:sockets])))
     all.push(("{folder}/io", measures_of([:traffic])))
@@ -226,7 +226,7 @@ test "a file that may be missing is still unread if it's denied" {
   (path, unread) = each(
     ("/proc/100/net/tcp6", measures_of([:sockets])),
     ("/proc/100/net/udp6", measures_of([:sockets])),
-    ("/proc/101/fdinfo/4", measures_of([:files, :sockets])),
+    ("/proc/101/fdinfo/4", measures_of([:locks, :files, :sockets])),
   )
 
   Fs.denied = [path]

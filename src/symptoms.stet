@@ -1,6 +1,6 @@
 // Turns what was measured into symptoms, relative to a service's healthy recordings.
 
-// One way of looking at a service. The cheapest come first.
+// One way of looking at a service. Of two that would help equally, the earlier is taken.
 pub table Reading | title: Str {
   overview        | "overview"
   locks           | "file locks"
