@@ -76,3 +76,7 @@ test "each symptom starts to show exactly where it should" {
     expect sign_of(symptom, if first > usual { first - 1 } else { first + 1 }, [usual]) == :absent
   }
 }
+
+test "a service that's busy when healthy can still run out of descriptors" {
+  expect sign_of(:near_limit, 100, [69]) == :present
+}
