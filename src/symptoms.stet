@@ -135,6 +135,13 @@ pub proof fn total_loss_shows(symptom: Symptom, low: Amount, high: Amount) {
   claim departs(symptom.departure, 0, low, high)
 }
 
+// However many descriptors a service uses when it's healthy, using up the rest is a symptom.
+pub proof fn running_out_shows(low: Amount, high: Amount) {
+  require high < 100
+
+  claim departs(Symptom.near_limit.departure, 100, low, high)
+}
+
 fn judge(symptom: Symptom, now: Measurements, healthy: [Measurements]) -> Finding? {
   claim (result is not none)
     == (now.has(symptom.measure) and healthy.any(past => past.has(symptom.measure)))
