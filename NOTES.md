@@ -50,8 +50,9 @@
 - Before Linux 5.14 the sockets are unread. On a kernel without wchan files the waits are unread.
 - A descriptor is a file if its process lists its mount, and otherwise counts as a pipe or a socket.
   If a process lists no mounts at all, as after a chroot, the open files are unread.
-- "Running out of descriptors" needs a process's use of its limit to rise by over 50 points, so it
-  never shows for a service that uses half of its limit when it's healthy.
+- "Running out of descriptors" is about the process that's nearest to its limit, and shows once it
+  has used over half of the room that was left when healthy. So it can't show for a service that
+  normally has a process at its limit.
 - A helper that starts and ends between two samples shows as "helpers end as they start", and not as
   "helpers keep starting". It isn't seen if its parent ignores SIGCHLD, or has also lost a helper
   that was seen.

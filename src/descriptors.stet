@@ -102,8 +102,7 @@ pub fn sockets(processes: [Stat]) -> Snapshot {
 }
 
 // A lock can outlive the process that took it, so the number in /proc/locks may be anybody's by
-// now. But each descriptor that holds it has a line like "lock: 1: FLOCK ADVISORY WRITE 456 08:01:5
-// 0 EOF".
+// now. But each descriptor that holds it repeats its line, under another position in the list.
 fn held_locks(processes: [Stat]) -> Int {
   var held = Set<Text>()
   for info in read_each(processes, read_descriptors).flat_map(all => all) {

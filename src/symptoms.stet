@@ -58,12 +58,16 @@ pub type Measurements = Map<Measure, Amount>
 
 // How a value has to leave the healthy range to be a symptom. It has to pass the range's end by
 // more than the margin, and by more than that percentage of the end.
-pub type Departure = above(margin: u32, percent: u8) | below(margin: u32, percent: u8) | one_above
+pub type Departure =
+  | above(margin: u32, percent: u8)
+  | below(margin: u32, percent: u8)
+  | one_above
+  | toward_full  // a percentage that's over halfway from the range's top to 100
 
 pub table Symptom    | measure: Measure   | departure: Departure    | title: Str {
   rising_descriptors | :descriptor_growth | :above(20, 100)         | "rising descriptors"
   many_descriptors   | :descriptors       | :above(16, 50)          | "many descriptors"
-  near_limit         | :descriptor_use    | :above(50, 0)           | "running out of descriptors"
+  near_limit         | :descriptor_use    | :toward_full            | "running out of descriptors"
   rising_memory      | :memory_growth     | :above(8192, 100)       | "rising memory"
   much_memory        | :memory            | :above(32_768, 50)      | "much memory"
   rising_threads     | :thread_growth     | :above(20, 100)         | "rising threads"
@@ -125,6 +129,7 @@ fn departs(departure: Departure, value: Amount, low: Amount, high: Amount) -> Bo
     :above(margin, percent) => value - high > max(Int(margin), high * percent / 100)
     :below(margin, percent) => low - value > max(Int(margin), low * percent / 100)
     :one_above => value == high + 1
+    :toward_full => value > high and value - high > 100 - value
   }
 }
 

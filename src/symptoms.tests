@@ -41,7 +41,7 @@ table first_shown(symptom: Symptom) -> (Amount?, Amount, Amount) {
   :restarting_helpers or :brief_helpers        => (21, 29, 2_000_000_001)
   :many_descriptors or :many_files             => (17, 25, 1_500_000_001)
   :many_channels or :many_connections          => (17, 25, 1_500_000_001)
-  :near_limit                                  => (51, 59, 1_000_000_051)
+  :near_limit                                  => (51, 55, 1_000_000_001)
   :rising_memory                               => (8193, 8201, 2_000_000_001)
   :much_memory                                 => (32_769, 32_777, 1_500_000_001)
   :many_threads                                => (5, 13, 1_500_000_001)
