@@ -126,3 +126,7 @@ test "a zombie whose totals are denied leaves the traffic unread, unless it's th
   expect traffic_without_root("S", "Z") fails Unreadable { .. }
   expect traffic_without_root(none, "Z") fails Unreadable { .. }
 }
+
+test "shared memory that holds code isn't deleted code" {
+  expect not is_deleted_code("1000-2000 rwxs 00000000 00:01 1042   /dev/zero (deleted)")
+}
