@@ -130,3 +130,17 @@ test "a zombie whose totals are denied leaves the traffic unread, unless it's th
 test "shared memory that holds code isn't deleted code" {
   expect not is_deleted_code("1000-2000 rwxs 00000000 00:01 1042   /dev/zero (deleted)")
 }
+
+// The names that Linux gives to memory that never had a file.
+const fileless: List<Text> = [
+  "/dev/zero", "/SYSV00000000", "/anon_hugepage", "/memfd:jit", "/[aio]",
+]
+
+test "a deleted mapping is deleted code just if it can run, and came from a real file" {
+  name = each(
+    fileless + ["/usr/bin/relay", "/opt/my relay/lib.so", "/srv/dev/zero", "/srv/old /memfd:x"]
+  )
+  permissions = each("r-xp", "r-xs", "rwxp", "rwxs", "r--p", "rw-s")
+  expect is_deleted_code("1000-2000 {permissions} 00000000 00:01 11   {name} (deleted)")
+    == (permissions.has('x') and not fileless.has(name))
+}
