@@ -31,13 +31,16 @@ pub fn waits(processes: [Stat]) -> Snapshot {
   ]
 }
 
-// An upgrade leaves a running program with code whose file is gone. Code that's compiled at run
-// time looks the same, but never had a real file.
+// Linux lists these kinds of memory as deleted files, but they never had a real one.
+const fileless_names: List<Text> = ["/memfd:", "/dev/zero ", "/SYSV", "/anon_hugepage ", "/[aio] "]
+
+// An upgrade leaves a running program with code whose file is gone.
 fn is_deleted_code(mapping: Str) -> Bool {
   mapping.ends_with(" (deleted)")
-    and not mapping.contains(" /memfd:")
     and mapping.words().get(1) is some(permissions)
     and permissions.has('x')
+    and mapping.find('/') is some(start)
+    and not fileless_names.any(name => mapping[start..].starts_with(name))
 }
 
 pub fn mappings(processes: [Stat]) -> Snapshot {
