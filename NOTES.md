@@ -1,13 +1,26 @@
 # Notes
 
 ## Open questions about the spec
+- **Should a check stop at a match that the readings left could overturn?** It does here, to be
+  quick. So with a spin and a jammed lock together, it may call an old spin "100% similar" where
+  `--full` gives that 40% and the old jam 60%. Always taking every reading would prevent that, and
+  add about 10s to a check.
+- **Should a longer `--for` find a slower leak?** It doesn't here. Growth has to pass 20 descriptors
+  or threads, or 8 MiB, a minute, so 15 descriptors or 6 MB a minute is never "rising". The margins
+  could shrink as the recording gets longer.
+- **Should restarts be comparable between recordings of different lengths?** They aren't here, since
+  the overview always takes 12 samples. A crash loop doesn't show with `--for 40s`, and a healthy
+  poller that was recorded for 5s looks like one with `--for 1s`. Sampling at a fixed pace would
+  prevent both, at more cost for a long recording.
 - **How close is "close enough"?** The spec gives no number. It's 50% here: the symptoms that two
   incidents share weigh at least as much as those on which they differ.
 - **Do another service's incidents count?** They do here, since symptoms are relative to each
   service's own health. The report always names the service that a repair was made on.
 - **What is a service?** Here it's one process and all its descendants, which are its helpers.
 - **Is what /proc never shows an unread reading?** Not here, since the tool can't tell that anything
-  is missing. The things that aren't seen, listed below, count as absent.
+  is missing. The things that aren't seen, listed below, count as absent. So a jammed Unix socket, a
+  detached helper that spins, or a crash loop under a parent that ignores SIGCHLD can give "none in
+  what was read". Each would need another source, such as netlink or the service's control group.
 
 ## Rules that must always hold
 1. A reading that couldn't be taken, now or back then, counts as neither a match nor a mismatch.
@@ -48,8 +61,9 @@
 - A service holds a lock if one of its descriptors does, whoever took it. Shared locks that /proc
   describes in the same words count as one.
 - Before Linux 5.14 the sockets are unread. On a kernel without wchan files the waits are unread.
-- A descriptor is a file if its process lists its mount, and otherwise counts as a pipe or a socket.
-  If a process lists no mounts at all, as after a chroot, the open files are unread.
+- A descriptor is a file if its process lists its mount, and otherwise counts as a pipe or a socket,
+  as a memfd or a file from outside a chroot does. If a process lists no mounts at all, as in many
+  chroots, the open files are unread.
 - "Running out of descriptors" is about the process that's nearest to its limit, and shows once it
   has used over half of the room that was left when healthy. So it can't show for a service that
   normally has a process at its limit.
@@ -59,4 +73,9 @@
 - The overview always takes 12 samples, and several restarts of a helper between two of them count
   as one. So a `--for` over 30s can hide restarts, and one that's shorter than the healthy
   recordings' can overstate them.
-- Growth has to be steady through the recording. For a slow leak, give a longer `--for`.
+- A helper that detaches, or ends while its parent ignores SIGCHLD, takes its I/O totals with it.
+  The reads and writes are then unread if the service's totals fall, and otherwise too low.
+- Only root can read a zombie's I/O totals. For anyone else, the reads and writes are unread if a
+  zombie comes or goes during that reading.
+- Growth has to be steady through the recording. For a leak that comes in bursts, give a longer
+  `--for`.

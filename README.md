@@ -37,7 +37,9 @@ the options. `check` exits with 0 if the incident was seen before, 1 if it's new
 3 if it printed its report but couldn't save the incident.
 
 - Make several healthy recordings, at quiet and at busy times. Their range is what counts as normal.
-- If you doubt a match, run `check --full` before you repair anything. It saves every reading, which
+  Use the same `--for` for them and for checks.
+- A similarity covers only the readings that were taken, and the others may favor another case. If
+  you doubt a match, run `check --full` before you repair anything. It saves every reading, which
   lets later checks tell this incident from the one that it resembles.
 
 ## How it decides
@@ -65,7 +67,8 @@ NOTES.md lists what can't be seen, such as a restarting helper during a very lon
   won't answer, and that the overview then leaves the measure out, is only tested.
 - **Symptoms.** A check judges each value against the range of all the service's healthy recordings,
   and a value that one of them had is never a symptom. A symptom that's a shortage, such as "has
-  stopped writing", always shows on a fall from three or more to zero. The margins are only tested.
+  stopped writing", always shows on a fall from three or more to zero. Using 100% of the
+  descriptor limit always shows, unless a healthy recording did too. The margins are only tested.
 - **What's compared.** A check compares with every labeled incident in the casebook that it loaded,
   whatever its date or service, and with no other. Each is there once, with its own findings and
   notes, in an order that no date affects.
@@ -73,7 +76,7 @@ NOTES.md lists what can't be seen, such as a restarting helper during a very lon
   That it weighs more is only tested. No close match is left out of the ranking, and none comes
   before a more similar one.
 - **The verdict.** A check that saves its incident exits with "new" exactly when no labeled incident
-  is close enough, and then it has tried every reading.
+  is close enough on the readings that it took, and then it has tried them all.
 - **Notes.** A verdict with no close match formats no repair notes. Otherwise the notes that it
   formats are always those of the match that it has just described. The printed text is only tested.
 - **The next reading.** A check takes no reading twice. While there are close matches, no untaken
@@ -94,14 +97,18 @@ of its writes to files. At run time it's limited to reading /proc and editing th
   value, and every symptom a fault that has to show it. Real processes have real leaks, spins,
   locks, and stopped or crashing helpers. Network namespaces, chroots, kernels without wchan files
   and denied files are only made up.
+- That CPU use and traffic are what generated helpers really did as they came and went, and that a
+  lock counts for whoever holds it now.
 - That what can't be read is unread. Each kind of file in /proc is denied and removed in turn, and
   just the measures that need it have to be missing.
 - That process numbers and start times change no measure, for a service with threads, locks and
   sockets, and numbers up to about 4 million. The comparison is never given them.
 - The report. Its matches, their order, their percentages and their notes are compared with a slow
-  model, on generated casebooks.
+  model, on generated casebooks. Generated notes have to come back as they were written.
 - Which reading is taken to confirm a match, or when nothing is close yet.
 - That saved notes survive a kill, a power cut, a failing disk and two colleagues writing at once,
   and that a damaged casebook is left as it is.
+- That those who can write a new casebook's folder can write the casebook. This goes by its
+  permissions, and no test runs as a second user.
 - Size: with 10,000 incidents, and a service of 300 helpers and 15,000 descriptors,
   `check --for 1s` took about 5 seconds. No test enforces that time.
