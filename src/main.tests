@@ -446,3 +446,112 @@ test "all that's written in the notes is shown as it was written" (
       .ends_with(":\n    {parts.join("\n").replace("\n", "\n    ")}\n")
   })
 }
+
+// A symptom's name, whether it was judged present, and its value. Its healthy value was 0.
+type SavedFinding = (Str, Bool, Int)
+
+// An incident as casebook.json has it. `solved` is its label and its notes.
+fn saved_incident(findings: [SavedFinding], solved: (Str, Str)? = none) -> Text {
+  date = `"2026-11-03T02:15:00Z"`
+  pairs = findings.map(((name, is_present, value)) => {
+    judged = "\"is_present\": {is_present}, \"value\": {value}"
+    "[\"{name}\", \{{judged}, \"healthy_low\": 0, \"healthy_high\": 0}]"
+  })
+
+  ending = if solved is some((fault, notes)) {
+    "\"label\": \"{fault}\", \"repairs\": [\{\"written\": {date}, \"notes\": \"{notes}\"}]"
+  } else {
+    `"label": null, "repairs": []`
+  }
+
+  "\{\"service\": \"relay\", \"recorded\": {date}, \"findings\": [{pairs.join(", ")}], {ending}}"
+}
+
+// Saves the incidents as #1, #2 and so on, and expects `show` to print this for the last.
+fn expect_last_shown(incidents: [Text], expected: Str) {
+  count = incidents.size
+  entries = List.filled_by(count, at => "[{at + 1}, \{\"incident\": {incidents[at]}}]").join(", ")
+  with_tool(() => {
+    write_file("book/casebook.json", "\{\"last_number\": {count}, \"entries\": [{entries}]}")
+    expect run_command("--book book show {count}") == CommandResult { stdout: expected }
+  })
+}
+
+fn saved_findings(is_stopped: Bool, is_upgrading: Bool) -> List<SavedFinding> {
+  [
+    ("stopped_helpers", is_stopped, if is_stopped { 1 } else { 0 }),
+    ("awaiting_lock", is_upgrading, if is_upgrading { 1 } else { 0 }),
+    ("backlog", is_upgrading, if is_upgrading { 6 } else { 0 }),
+    ("deleted_code", is_upgrading, if is_upgrading { 3 } else { 0 }),
+  ]
+}
+
+fn saved_rivals() -> List<Text> {
+  [
+    saved_incident(saved_findings(true, false), ("paused helper", "Send it SIGCONT.")),
+    saved_incident(saved_findings(false, true), ("half-done upgrade", "Finish the upgrade.")),
+  ]
+}
+
+test "a saved incident is compared on all that was read for it" with scenarios {
+  expected = """
+    #3, an incident of relay at 2026-11-03T02:15:00.000Z:
+      stopped helpers              1  (healthy: 0)
+      waiting for a file lock      1  (healthy: 0)
+      connections aren't accepted  6  (healthy: 0)
+      running deleted code         3  (healthy: 0)
+
+    Seen before: #2 half-done upgrade
+
+    #2 half-done upgrade (relay, 2026-11-03): 75% similar
+      Both have:    waiting for a file lock, connections aren't accepted, running deleted code
+      Only now:     stopped helpers
+      Repair notes of 2026-11-03:
+        Finish the upgrade.
+
+    """
+  expect_last_shown(saved_rivals() + [saved_incident(saved_findings(true, true))], expected)
+}
+
+test "a saved incident isn't compared on what wasn't read for it" with scenarios {
+  expected = """
+    #3, an incident of relay at 2026-11-03T02:15:00.000Z:
+      stopped helpers  1  (healthy: 0)
+
+    Seen before: #1 paused helper
+
+    #1 paused helper (relay, 2026-11-03): 100% similar
+      Both have:    stopped helpers
+      Repair notes of 2026-11-03:
+        Send it SIGCONT.
+
+    """
+  expect_last_shown(saved_rivals() + [saved_incident([("stopped_helpers", true, 1)])], expected)
+}
+
+test "a saved slow leak stays as it was judged" with scenarios {
+  as_absent = """
+      none in what was read
+
+    This incident is new: no past case is close enough.
+
+    """
+  as_present = """
+      rising descriptors  15 a minute  (healthy: 0)
+
+    Seen before: #1 file leak
+
+    #1 file leak (relay, 2026-11-03): 100% similar
+      Both have:    rising descriptors
+      Repair notes of 2026-11-03:
+        Restart the exporter.
+
+    """
+  (is_present, ending) = each((false, as_absent), (true, as_present))
+  incidents = [
+    saved_incident([("rising_descriptors", true, 300)], ("file leak", "Restart the exporter.")),
+    saved_incident([("rising_descriptors", is_present, 15)]),
+  ]
+
+  expect_last_shown(incidents, "#2, an incident of relay at 2026-11-03T02:15:00.000Z:\n{ending}")
+}
