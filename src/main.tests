@@ -4,7 +4,7 @@ import server/scenarios {
   run_command, start_command, wait, write_file,
 }
 import shlex
-import ./fake_proc { MadeUp, proc_files }
+import ./fake_proc { MadeUp, Tcp, proc_files }
 
 fn start(processes: [MadeUp]) {
   for (path, contents) in proc_files(processes) { write_file(path, contents) }
@@ -554,4 +554,87 @@ test "a saved slow leak stays as it was judged" with scenarios {
   ]
 
   expect_last_shown(incidents, "#2, an incident of relay at 2026-11-03T02:15:00.000Z:\n{ending}")
+}
+
+// The main process of a service whose upgrade was left half done.
+fn upgrading(number: Int) -> MadeUp {
+  MadeUp {
+    number,
+    awaited_locks: 1,
+    deleted_mappings: 3,
+    tcp: [Tcp { state: :listening, unread: 6 }],
+  }
+}
+
+// Leaves two labeled incidents with no symptom in common. #2 is a stopped helper, as process 200
+// has. #3 shows nothing in the overview.
+fn with_rivals(scene: fn()) {
+  with_tool(() => {
+    start_service(MadeUp { number: 200 }, "T")
+    start_service(upgrading(300))
+    expect run_command("healthy relay 100").exit_code == 0
+    expect run_command("check relay 200 --full").exit_code == 1
+    expect run_command("label 2 'paused helper' --repair 'Send it SIGCONT.'").exit_code == 0
+    expect run_command("check relay 300 --full").exit_code == 1
+    expect run_command("label 3 'half-done upgrade' --repair 'Finish the upgrade.'").exit_code == 0
+    scene()
+  })
+}
+
+test "a match on the overview doesn't hide a better one" with scenarios {
+  with_rivals(() => {
+    start_service(upgrading(400), "T")
+    steps = """
+      Took the overview.
+        Then read file locks, to rule out #3.
+        Then read memory maps, to tell apart #3, #2.
+        Then read sockets, to confirm #3.
+        Not needed: waits; open files; reads and writes. (--full takes them all.)
+      """
+    outcome = run_command("check relay 400")
+    expect outcome.stdout.contains("Seen before: #3 half-done upgrade\n")
+    expect outcome.stdout.contains("#3 half-done upgrade (relay, 2027-03-01): 75% similar\n")
+    expect outcome.exit_code == 0 and not outcome.stdout.contains("SIGCONT")
+    expect outcome.stdout.starts_with(steps)
+  })
+}
+
+test "a match stands once the other incidents are ruled out" with scenarios {
+  with_rivals(() => {
+    steps = """
+      Took the overview.
+        Then read file locks, to rule out #3.
+        Then read memory maps, to rule out #3.
+        Then read sockets, to rule out #3.
+        Not needed: waits; open files; reads and writes. (--full takes them all.)
+      """
+    shown = run_command("check relay 200").stdout
+    expect shown.starts_with(steps)
+    expect shown.contains("#2 paused helper (relay, 2027-03-01): 100% similar\n")
+  })
+}
+
+test "an incident that's forgotten or has no label needn't be ruled out" with scenarios {
+  with_rivals(() => {
+    expect run_command("forget 3").exit_code == 0
+    if each(false, true) { expect run_command("check relay 300").exit_code == 1 }
+    expect run_command("check relay 200").stdout.starts_with("Took the overview.\n  Not needed")
+  })
+}
+
+test "any service's incidents are ruled out, and up to five are named in order" with scenarios {
+  with_rivals(() => {
+    (count, named) = each((5, "#3, #6, #7, #8, #9"), (6, "6 incidents"))
+    start_service(MadeUp { number: 400, held_locks: 1 })
+    expect run_command("healthy alarms 100").exit_code == 0
+    expect run_command("check relay 400").exit_code == 1  // #5 gets no label.
+    for number in 6..5 + count {
+      _ = run_command("check {if number % 2 == 0 { "alarms" } else { "relay" }} 400 --full")
+      expect run_command("label {number} 'stale lock' --repair 'Remove it.'").exit_code == 0
+    }
+
+    expect run_command("check relay 200").stdout.contains(
+      "  Then read file locks, to rule out {named}.\n  Then read memory maps, to rule out #3.\n"
+    )
+  })
 }
