@@ -5,7 +5,7 @@ import ./readings { take_reading }
 import ./recording { Recording }
 import ./service { Service }
 import ./similarity { Match }
-import ./symptoms { Findings, Measure, Measurements, Reading }
+import ./symptoms { Findings, Measure, Measurements, Reading, Symptom, sign }
 
 // A further reading, with the numbers of the incidents that were close when it was picked.
 pub data Followup { reading: Reading, purpose: Purpose, candidates: List<Int> }
@@ -57,6 +57,14 @@ pub fn investigate(
     close = result.close.map(one => past.findings[one.at])
     every other: Reading {
       take_reading(reading: other) called or planner.separation(other, close, past.weights) == 0
+    }
+  }
+
+  // It never skips a reading that looks for a symptom of any labeled incident.
+  claim if succeeds {
+    every symptom: Symptom {
+      take_reading(reading: symptom.measure.reading) called
+        or every then in past.findings { sign(then, symptom) != :present }
     }
   }
 
