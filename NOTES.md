@@ -1,10 +1,6 @@
 # Notes
 
 ## Open questions about the spec
-- **Should a check stop at a match that the readings left could overturn?** It does here, to be
-  quick. So with a spin and a jammed lock together, it may call an old spin "100% similar" where
-  `--full` gives that 40% and the old jam 60%. Always taking every reading would prevent that, and
-  add about 10s to a check.
 - **Should a longer `--for` find a slower leak?** It doesn't here. Growth has to pass 20 descriptors
   or threads, or 8 MiB, a minute, so 15 descriptors or 6 MB a minute is never "rising". The margins
   could shrink as the recording gets longer.
@@ -31,6 +27,7 @@
 5. A rare symptom never counts for less than a common one, and the most similar case comes first.
 6. The next reading is the one that best tells the close matches apart, and none is taken twice.
 7. A colleague's repair notes are never lost, even in a crash or when two of us write at once.
+8. A check never skips a reading that looks for a symptom of any labeled incident.
 
 ## Other rules
 - Every check saves an incident, but only labeled ones are compared with, or affect the weights.
@@ -40,7 +37,11 @@
   them.
 - A check needs a healthy recording under exactly the same service name.
 - With a close match, readings that would separate the matches come first, then those in which a
-  match had a symptom, and no others are taken. With none, every reading is tried before "new".
+  match had a symptom. Then come those in which any labeled incident had one, to rule those out,
+  starting with the one that best tells all the labeled incidents apart. No others are taken, and
+  the choice starts afresh after each. With no close match, every reading is tried before "new".
+- A reading that's taken to rule out incidents names those that had a symptom in it, lowest number
+  first, or counts them if there are more than five.
 - Equally similar cases are ordered by the weight that they share, then the same service first, then
   the latest first. If a differently named fault ties with the best, the report says so.
 - An incident with no symptoms is new. A new incident's nearest case is shown without its notes.

@@ -2,8 +2,8 @@
 
 `seen` watches a troubled Linux service through /proc for a few seconds, turns what it sees into
 symptoms, and compares them with incidents that colleagues have solved. If several are close, it
-takes whichever further reading best tells them apart. It shows their repair notes, or says that the
-incident is new. It never runs a repair.
+takes whichever further reading best tells them apart, and then those that could rule out the rest.
+It shows their repair notes, or says that the incident is new. It never runs a repair.
 
 ## Try it
 Build it with `stet release -o out/seen`, and put out/ on your PATH. Run it as root or as the
@@ -38,9 +38,10 @@ the options. `check` exits with 0 if the incident was seen before, 1 if it's new
 
 - Make several healthy recordings, at quiet and at busy times. Their range is what counts as normal.
   Use the same `--for` for them and for checks.
-- A similarity covers only the readings that were taken, and the others may favor another case. If
-  you doubt a match, run `check --full` before you repair anything. It saves every reading, which
-  lets later checks tell this incident from the one that it resembles.
+- A check looks for every symptom that any labeled incident has, but may skip the other readings. So
+  a symptom that no labeled incident has can be missed without `--full`, and the similarities are
+  then too high. If you doubt a match, run `check --full` before you repair anything. It saves every
+  reading, which lets later checks tell this incident from the one that it resembles.
 
 ## How it decides
 | Reading | Looks for |
@@ -83,6 +84,8 @@ NOTES.md lists what can't be seen, such as a restarting helper during a very lon
   reading scores higher for telling those apart than the one that's taken next, and it doesn't stop
   while they differ in something that an untaken reading looks for. The score is above zero exactly
   when they do. That it's the weight of their differences is only tested.
+- **No stopping early.** A check tries every reading that looks for a symptom of any labeled
+  incident. That it may skip the others is only tested.
 - **The casebook.** Adding, labeling or forgetting an entry changes no other entry. None of the
   casebook's methods but `forget` loses a note or changes an incident's findings, and that one is
   only called for the number given to `seen forget`. This is about the casebook in memory.
@@ -105,7 +108,9 @@ of its writes to files. At run time it's limited to reading /proc and editing th
   sockets, and numbers up to about 4 million. The comparison is never given them.
 - The report. Its matches, their order, their percentages and their notes are compared with a slow
   model, on generated casebooks. Generated notes have to come back as they were written.
-- Which reading is taken to confirm a match, or when nothing is close yet.
+- Which reading is taken to confirm a match, to rule out other incidents, or when nothing is close
+  yet. On generated casebooks, a check has to find the same matches as `--full` if each of the
+  service's symptoms has been seen before.
 - That saved notes survive a kill, a power cut, a failing disk and two colleagues writing at once,
   and that a damaged casebook is left as it is.
 - That those who can write a new casebook's folder can write the casebook. This goes by its

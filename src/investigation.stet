@@ -1,13 +1,13 @@
 // Takes the overview, and then further readings one at a time, for as long as they can help.
 import ./history { History }
-import ./planner { Purpose }
+import ./planner { Purpose, Step }
 import ./readings { take_reading }
 import ./recording { Recording }
 import ./service { Service }
 import ./similarity { Match }
 import ./symptoms { Findings, Measure, Measurements, Reading, Symptom, sign }
 
-// A further reading, with the numbers of the incidents that were close when it was picked.
+// A further reading, with the numbers of the incidents that it was picked for.
 pub data Followup { reading: Reading, purpose: Purpose, candidates: List<Int> }
 
 pub data Investigation {
@@ -23,6 +23,18 @@ pub data Investigation {
 fn close_findings(so_far: Measurements, healthy: [Measurements], past: History) -> List<Findings> {
   similarity.close_matches(symptoms.find(so_far, healthy), past.findings, past.weights)
     .map(one => past.findings[one.at])
+}
+
+// Returns the numbers of the incidents that a step would rule out, lowest first, or else those of
+// the close matches, best first.
+fn candidates_of(step: Step, close: [Match], past: History) -> List<Int> {
+  if step.purpose != :rule_out { return close.map(one => past.cases[one.at].number) }
+  var numbers = List<Int>()
+  for at, then in past.findings {
+    if planner.has_symptom_in(then, step.reading) { numbers.push(past.cases[at].number) }
+  }
+
+  numbers.sorted()
 }
 
 // With `is_full`, it takes every reading at once, and picks none.
@@ -123,7 +135,7 @@ pub fn investigate(
     followups.push(Followup {
       reading: step.reading,
       purpose: step.purpose,
-      candidates: close.map(one => past.cases[one.at].number),
+      candidates: candidates_of(step, close, past),
     })
   }
 }

@@ -189,7 +189,7 @@ test "a further reading separates two close matches" with scenarios {
   })
 }
 
-test "distant incidents have no say in which reading comes next" with scenarios {
+test "distant incidents have no say until the close matches are told apart" with scenarios {
   with_history(() => {
     add_lookalike()
 
@@ -197,8 +197,13 @@ test "distant incidents have no say in which reading comes next" with scenarios 
     start_service(MadeUp { number: 500, held_locks: 1, awaited_locks: 1 })
     expect run_command("check relay 500").exit_code == 1
     expect run_command("label 4 'stale lock' --repair 'Remove it.'").exit_code == 0
-    expect run_command("check relay 400").stdout
-      .starts_with("Took the overview.\n  Then read waits, to tell apart #3, #2.\n  Not needed")
+    steps = """
+      Took the overview.
+        Then read waits, to tell apart #3, #2.
+        Then read file locks, to rule out #4.
+        Not needed
+      """
+    expect run_command("check relay 400").stdout.starts_with(steps)
   })
 }
 

@@ -38,7 +38,13 @@ fn support(reading: Reading, candidates: [Findings], weights: Weights) -> Int {
   })
 }
 
-pub type Purpose = separate | confirm | search
+pub fn has_symptom_in(incident: Findings, reading: Reading) -> Bool {
+  Symptom.all.any(
+    symptom => symptom.measure.reading == reading and sign(incident, symptom) == :present
+  )
+}
+
+pub type Purpose = separate | confirm | rule_out | search
 pub data Step { reading: Reading, purpose: Purpose }
 
 // `close` has the close matches so far, and `past` every labeled incident. Of two readings that are
@@ -65,6 +71,14 @@ pub fn next_step(
     }
   }
 
+  // Nor does it stop while a reading looks for a symptom of any labeled incident.
+  claim if result is none {
+    every symptom: Symptom {
+      not untaken.has(symptom.measure.reading)
+        or every then in past { sign(then, symptom) != :present }
+    }
+  }
+
   if close.is_empty() {
     reading = try untaken.max_by(other => separation(other, past, weights))
     return Step { reading, purpose: :search }
@@ -77,9 +91,10 @@ pub fn next_step(
 
   // The candidates agree, but this incident may still be a new one that only looks like them.
   telling = try untaken.max_by(other => support(other, close, weights))
-  if support(telling, close, weights) > 0 {
-    Step { reading: telling, purpose: :confirm }
-  } else {
-    none
-  }
+  if support(telling, close, weights) > 0 { return Step { reading: telling, purpose: :confirm } }
+
+  // An incident that's distant so far may turn out closer, once its own symptoms are looked for.
+  needed = untaken.filter(other => past.any(then => has_symptom_in(then, other)))
+  reading = try needed.max_by(other => separation(other, past, weights))
+  Step { reading, purpose: :rule_out }
 }

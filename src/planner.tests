@@ -30,9 +30,36 @@ test "a lone match is confirmed by its own symptoms" {
   expect plan([showing([:busy, :heavy_writing])]) == Step { reading: :traffic, purpose: :confirm }
   expect plan([showing([:busy])]) is none
 
-  // What only distant incidents had isn't looked for.
+  // What only distant incidents had has to wait.
   expect plan([showing([:heavy_writing])], [showing([:awaiting_lock, :extra_locks])])
     == Step { reading: :traffic, purpose: :confirm }
+}
+
+test "what distant incidents had is ruled out last, by what best tells all the incidents apart" {
+  close = [showing([:busy])]
+  distant = [showing([:awaiting_lock]), showing([:backlog, :half_closed]), showing([:full_pipe])]
+  expect plan(close, distant) == Step { reading: :sockets, purpose: :rule_out }
+
+  // The locks and the waits tie.
+  expect plan(close, distant, taken: [:sockets]) == Step { reading: :locks, purpose: :rule_out }
+  expect plan(close, distant, taken: [:sockets, :locks])
+    == Step { reading: :waits, purpose: :rule_out }
+  expect plan(close, distant, taken: [:sockets, :locks, :waits]) is none
+}
+
+test "the close matches count too, among the incidents to tell apart" {
+  close = [showing([:busy], unread: [:awaiting_lock])]
+  distant = [
+    showing([:awaiting_lock], unread: [:backlog]),
+    showing([:backlog], unread: [:awaiting_lock]),
+  ]
+  expect plan(close, distant) == Step { reading: :sockets, purpose: :rule_out }
+}
+
+test "a symptom is looked for even if it tells no incidents apart, but not if it was only unread" {
+  close = [showing([:busy], unread: [:backlog])]
+  expect plan(close, [showing([:backlog])]) == Step { reading: :sockets, purpose: :rule_out }
+  expect plan(close, [showing([], unread: [:awaiting_lock])]) is none
 }
 
 test "with no match, it goes on until every reading is taken" {

@@ -153,7 +153,7 @@ fn verdict(now: Findings, close: [Match], past: History, top: Int) -> Text {
 fn followup_line(followup: Followup) -> Text {
   numbers = followup.candidates
   named = if numbers.size > 5 {
-    "{numbers.size} close matches"
+    "{numbers.size} {if followup.purpose == :rule_out { "incidents" } else { "close matches" }}"
   } else {
     numbers.map(number => "#{number}").join(", ")
   }
@@ -161,6 +161,7 @@ fn followup_line(followup: Followup) -> Text {
   reason = match followup.purpose {
     :separate => "to tell apart {named}"
     :confirm => "to confirm {named}"
+    :rule_out => "to rule out {named}"
     :search => "since nothing was close yet"
   }
 
