@@ -331,3 +331,57 @@ test "CPU time counts once, though it's handed up from helper to helper" {
 
   expect found.measurements[:cpu] == percent_of_core(50 * 6)
 }
+
+// Takes just the overview, of a service whose /proc changes once in each `period`. `after` lists
+// its processes after that many changes.
+fn overview_of(watch: Duration, period: Duration, after: fn(Int) -> List<MadeUp>) -> Measurements {
+  sim.set_max_delay(0ms)
+  Fs.files.clear()
+  Fs.folders.clear()
+  update_proc([], after(0), none)
+  var found = Recording {}
+  _ = tasks.all(
+    () => take_reading(:overview, service.find(100), watch, edit found),
+    () => for changes in 1..=watch / period + 1 {
+      recording.pause(if changes == 1 { period / 2 } else { period })
+      update_proc(after(changes - 1), after(changes), none)
+    },
+  )
+
+  found.measurements
+}
+
+// Its one helper is replaced as soon as it dies.
+fn restarting(restarts: Int) -> List<MadeUp> {
+  [
+    MadeUp { number: 100, child_faults: 80 * restarts },
+    MadeUp { number: 1000 + restarts, parent: 100 },
+  ]
+}
+
+// Its helpers end at once, so /proc never lists them.
+fn polling(runs: Int) -> List<MadeUp> { [MadeUp { number: 100, child_faults: 80 * runs }] }
+
+fn shown(now: Measurements, healthy: Measurements) -> List<Symptom> {
+  findings = symptoms.find(now, [healthy])
+  Symptom.all.filter(symptom => findings.get(symptom)?.is_present == true)
+}
+
+test "a helper that's restarted every second shows, however long the watch" {
+  healthy = overview_of(5s, 1s, _ => restarting(0))
+  now = overview_of(each(5s, 40s, 120s), 1s, restarting)
+  expect now[:helper_starts] == 60
+  expect shown(now, healthy) == [:restarting_helpers]
+}
+
+test "so does one that dies at once" {
+  healthy = overview_of(5s, 1s, _ => polling(0))
+  now = overview_of(each(5s, 40s, 120s), 1s, polling)
+  expect now[:brief_helpers] == 60
+  expect shown(now, healthy) == [:brief_helpers]
+}
+
+test "an unchanged poller has no symptom, whatever the lengths of the two watches" {
+  healthy = overview_of(each(1s, 5s, 40s), 200ms, polling)
+  expect shown(overview_of(each(1s, 5s, 40s), 200ms, polling), healthy) == []
+}
