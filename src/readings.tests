@@ -1,7 +1,7 @@
 // These tests take every reading of a made-up service, whose /proc changes each second.
 import io
 import sim
-import system { FakeDisk }
+import system { At, FakeDisk }
 import tasks
 import unix { FakeProcess }
 import ./fake_proc { MadeUp, Renumbering, Tcp, Thread, proc_files }
@@ -332,19 +332,41 @@ test "CPU time counts once, though it's handed up from helper to helper" {
   expect found.measurements[:cpu] == percent_of_core(50 * 6)
 }
 
+type SlowProc { read_time: Duration }
+
+SlowProc is Fs {
+  forward begin, write, list, list_with_stat, stat_path, prefetch
+  forward mkdir, mkdir_above, rename, remove
+
+  fn read(self, at: At, max_bytes: Int) -> Fs.read {
+    _ = tasks.sleep(@read_time)
+    Fs.read(at, max_bytes)
+  }
+}
+
 // Takes just the overview, of a service whose /proc changes once in each `period`. `after` lists
 // its processes after that many changes.
-fn overview_of(watch: Duration, period: Duration, after: fn(Int) -> List<MadeUp>) -> Measurements {
+fn overview_of(
+  watch: Duration,
+  period: Duration,
+  after: fn(Int) -> List<MadeUp>,
+  read_time: Duration = 0ms,
+) -> Measurements {
   sim.set_max_delay(0ms)
   Fs.files.clear()
   Fs.folders.clear()
   update_proc([], after(0), none)
   var found = Recording {}
-  _ = tasks.all(
-    () => take_reading(:overview, service.find(100), watch, edit found),
-    () => for changes in 1..=watch / period + 1 {
-      recording.pause(if changes == 1 { period / 2 } else { period })
-      update_proc(after(changes - 1), after(changes), none)
+  _ = tasks.race(
+    () => with Fs = SlowProc { read_time } {
+      take_reading(:overview, service.find(100), watch, edit found) catch e { panic("{e.reason}") }
+    },
+    () => {
+      var changes = 0
+      while tasks.sleep(if changes == 0 { period / 2 } else { period }) is :woke {
+        update_proc(after(changes), after(changes + 1), none) catch _ { return }
+        changes += 1
+      }
     },
   )
 
@@ -384,4 +406,36 @@ test "so does one that dies at once" {
 test "an unchanged poller has no symptom, whatever the lengths of the two watches" {
   healthy = overview_of(each(1s, 5s, 40s), 200ms, polling)
   expect shown(overview_of(each(1s, 5s, 40s), 200ms, polling), healthy) == []
+}
+
+type WatchMs = Int where 1000 <= it <= 60_000
+type PeriodMs = Int where 100 <= it <= 4000
+
+test "restarts are counted as a 5s recording would count them, however long the watch" (
+  watch_ms: WatchMs,
+  period_ms: PeriodMs,
+  is_seen: Bool,
+) {
+  found = overview_of(1ms * watch_ms, 1ms * period_ms, restarts => {
+    if is_seen { restarting(restarts) } else { polling(restarts) }
+  })
+
+  expect found[if is_seen { :brief_helpers } else { :helper_starts }] == 0
+
+  // A 5s recording has 11 gaps between its samples, so it can count up to 132 restarts a minute.
+  // One restart may fall on either side of the watch's end, and its last gap may not fit.
+  rate = F64(found[if is_seen { :helper_starts } else { :brief_helpers }])
+  expected = min(60_000.0 / F64(period_ms), 132.0)
+  expect (rate - expected).abs() <= 60_000.0 / F64(watch_ms - 455) + 0.5
+}
+
+test "a fast poller has the rate that old 5s recordings have, however long the watch" {
+  expect overview_of(each(1s, 1300ms, 5s, 5400ms, 7s, 40s), 200ms, polling)[:brief_helpers] == 132
+}
+
+test "a service that's slow to read has its restarts counted at one pace too" {
+  // A sample then takes half a second, as one of a huge service might. In a longer watch, a count
+  // may have to wait for a sample to finish.
+  expect overview_of(5s, 200ms, polling, read_time: 100ms)[:brief_helpers] == 63
+  expect overview_of(each(7s, 40s), 200ms, polling, read_time: 100ms)[:brief_helpers] is 57..=63
 }
