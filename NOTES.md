@@ -4,10 +4,6 @@
 - **Should a longer `--for` find a slower leak?** It doesn't here. Growth has to pass 20 descriptors
   or threads, or 8 MiB, a minute, so 15 descriptors or 6 MB a minute is never "rising". The margins
   could shrink as the recording gets longer.
-- **Should restarts be comparable between recordings of different lengths?** They aren't here, since
-  the overview always takes 12 samples. A crash loop doesn't show with `--for 40s`, and a healthy
-  poller that was recorded for 5s looks like one with `--for 1s`. Sampling at a fixed pace would
-  prevent both, at more cost for a long recording.
 - **How close is "close enough"?** The spec gives no number. It's 50% here: the symptoms that two
   incidents share weigh at least as much as those on which they differ.
 - **Do another service's incidents count?** They do here, since symptoms are relative to each
@@ -28,6 +24,7 @@
 6. The next reading is the one that best tells the close matches apart, and none is taken twice.
 7. A colleague's repair notes are never lost, even in a crash or when two of us write at once.
 8. A check never skips a reading that looks for a symptom of any labeled incident.
+9. Watching longer never hides a steady crash loop.
 
 ## Other rules
 - Every check saves an incident, but only labeled ones are compared with, or affect the weights.
@@ -68,12 +65,12 @@
 - "Running out of descriptors" is about the process that's nearest to its limit, and shows once it
   has used over half of the room that was left when healthy. So it can't show for a service that
   normally has a process at its limit.
-- A helper that starts and ends between two samples shows as "helpers end as they start", and not as
+- A helper that starts and ends between two counts shows as "helpers end as they start", and not as
   "helpers keep starting". It isn't seen if its parent ignores SIGCHLD, or has also lost a helper
   that was seen.
-- The overview always takes 12 samples, and several restarts of a helper between two of them count
-  as one. So a `--for` over 30s can hide restarts, and one that's shorter than the healthy
-  recordings' can overstate them.
+- Restarts are counted about every 0.45s, as in a 5s recording, whatever `--for` is. Several restarts
+  of a helper between two counts are one, so a helper's rate is at most 132 a minute. The overview's
+  other measures come from 12 samples that are spread over the watch.
 - A helper that detaches, or ends while its parent ignores SIGCHLD, takes its I/O totals with it.
   The reads and writes are then unread if the service's totals fall, and otherwise too low.
 - Only root can read a zombie's I/O totals. For anyone else, the reads and writes are unread if a

@@ -38,6 +38,9 @@ the options. `check` exits with 0 if the incident was seen before, 1 if it's new
 
 - Make several healthy recordings, at quiet and at busy times. Their range is what counts as normal.
   Use the same `--for` for them and for checks.
+- Restarts are counted at the same pace whatever `--for` is, but a watch under 5s gives only a rough
+  rate. Older versions had that pace only at 5s, so make old healthy recordings of other lengths
+  again, and `forget` the old ones.
 - A check looks for every symptom that any labeled incident has, but may skip the other readings. So
   a symptom that no labeled incident has can be missed without `--full`, and the similarities are
   then too high. If you doubt a match, run `check --full` before you repair anything. It saves every
@@ -59,7 +62,7 @@ src/symptoms.stet). It weighs from 100, if nearly every labeled incident has it,
 none does. Similarity is the weight of the symptoms that both incidents have, as a share of those
 that either has, counting only what was read in both. 50% is close enough.
 
-NOTES.md lists what can't be seen, such as a restarting helper during a very long `--for`.
+NOTES.md lists what can't be seen, such as a helper that has detached.
 
 ## What's proved
 - **Unread readings.** A symptom that's unread in either incident adds nothing to their score, for
@@ -102,6 +105,8 @@ of its writes to files. At run time it's limited to reading /proc and editing th
   and denied files are only made up.
 - That CPU use and traffic are what generated helpers really did as they came and went, and that a
   lock counts for whoever holds it now.
+- That restarts have the same rate in a watch of any length, for generated crash loops and watches
+  of up to a minute, and a few longer ones.
 - That what can't be read is unread. Each kind of file in /proc is denied and removed in turn, and
   just the measures that need it have to be missing.
 - That process numbers and start times change no measure, for a service with threads, locks and

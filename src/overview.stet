@@ -6,6 +6,10 @@ import ./service { Service, living_threads, read_each, read_stat }
 // A multiple of three, since trends are found by comparing thirds.
 const sample_count = 12
 
+// Several restarts between two counts look like one, so the rates depend on this pause. It's the
+// one between a 5s recording's samples, and saved recordings are only comparable while it stays so.
+const restart_pause = 5s / 11
+
 // `percent_used` is for the process that's nearest to its own limit.
 data Descriptors { open: Int, percent_used: Int }
 
@@ -47,8 +51,7 @@ fn read_stopped(processes: [Stat]) -> List<Bool> {
   read_each(processes, folder => read_stat(folder)?.state == :stopped)
 }
 
-fn take_sample(service: Service, time: Duration, edit into: Recording) -> Sample {
-  processes = service.processes()
+fn take_sample(time: Duration, processes: List<Stat>, edit into: Recording) -> Sample {
   are_stopped = into.attempt(() => read_stopped(processes))
   threads = into.attempt(() => read_each(processes, living_threads).flat_map(all => all))
   descriptors = into.attempt(() => read_descriptors(processes))
@@ -116,32 +119,41 @@ fn spinning_threads(samples: [Sample]) -> Int? {
 
 fn Sample.helpers(self) -> [Stat] { @processes[1..] }
 
-fn helper_starts(samples: [Sample]) -> Int? {
-  seen = Set.of(samples.flat_map(sample => sample.helpers().map(helper => helper.id)))
-  per_minute(seen.size - samples[0].helpers().size, duration(samples))
-}
-
-// A helper that starts and ends between two samples is in neither, but its page faults are added to
+// A helper that starts and ends between two counts is in neither, but its page faults are added to
 // its parent's count. This counts the parents whose count rose though no child that was seen left.
-fn unseen_endings(before: Sample, after: Sample) -> Int {
-  faults_before = Map.of(before.processes, process => (process.id, process.child_faults))
-  remaining = Set.of(after.processes.map(process => process.id))
-  lost_a_child =
-    Set.of(before.helpers().filter(one => not remaining.has(one.id)).map(one => one.parent))
-  after.processes.count(process => {
+fn unseen_endings(before: [Stat], after: [Stat]) -> Int {
+  faults_before = Map.of(before, process => (process.id, process.child_faults))
+  remaining = Set.of(after.map(process => process.id))
+  lost_a_child = Set.of(before[1..].filter(one => not remaining.has(one.id)).map(one => one.parent))
+  after.count(process => {
     faults_before.get(process.id) is some(faults)
       and process.child_faults > faults
       and not lost_a_child.has(process.id.number)
   })
 }
 
-fn brief_helpers(samples: [Sample]) -> Int? {
-  var endings = 0
-  for at in 1..samples.size { endings += unseen_endings(samples[at - 1], samples[at]) }
-  per_minute(endings, duration(samples))
+// Running totals, since a long watch has too many counts to keep each one's processes.
+data Restarts {
+  latest: (Duration, List<Stat>)? = none,
+  seen: Set<Identity> = Set(),
+  watched: Duration = 0s,
+  starts: Int = 0,
+  unseen_endings: Int = 0,
 }
 
-fn summarize(samples: [Sample], edit into: Recording) {
+fn Restarts.count(edit self, time: Duration, processes: List<Stat>) {
+  helpers = processes[1..].map(helper => helper.id)
+  if @latest is some((then, before)) {
+    @watched += time - then
+    @starts += helpers.count(id => not @seen.has(id))
+    @unseen_endings += unseen_endings(before, processes)
+  }
+
+  @seen.extend(helpers)
+  @latest = (time, processes)
+}
+
+fn summarize(samples: [Sample], restarts: Restarts, edit into: Recording) {
   into.put(:descriptors, level(samples, sample => sample.descriptors?.open))
   into.put(:descriptor_growth, growth(samples, sample => sample.descriptors?.open))
   into.put(:descriptor_use, level(samples, sample => sample.descriptors?.percent_used))
@@ -167,17 +179,33 @@ fn summarize(samples: [Sample], edit into: Recording) {
     (try sample.are_stopped)[1..].count(is_stopped => is_stopped)
   }))
 
-  into.put(:helper_starts, helper_starts(samples))
-  into.put(:brief_helpers, brief_helpers(samples))
+  into.put(:helper_starts, per_minute(restarts.starts, restarts.watched))
+  into.put(:brief_helpers, per_minute(restarts.unseen_endings, restarts.watched))
 }
 
+// The samples are spread over `length`, and restarts are counted at their own pace. With a length
+// of 5s, the two fall due together.
 pub fn record(service: Service, length: Duration, edit into: Recording) {
+  var samples = List<Sample>(), restarts = Restarts {}
   began = Clock.monotonic()
-  var samples = List<Sample>()
-  for index in 0..sample_count {
-    if index > 0 { recording.pause(length / (sample_count - 1)) }
-    samples.push(take_sample(service, Clock.monotonic() - began, edit into))
+  var sample_due = 0s, count_due = 0s, sample_took = 0s
+  while samples.size < sample_count {
+    wait = min(sample_due, count_due) - (Clock.monotonic() - began)
+    if wait > 0s { recording.pause(wait) }
+    time = Clock.monotonic() - began
+    processes = service.processes()
+    if time >= sample_due {
+      samples.push(take_sample(time, processes, edit into))
+      sample_took = Clock.monotonic() - began - time
+      sample_due = time + sample_took + length / (sample_count - 1)
+    }
+
+    // A 5s recording's pace includes the time that a sample takes, which grows with the service.
+    if time >= count_due {
+      restarts.count(time, processes)
+      count_due = time + sample_took + restart_pause
+    }
   }
 
-  summarize(samples, edit into)
+  summarize(samples, restarts, edit into)
 }

@@ -26,10 +26,12 @@ fn sample_of(second: Int, processes: List<Stat>, open: Int? = 3) -> Sample {
   }
 }
 
-// Takes one sample a second.
+// Takes one sample a second, and counts the restarts at each.
 fn measured(sample_at: fn(Int) -> Sample) -> Measurements {
-  var found = Recording {}
-  summarize(List.filled_by(sample_count, second => sample_at(second)), edit found)
+  samples = List.filled_by(sample_count, second => sample_at(second))
+  var found = Recording {}, restarts = Restarts {}
+  for sample in samples { restarts.count(sample.time, sample.processes) }
+  summarize(samples, restarts, edit found)
   found.measurements
 }
 

@@ -392,14 +392,14 @@ fn shown(now: Measurements, healthy: Measurements) -> List<Symptom> {
 test "a helper that's restarted every second shows, however long the watch" {
   healthy = overview_of(5s, 1s, _ => restarting(0))
   now = overview_of(each(5s, 40s, 120s), 1s, restarting)
-  expect now[:helper_starts] == 60
+  expect now[:helper_starts] is 60 | 61
   expect shown(now, healthy) == [:restarting_helpers]
 }
 
 test "so does one that dies at once" {
   healthy = overview_of(5s, 1s, _ => polling(0))
   now = overview_of(each(5s, 40s, 120s), 1s, polling)
-  expect now[:brief_helpers] == 60
+  expect now[:brief_helpers] is 60 | 61
   expect shown(now, healthy) == [:brief_helpers]
 }
 
@@ -420,13 +420,19 @@ test "restarts are counted as a 5s recording would count them, however long the 
     if is_seen { restarting(restarts) } else { polling(restarts) }
   })
 
-  expect found[if is_seen { :brief_helpers } else { :helper_starts }] == 0
+  expect is_seen or found[:helper_starts] == 0
 
-  // A 5s recording has 11 gaps between its samples, so it can count up to 132 restarts a minute.
-  // One restart may fall on either side of the watch's end, and its last gap may not fit.
-  rate = F64(found[if is_seen { :helper_starts } else { :brief_helpers }])
-  expected = min(60_000.0 / F64(period_ms), 132.0)
-  expect (rate - expected).abs() <= 60_000.0 / F64(watch_ms - 455) + 0.5
+  // A 5s recording counts every 455ms. One restart may fall on either side of the watch's end, the
+  // last 455ms may not fit, and each of the two rates is rounded.
+  rate = F64(found[:helper_starts] + found[:brief_helpers])
+  expected = 60_000.0 / F64(max(period_ms, 455))
+  expect (rate - expected).abs() <= 60_000.0 / F64(watch_ms - 455) + 1.0
+}
+
+test "a helper that starts while /proc is being listed, and is missed, counts as the other kind" {
+  (watch, period, starts, brief) = each((28_656ms, 223ms, 130, 2), (46_410ms, 101ms, 129, 1))
+  found = overview_of(watch, period, restarting)
+  expect found[:helper_starts] == starts and found[:brief_helpers] == brief
 }
 
 test "a fast poller has the rate that old 5s recordings have, however long the watch" {
@@ -437,5 +443,5 @@ test "a service that's slow to read has its restarts counted at one pace too" {
   // A sample then takes half a second, as one of a huge service might. In a longer watch, a count
   // may have to wait for a sample to finish.
   expect overview_of(5s, 200ms, polling, read_time: 100ms)[:brief_helpers] == 63
-  expect overview_of(each(7s, 40s), 200ms, polling, read_time: 100ms)[:brief_helpers] is 57..=63
+  expect overview_of(each(7s, 40s), 200ms, polling, read_time: 100ms)[:brief_helpers] is 56..=63
 }
