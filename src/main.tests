@@ -643,3 +643,69 @@ test "any service's incidents are ruled out, and up to five are named in order" 
     )
   })
 }
+
+// Runs a command that watches process 200, which changes once in each `period` of the overview.
+fn watch_leak(command: Str, length: Duration, period: Duration, after: fn(Int) -> MadeUp) -> Text {
+  start_service(after(0))
+  watching = start_command("{command} relay 200 --for {length}")
+  for changes in 1..=length / period + 1 {
+    wait(if changes == 1 { period / 2 } else { period })
+    start_service(after(changes))
+  }
+
+  _ = watching.wait_for_exit(4 * length)
+  watching.stdout()
+}
+
+fn with_descriptors(more: Int) -> MadeUp { MadeUp { number: 200, descriptors: 3 + more } }
+
+test "a longer watch finds a slower leak of descriptors, down to 2 a minute" with scenarios {
+  (length, a_minute, is_rising) = each(
+    (5s, 15, false),
+    (60s, 15, true),
+    (600s, 2, true),
+    (60s, 1, false),
+    (180s, 1, false),
+    (600s, 1, false),
+  )
+
+  with_tool(() => {
+    expect run_command("healthy relay 100").exit_code == 0
+    shown = watch_leak("check", length, 60s / a_minute, with_descriptors)
+    expect shown.contains("Saved as #2") and shown.contains("rising descriptors") == is_rising
+  })
+}
+
+test "a leak of 6 MB a minute shows in a minute's watch" with scenarios {
+  with_tool(() => {
+    expect run_command("healthy relay 100").exit_code == 0
+    expect watch_leak("check", 60s, 1s, second => MadeUp {
+      number: 200,
+      memory: 2000 + 100 * second,
+    }).contains("rising memory")
+  })
+}
+
+test "a single step isn't a leak, even in a long watch" with scenarios {
+  with_tool(() => {
+    expect run_command("healthy relay 100").exit_code == 0
+    shown = watch_leak("check", 60s, 60s, steps => with_descriptors(100 * min(steps, 1)))
+    expect shown.contains("many descriptors") and not shown.contains("rising")
+  })
+}
+
+test "nor is growth that's under double the healthy growth" with scenarios {
+  with_tool(() => {
+    expect watch_leak("healthy", 60s, 6s, with_descriptors).starts_with("Saved as #1")
+    shown = watch_leak("check", 60s, 4s, with_descriptors)
+    expect shown.contains("Saved as #2") and not shown.contains("rising")
+  })
+}
+
+test "a slow leak that's recorded as healthy is pointed out" with scenarios {
+  with_tool(() => {
+    expect run_command("healthy relay 100").exit_code == 0
+    shown = watch_leak("healthy", 60s, 4s, with_descriptors)
+    expect shown.contains("now count as healthy:\n  rising descriptors")
+  })
+}
