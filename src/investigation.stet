@@ -20,8 +20,13 @@ pub data Investigation {
 }
 
 // The findings of the matches that are close so far. Only the claims below use this.
-fn close_findings(so_far: Measurements, healthy: [Measurements], past: History) -> List<Findings> {
-  similarity.close_matches(symptoms.find(so_far, healthy), past.findings, past.weights)
+fn close_findings(
+  so_far: Measurements,
+  healthy: [Measurements],
+  length: Duration,
+  past: History,
+) -> List<Findings> {
+  similarity.close_matches(symptoms.find(so_far, healthy, length), past.findings, past.weights)
     .map(one => past.findings[one.at])
 }
 
@@ -56,10 +61,12 @@ pub fn investigate(
     result.untaken.is_empty() and every other: Reading { take_reading(reading: other) called }
   }
 
-  // It returns findings that were judged by all the healthy recordings, and their close matches.
+  // It returns findings that were judged by all the healthy recordings and the watch's length, and
+  // their close matches.
   claim if succeeds {
-    last symptoms.find(healthy: usual) returned judged
+    last symptoms.find(healthy: usual, length: watched) returned judged
       and usual == healthy
+      and watched == length
       and identical(result.findings, judged)
       and result.close == similarity.close_matches(result.findings, past.findings, past.weights)
   }
@@ -86,7 +93,7 @@ pub fn investigate(
   // Of the readings that are left, the next is the one that best tells apart the matches that are
   // close on all the evidence so far.
   claim before take_reading(next, _, _, so_far) {
-    close = close_findings(so_far.measurements, healthy, past)
+    close = close_findings(so_far.measurements, healthy, length, past)
     is_full or next == :overview or close.is_empty() or every other: Reading {
       take_reading(reading: other) called
         or planner.separation(other, close, past.weights)
@@ -114,7 +121,7 @@ pub fn investigate(
   loop {
     invariant every other: Reading { untaken.has(other) != (take_reading(reading: other) called) }
 
-    findings = symptoms.find(found.measurements, healthy)
+    findings = symptoms.find(found.measurements, healthy, length)
     close = similarity.close_matches(findings, past.findings, past.weights)
     candidates = close.map(one => past.findings[one.at])
     step = planner.next_step(untaken, candidates, past.findings, past.weights) else {

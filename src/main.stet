@@ -93,7 +93,7 @@ fn record_healthy(folder: Path, name: Str, pid: Int, length: Duration) {
   print(report.problem_lines(found.problems))
 
   // A recording of a service that was in fact unwell would hide those symptoms from now on.
-  oddities = symptoms.find(found.measurements, earlier)
+  oddities = symptoms.find(found.measurements, earlier, length)
   if oddities.any((_, finding) => finding.is_present) {
     print(
       "\nThese used to be symptoms, and now count as healthy:\n{report.symptom_lines(oddities)}"

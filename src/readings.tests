@@ -252,7 +252,8 @@ test "if the main process ends during the overview, there's no recording" {
 test "every symptom is shown by a fault that causes it, and by no other" {
   healthy = record(second => service_with(none, second)).measurements
   for fault in Symptom.all {
-    findings = symptoms.find(record(second => service_with(fault, second)).measurements, [healthy])
+    now = record(second => service_with(fault, second)).measurements
+    findings = symptoms.find(now, [healthy], length)
     expect findings.size == Symptom.all.size
     expect Symptom.all.filter(symptom => findings[symptom].is_present) == symptoms_of(fault)
   }
@@ -384,28 +385,31 @@ fn restarting(restarts: Int) -> List<MadeUp> {
 // Its helpers end at once, so /proc never lists them.
 fn polling(runs: Int) -> List<MadeUp> { [MadeUp { number: 100, child_faults: 80 * runs }] }
 
-fn shown(now: Measurements, healthy: Measurements) -> List<Symptom> {
-  findings = symptoms.find(now, [healthy])
+fn shown(now: Measurements, healthy: Measurements, watch: Duration) -> List<Symptom> {
+  findings = symptoms.find(now, [healthy], watch)
   Symptom.all.filter(symptom => findings.get(symptom)?.is_present == true)
 }
 
 test "a helper that's restarted every second shows, however long the watch" {
   healthy = overview_of(5s, 1s, _ => restarting(0))
-  now = overview_of(each(5s, 40s, 120s), 1s, restarting)
+  watch = each(5s, 40s, 120s)
+  now = overview_of(watch, 1s, restarting)
   expect now[:helper_starts] is 60 | 61
-  expect shown(now, healthy) == [:restarting_helpers]
+  expect shown(now, healthy, watch) == [:restarting_helpers]
 }
 
 test "so does one that dies at once" {
   healthy = overview_of(5s, 1s, _ => polling(0))
-  now = overview_of(each(5s, 40s, 120s), 1s, polling)
+  watch = each(5s, 40s, 120s)
+  now = overview_of(watch, 1s, polling)
   expect now[:brief_helpers] is 60 | 61
-  expect shown(now, healthy) == [:brief_helpers]
+  expect shown(now, healthy, watch) == [:brief_helpers]
 }
 
 test "an unchanged poller has no symptom, whatever the lengths of the two watches" {
   healthy = overview_of(each(1s, 5s, 40s), 200ms, polling)
-  expect shown(overview_of(each(1s, 5s, 40s), 200ms, polling), healthy) == []
+  watch = each(1s, 5s, 40s)
+  expect shown(overview_of(watch, 200ms, polling), healthy, watch) == []
 }
 
 type WatchMs = Int where 1000 <= it <= 60_000

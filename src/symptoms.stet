@@ -124,7 +124,13 @@ pub fn sign(findings: Findings, symptom: Symptom) -> Sign {
   if finding.is_present { :present } else { :absent }
 }
 
-fn departs(departure: Departure, value: Amount, low: Amount, high: Amount) -> Bool {
+fn departs(
+  departure: Departure,
+  value: Amount,
+  low: Amount,
+  high: Amount,
+  _length: Duration,
+) -> Bool {
   match departure {
     :above(margin, percent) => value - high > max(Int(margin), high * percent / 100)
     :below(margin, percent) => low - value > max(Int(margin), low * percent / 100)
@@ -134,20 +140,58 @@ fn departs(departure: Departure, value: Amount, low: Amount, high: Amount) -> Bo
 }
 
 // No shortage asks for a fall that can't happen: losing all of three or more is always a symptom.
-pub proof fn total_loss_shows(symptom: Symptom, low: Amount, high: Amount) {
+pub proof fn total_loss_shows(symptom: Symptom, low: Amount, high: Amount, length: Duration) {
   require symptom.departure is :below(_, _) and low >= 3
 
-  claim departs(symptom.departure, 0, low, high)
+  claim departs(symptom.departure, 0, low, high, length)
 }
 
 // However many descriptors a service uses when it's healthy, using up the rest is a symptom.
-pub proof fn running_out_shows(low: Amount, high: Amount) {
+pub proof fn running_out_shows(low: Amount, high: Amount, length: Duration) {
   require high < 100
 
-  claim departs(Symptom.near_limit.departure, 100, low, high)
+  claim departs(Symptom.near_limit.departure, 100, low, high, length)
 }
 
-fn judge(symptom: Symptom, now: Measurements, healthy: [Measurements]) -> Finding? {
+// Growth is a leak exactly when it's over double the healthy growth, and what it adds to that comes
+// to more during the watch than 20 descriptors or threads, or 8,192 KiB, a minute would in 5s.
+pub proof fn leaks_show(
+  symptom: Symptom,
+  value: Amount,
+  low: Amount,
+  high: Amount,
+  length: Duration,
+) {
+  require symptom is :rising_descriptors | :rising_threads | :rising_memory
+
+  claim {
+    margin = if symptom == :rising_memory { 8192 } else { 20 }
+    watched = min(max(length.micros(), 5_000_000), 60_000_000)
+    departs(symptom.departure, value, low, high, length)
+      == (value > 2 * high and (value - high) * watched > margin * 5_000_000)
+  }
+}
+
+// A value that's a symptom in one watch is a symptom in any longer one.
+pub proof fn longer_watch_hides_nothing(
+  symptom: Symptom,
+  value: Amount,
+  low: Amount,
+  high: Amount,
+  shorter: Duration,
+  longer: Duration,
+) {
+  require shorter <= longer and departs(symptom.departure, value, low, high, shorter)
+
+  claim departs(symptom.departure, value, low, high, longer)
+}
+
+fn judge(
+  symptom: Symptom,
+  now: Measurements,
+  healthy: [Measurements],
+  length: Duration,
+) -> Finding? {
   claim (result is not none)
     == (now.has(symptom.measure) and healthy.any(past => past.has(symptom.measure)))
 
@@ -162,19 +206,21 @@ fn judge(symptom: Symptom, now: Measurements, healthy: [Measurements]) -> Findin
     now.get(symptom.measure) == finding.value
       and values.min() == finding.healthy_low
       and values.max() == finding.healthy_high
-      and finding.is_present
-        == departs(symptom.departure, finding.value, finding.healthy_low, finding.healthy_high)
+      and finding.is_present == departs(
+        symptom.departure, finding.value, finding.healthy_low, finding.healthy_high, length,
+      )
   }
 
   value = try now.get(symptom.measure)
   usual = healthy.filter_map(past => past.get(symptom.measure))
   healthy_low = try usual.min()
   healthy_high = try usual.max()
-  is_present = departs(symptom.departure, value, healthy_low, healthy_high)
+  is_present = departs(symptom.departure, value, healthy_low, healthy_high, length)
   Finding { is_present, value, healthy_low, healthy_high }
 }
 
-pub fn find(now: Measurements, healthy: [Measurements]) -> Findings {
+// `length` is how long the service was watched for `now`.
+pub fn find(now: Measurements, healthy: [Measurements], length: Duration) -> Findings {
   // A symptom is unread exactly when its measure is missing now, or from every healthy recording.
   claim every symptom: Symptom {
     result.has(symptom)
@@ -187,15 +233,15 @@ pub fn find(now: Measurements, healthy: [Measurements]) -> Findings {
     }
   }
 
-  claim every symptom: Symptom { result.get(symptom) == judge(symptom, now, healthy) }
+  claim every symptom: Symptom { result.get(symptom) == judge(symptom, now, healthy, length) }
 
   var findings = Map<Symptom, Finding>()
   for at, symptom in Symptom.all {
     invariant every other: Symptom {
-      findings.get(other) == if Int(other) < at { judge(other, now, healthy) } else { none }
+      findings.get(other) == if Int(other) < at { judge(other, now, healthy, length) } else { none }
     }
 
-    if judge(symptom, now, healthy) is some(finding) { findings[symptom] = finding }
+    if judge(symptom, now, healthy, length) is some(finding) { findings[symptom] = finding }
   }
 
   findings

@@ -1,6 +1,6 @@
-fn sign_of(symptom: Symptom, value: Amount, healthy: [Amount]) -> Sign {
+fn sign_of(symptom: Symptom, value: Amount, healthy: [Amount], length: Duration = 5s) -> Sign {
   recordings = healthy.map(usual => Map.of_pairs([(symptom.measure, usual)]))
-  sign(find(Map.of_pairs([(symptom.measure, value)]), recordings), symptom)
+  sign(find(Map.of_pairs([(symptom.measure, value)]), recordings, length), symptom)
 }
 
 test "a small service has to pass the margin, and a large one the percentage" {
@@ -27,7 +27,7 @@ test "a thread that always spins isn't a symptom, but one more is" {
 
 test "a measure that's missing on either side is unread" {
   expect sign_of(:many_descriptors, 5000, []) == :unread
-  expect sign(find(Map(), [Map.of_pairs([(Measure.helpers, 4)])]), :missing_helpers) == :unread
+  expect sign(find(Map(), [Map.of_pairs([(Measure.helpers, 4)])], 5s), :missing_helpers) == :unread
 }
 
 test "every measure has a symptom" {
@@ -69,12 +69,41 @@ table first_shown(symptom: Symptom) -> (Amount?, Amount, Amount) {
 test "each symptom starts to show exactly where it should" {
   symptom = each(Symptom.all)
   (from_zero, from_few, from_many) = first_shown(symptom)
+  is_growth = symptom is :rising_descriptors | :rising_threads | :rising_memory
+  length = if is_growth { each(1s, 5s) } else { each(1s, 5s, 60s) }
   edges: List<(Amount, Amount?)> = [(0, from_zero), (8, from_few), (1_000_000_000, from_many)]
   for (usual, edge) in edges {
     first = edge else continue
-    expect sign_of(symptom, first, [usual]) == :present
-    expect sign_of(symptom, if first > usual { first - 1 } else { first + 1 }, [usual]) == :absent
+    expect sign_of(symptom, first, [usual], length) == :present
+    expect sign_of(symptom, if first > usual { first - 1 } else { first + 1 }, [usual], length)
+      == :absent
   }
+}
+
+test "growth starts to show sooner in a longer watch, of up to a minute" {
+  (length, count, memory) = each(
+    (1s, 21, 8193),
+    (5s, 21, 8193),
+    (7500ms, 14, 5462),
+    (10s, 11, 4097),
+    (60s, 2, 683),
+    (600s, 2, 683),
+  )
+  edges: List<(Symptom, Amount)> = [
+    (:rising_descriptors, count),
+    (:rising_threads, count),
+    (:rising_memory, memory),
+  ]
+  for (symptom, first) in edges {
+    expect sign_of(symptom, first, [0], length) == :present
+    expect sign_of(symptom, first - 1, [0], length) == :absent
+  }
+}
+
+test "growth has to be over double the highest healthy growth, however long the watch" {
+  length = each(10s, 60s, 600s)
+  expect sign_of(:rising_descriptors, each(15, 20), [0, 10], length) == :absent
+  expect sign_of(:rising_descriptors, 21, [0, 10], length) == :present
 }
 
 test "a service that's busy when healthy can still run out of descriptors" {
