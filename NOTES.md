@@ -1,9 +1,6 @@
 # Notes
 
 ## Open questions about the spec
-- **Should a longer `--for` find a slower leak?** It doesn't here. Growth has to pass 20 descriptors
-  or threads, or 8 MiB, a minute, so 15 descriptors or 6 MB a minute is never "rising". The margins
-  could shrink as the recording gets longer.
 - **How close is "close enough"?** The spec gives no number. It's 50% here: the symptoms that two
   incidents share weigh at least as much as those on which they differ.
 - **Do another service's incidents count?** They do here, since symptoms are relative to each
@@ -24,7 +21,7 @@
 6. The next reading is the one that best tells the close matches apart, and none is taken twice.
 7. A colleague's repair notes are never lost, even in a crash or when two of us write at once.
 8. A check never skips a reading that looks for a symptom of any labeled incident.
-9. Watching longer never hides a steady crash loop.
+9. Watching longer never hides a steady crash loop or a steady leak.
 
 ## Other rules
 - Every check saves an incident, but only labeled ones are compared with, or affect the weights.
@@ -75,5 +72,8 @@
   The reads and writes are then unread if the service's totals fall, and otherwise too low.
 - Only root can read a zombie's I/O totals. For anyone else, the reads and writes are unread if a
   zombie comes or goes during that reading.
-- Growth has to be steady through the recording. For a leak that comes in bursts, give a longer
-  `--for`.
+- Growth has to be steady through the recording, and more than double the highest healthy growth.
+  For a leak that comes in bursts, give a longer `--for`.
+- The margin for growth (20 descriptors, 20 threads or 8,192 KiB a minute) is multiplied by 5s over
+  the `--for`, which counts as at least 5s and at most 60s. So 1 descriptor a minute is never
+  "rising". When `healthy` warns of former symptoms, it goes by its own `--for`.

@@ -38,6 +38,9 @@ the options. `check` exits with 0 if the incident was seen before, 1 if it's new
 
 - Make several healthy recordings, at quiet and at busy times. Their range is what counts as normal.
   Use the same `--for` for them and for checks.
+- For a slow leak, watch for longer. Growth has to pass 20 descriptors or threads, or 8 MiB, a minute
+  in a watch of 5s, and that margin shrinks to a twelfth at 60s. Make a healthy recording as long,
+  since a short one can't see the slow growth that's normal.
 - Restarts are counted at the same pace whatever `--for` is, but a watch under 5s gives only a rough
   rate. Older versions had that pace only at 5s, so make old healthy recordings of other lengths
   again, and `forget` the old ones.
@@ -72,7 +75,12 @@ NOTES.md lists what can't be seen, such as a helper that has detached.
 - **Symptoms.** A check judges each value against the range of all the service's healthy recordings,
   and a value that one of them had is never a symptom. A symptom that's a shortage, such as "has
   stopped writing", always shows on a fall from three or more to zero. Using 100% of the
-  descriptor limit always shows, unless a healthy recording did too. The margins are only tested.
+  descriptor limit always shows, unless a healthy recording did too. The margins are only tested,
+  apart from those for leaks.
+- **Leaks.** A measured growth in descriptors, threads or memory is a symptom exactly when it's over
+  double the highest healthy growth, and passes that growth by more than the margin for the check's
+  `--for`. A value that's a symptom in one watch is one in any longer watch. Measuring the growth,
+  and whether it's steady, is only tested.
 - **What's compared.** A check compares with every labeled incident in the casebook that it loaded,
   whatever its date or service, and with no other. Each is there once, with its own findings and
   notes, in an order that no date affects.

@@ -119,9 +119,11 @@ fn check(folder: Path, name: Str, pid: Int, options: Check) -> u8 {
         != has_close_case(book, found.findings, history.gather(book, name).weights)
   }
 
-  // The investigation is given all of the service's healthy recordings, and the whole history.
-  claim before investigate(_, _, _, usual, solved) {
+  // The investigation is given the --for, all the service's healthy recordings and the whole
+  // history.
+  claim before investigate(_, length, _, usual, solved) {
     last storage.load returned book
+      and length == options.length
       and usual == book.healthy_recordings(name)
       and identical(solved, history.gather(book, name))
   }

@@ -61,16 +61,17 @@ pub type Measurements = Map<Measure, Amount>
 pub type Departure =
   | above(margin: u32, percent: u8)
   | below(margin: u32, percent: u8)
+  | rising(margin: u32, percent: u8)  // as `above`, but the margin shrinks in a longer watch
   | one_above
   | toward_full  // a percentage that's over halfway from the range's top to 100
 
 pub table Symptom    | measure: Measure   | departure: Departure    | title: Str {
-  rising_descriptors | :descriptor_growth | :above(20, 100)         | "rising descriptors"
+  rising_descriptors | :descriptor_growth | :rising(20, 100)        | "rising descriptors"
   many_descriptors   | :descriptors       | :above(16, 50)          | "many descriptors"
   near_limit         | :descriptor_use    | :toward_full            | "running out of descriptors"
-  rising_memory      | :memory_growth     | :above(8192, 100)       | "rising memory"
+  rising_memory      | :memory_growth     | :rising(8192, 100)      | "rising memory"
   much_memory        | :memory            | :above(32_768, 50)      | "much memory"
-  rising_threads     | :thread_growth     | :above(20, 100)         | "rising threads"
+  rising_threads     | :thread_growth     | :rising(20, 100)        | "rising threads"
   many_threads       | :threads           | :above(4, 50)           | "many threads"
   few_threads        | :threads           | :below(0, 20)           | "missing threads"
   one_spinning       | :spinning_threads  | :one_above              | "one spinning thread"
@@ -124,16 +125,22 @@ pub fn sign(findings: Findings, symptom: Symptom) -> Sign {
   if finding.is_present { :present } else { :absent }
 }
 
+// The table's margins for growth are for a watch of 5s. In a longer one, the same noise makes a
+// lower rate.
+fn growth_margin(margin: u32, length: Duration) -> Int { 5s * Int(margin) / length.clamp(5s, 60s) }
+
 fn departs(
   departure: Departure,
   value: Amount,
   low: Amount,
   high: Amount,
-  _length: Duration,
+  length: Duration,
 ) -> Bool {
   match departure {
     :above(margin, percent) => value - high > max(Int(margin), high * percent / 100)
     :below(margin, percent) => low - value > max(Int(margin), low * percent / 100)
+    :rising(margin, percent) =>
+      value - high > max(growth_margin(margin, length), high * percent / 100)
     :one_above => value == high + 1
     :toward_full => value > high and value - high > 100 - value
   }
