@@ -112,7 +112,8 @@ of its writes to files. At run time it's limited to reading /proc and editing th
   locks, and stopped or crashing helpers. Network namespaces, chroots, kernels without wchan files
   and denied files are only made up.
 - That CPU use and traffic are what generated helpers really did as they came and went, and that a
-  lock counts for whoever holds it now.
+  lock counts for whoever holds it now. Without root, that the traffic is unread if any zombie comes
+  or goes, even when another takes its place.
 - That restarts have the same rate in a watch of any length, for generated crash loops and watches
   of up to a minute, and a few longer ones.
 - That what can't be read is unread. Each kind of file in /proc is denied and removed in turn, and

@@ -127,6 +127,66 @@ test "a zombie whose totals are denied leaves the traffic unread, unless it's th
   expect traffic_without_root(none, "Z") fails Unreadable { .. }
 }
 
+// The totals of these zombies are denied. Each had read 500 MB, as had each that was collected.
+fn show_zombies(zombies: [Identity], collected: Int) -> Service {
+  Fs.denied = []
+  io.remove_tree("/proc")
+  helpers = zombies.map(id => {
+    MadeUp {
+      number: id.number,
+      started: id.started,
+      parent: 70,
+      state: "Z",
+      bytes_read: 500_000_000,
+    }
+  })
+
+  running = start([MadeUp { number: 70, bytes_read: 500_000_000 * collected }] + helpers)
+  Fs.denied = zombies.map(id => "/proc/{id.number}/io")
+  running
+}
+
+fn traffic_between_zombies(before: [Identity], after: [Identity]) -> Snapshot {
+  running = show_zombies(before, collected: 0)
+  (rates, _) = tasks.all(
+    () => traffic(running, 60s),
+    () => {
+      pause(1s)
+      _ = show_zombies(after, collected: before.count(id => not after.has(id)))
+    },
+  )
+
+  rates
+}
+
+test "a denied zombie that gives way to another leaves the traffic unread" {
+  first = Identity { number: 71, started: 500 }
+  second = Identity { number: 72, started: 600 }
+  expect traffic_between_zombies([first], [second]) fails Unreadable {
+    reason: "a helper ended, and only root may read its I/O totals",
+  }
+}
+
+// The numbers 71 and 72 may each be free, or be a zombie that started at one of two times.
+fn any_zombies() -> List<Identity> {
+  var zombies = List<Identity>()
+  for number in [71, 72] {
+    if each(false, true) { zombies.push(Identity { number, started: each(500, 600) }) }
+  }
+
+  zombies
+}
+
+test "the traffic is read just if the denied zombies are the very same ones throughout" {
+  before = any_zombies()
+  after = any_zombies()
+  if before == after {
+    expect traffic_between_zombies(before, after).has((:bytes_read, 0))
+  } else {
+    expect traffic_between_zombies(before, after) fails Unreadable { .. }
+  }
+}
+
 test "shared memory that holds code isn't deleted code" {
   expect not is_deleted_code("1000-2000 rwxs 00000000 00:01 1042   /dev/zero (deleted)")
 }
