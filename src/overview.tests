@@ -1,5 +1,5 @@
 import ./procfs { State }
-import ./symptoms { Measurements }
+import ./symptoms { Amount, Measure, Measurements }
 
 fn stat(number: Int, state: State = :sleeping, ticks: Size = 0) -> Stat {
   Stat {
@@ -45,6 +45,34 @@ test "a leak is growth, even under a sawtooth, but a step or a sawtooth alone is
   expect descriptor_growth(second => if second < 6 { 10 } else { 90 }) == 0
   expect descriptor_growth(second => 10 + second % 3 * 50) == 0
   expect descriptor_growth(second => 90 - second) == 0
+}
+
+// Samples a service that leaks a descriptor in each `period`, the first of them after `delay`.
+fn is_leak_shown(watch: Duration, period: Duration, delay: Duration) -> Bool {
+  now = measured(at => {
+    time = watch * at / (sample_count - 1)
+    Sample { ..sample_of(at, [stat(1)], 3 + (time + period - delay) / period), time }
+  })
+
+  healthy: Measurements = Map.of_pairs([(Measure.descriptor_growth, Amount(0))])
+  symptoms.sign(symptoms.find(now, [healthy], watch), :rising_descriptors) == :present
+}
+
+test "a steady leak shows in every watch that's long enough for a step in each third" {
+  // These leak from 600 down to 2.3 a minute. NOTES.md says what can happen to a slower one.
+  period = each(100ms, 1s, 4s, 11s, 20s, 26s)
+  for seconds in (3 * period).seconds() + 1..=240 {
+    for quarter in 1..=4 {
+      expect is_leak_shown(1s * seconds, period, period * quarter / 4)
+    }
+  }
+
+  expect is_leak_shown(10m, period, period) and is_leak_shown(24h, period, period)
+}
+
+test "a leak of 1 a minute shows in no watch" {
+  delay = each(1s, 15s, 30s, 45s, 60s)
+  for seconds in 1..=600 { expect not is_leak_shown(1s * seconds, 60s, delay) }
 }
 
 test "noise whose low points happen to rise isn't growth" {

@@ -29,11 +29,11 @@ def in_background(work):
     threading.Thread(target=work, daemon=True).start()
 
 
-def leak(open_one):
+def leak(open_one, pause=0.05):
     def keep_leaking():
         while True:
             kept.append(open_one())
-            time.sleep(0.05)
+            time.sleep(pause)
 
     kept.extend(open_one() for _ in range(40))
     in_background(keep_leaking)
@@ -73,14 +73,15 @@ def deadlock():
     in_background(lock.acquire)
 
 
-def crash_loop():
+def crash_loop(lifetime=0, pause=0.3):
     def keep_restarting():
         while True:
             pid = os.fork()
             if pid == 0:
+                time.sleep(lifetime)
                 os._exit(1)
             os.waitpid(pid, 0)
-            time.sleep(0.3)
+            time.sleep(pause)
 
     os.kill(helpers[0], signal.SIGKILL)
     os.waitpid(helpers[0], 0)
@@ -114,11 +115,13 @@ def end_first_thread():
 faults = {
     "none": lambda: None,
     "file-leak": lambda: leak(lambda: open(os.devnull)),
+    "slow-leak": lambda: leak(lambda: open(os.devnull), pause=4),
     "socket-leak": lambda: leak(abandoned_connection),
     "memory-leak": lambda: leak(lambda: b"x" * 100_000),
     "stopped-helper": lambda: os.kill(helpers[0], signal.SIGSTOP),
     "dead-helper": lambda: os.kill(helpers[0], signal.SIGKILL),
     "crash-loop": crash_loop,
+    "restarts": lambda: crash_loop(lifetime=1, pause=0),
     "spin": lambda: in_background(spin),
     "lock-wait": wait_for_lock,
     "inherited-lock": inherit_lock,
