@@ -1,15 +1,17 @@
 # Notes
 
 ## Open questions about the spec
-- **How close is "close enough"?** The spec gives no number. It's 50% here: the symptoms that two
-  incidents share weigh at least as much as those on which they differ.
-- **Do another service's incidents count?** They do here, since symptoms are relative to each
-  service's own health. The report always names the service that a repair was made on.
-- **What is a service?** Here it's one process and all its descendants, which are its helpers.
-- **Is what /proc never shows an unread reading?** Not here, since the tool can't tell that anything
-  is missing. The things that aren't seen, listed below, count as absent. So a jammed Unix socket, a
-  detached helper that spins, or a crash loop under a parent that ignores SIGCHLD can give "none in
-  what was read". Each would need another source, such as netlink or the service's control group.
+- **May a rate that's near its margin show in one watch, and not in a longer one?** It may here,
+  which bends rule 9, since a watch counts whole steps and one more or fewer can decide. A leak of 2
+  descriptors a minute always shows with `--for 90s` or `600s`, but is missed about one time in ten
+  with `120s`. A helper that restarts every 4s is under the margin of 20 a minute, yet shows in one
+  5s watch in four. Judging every shorter part of a watch too would close the gap, but would turn
+  such chances into regular false alarms.
+- **Should the two kinds of restart be added up?** They aren't here, and each has to pass 20 a
+  minute by itself. A helper that lives for under half a second is sometimes seen and sometimes not.
+  So a loop of up to 40 a minute can split between the two, and then shows only by chance, in a
+  short watch. That bends rule 9 too. One symptom for both would mend it, but wouldn't match those
+  saved.
 
 ## Rules that must always hold
 1. A reading that couldn't be taken, now or back then, counts as neither a match nor a mismatch.
@@ -24,6 +26,11 @@
 9. Watching longer never hides a steady crash loop or a steady leak.
 
 ## Other rules
+- A service is one process and all its descendants, which are its helpers.
+- 50% is close enough: the symptoms that two incidents share weigh at least as much as those on
+  which they differ.
+- Other services' incidents count, since symptoms are relative to each service's own health. The
+  report always names the service that a repair was made on.
 - Every check saves an incident, but only labeled ones are compared with, or affect the weights.
 - A symptom's rarity is its share of the labeled incidents in which it was read, after adding one
   that has it and one that doesn't. So one that has seldom been read counts as fairly common.
@@ -52,7 +59,8 @@
   (hidepid=2), the last CPU time and the I/O of a helper whose parent ignores SIGCHLD, sockets other
   than TCP and UDP ones, sockets from a network namespace that none of the service's processes is in
   (as systemd can hand over), and waits for open-file-description locks. They count as absent and
-  not as unread, in healthy recordings and incidents alike.
+  not as unread, in healthy recordings and incidents alike, so they can give "none in what was
+  read".
 - A service holds a lock if one of its descriptors does, whoever took it. Shared locks that /proc
   describes in the same words count as one.
 - Before Linux 5.14 the sockets are unread. On a kernel without wchan files the waits are unread.
@@ -65,9 +73,9 @@
 - A helper that starts and ends between two counts shows as "helpers end as they start", and not as
   "helpers keep starting". It isn't seen if its parent ignores SIGCHLD, or has also lost a helper
   that was seen.
-- Restarts are counted about every 0.45s, as in a 5s recording, whatever `--for` is. Several restarts
-  of a helper between two counts are one, so a helper's rate is at most 132 a minute. The overview's
-  other measures come from 12 samples that are spread over the watch.
+- Restarts are counted about every 0.45s, as in a 5s recording, whatever `--for` is. Several
+  restarts of a helper between two counts are one, so a helper's rate is at most 132 a minute. The
+  overview's other measures come from 12 samples that are spread over the watch.
 - A helper that detaches, or ends while its parent ignores SIGCHLD, takes its I/O totals with it.
   The reads and writes are then unread if the service's totals fall, and otherwise too low.
 - Only root can read a zombie's I/O totals. For anyone else, the reads and writes are unread if a

@@ -38,16 +38,16 @@ the options. `check` exits with 0 if the incident was seen before, 1 if it's new
 
 - Make several healthy recordings, at quiet and at busy times. Their range is what counts as normal.
   Use the same `--for` for them and for checks.
-- For a slow leak, watch for longer. Growth has to pass 20 descriptors or threads, or 8 MiB, a minute
-  in a watch of 5s, and that margin shrinks to a twelfth at 60s. Make a healthy recording as long,
-  since a short one can't see the slow growth that's normal.
+- For a slow leak, watch for longer. Growth has to pass 20 descriptors or threads, or 8 MiB, a
+  minute in a watch of 5s, and that margin shrinks to a twelfth at 60s. Make a healthy recording as
+  long, since a short one can't see the slow growth that's normal.
 - Restarts are counted at the same pace whatever `--for` is, but a watch under 5s gives only a rough
   rate. Older versions had that pace only at 5s, so make old healthy recordings of other lengths
   again, and `forget` the old ones.
 - A check looks for every symptom that any labeled incident has, but may skip the other readings. So
-  a symptom that no labeled incident has can be missed without `--full`, and the similarities are
-  then too high. If you doubt a match, run `check --full` before you repair anything. It saves every
-  reading, which lets later checks tell this incident from the one that it resembles.
+  a symptom that no labeled incident has can be missed without `--full`, and the similarities may
+  then be too high. If you doubt a match, run `check --full` before you repair anything. It saves
+  every reading, which lets later checks tell this incident from the one that it resembles.
 
 ## How it decides
 | Reading | Looks for |
