@@ -1,29 +1,23 @@
 # Notes
 
 ## Open questions about the spec
-- **May a rate that's near its margin show in one watch, and not in a longer one?** It may here,
-  which bends rule 9, since a watch counts whole steps and one more or fewer can decide. A leak of 2
-  descriptors a minute always shows with `--for 90s` or `600s`, but is missed about one time in ten
-  with `120s`. A helper that restarts every 4s is under the margin of 20 a minute, yet shows in one
-  5s watch in four. Judging every shorter part of a watch too would close the gap, but would turn
-  such chances into regular false alarms.
-- **Should the two kinds of restart be added up?** They aren't here, and each has to pass 20 a
-  minute by itself. A helper that lives for under half a second is sometimes seen and sometimes not.
-  So a loop of up to 40 a minute can split between the two, and then shows only by chance, in a
-  short watch. That bends rule 9 too. One symptom for both would mend it, but wouldn't match those
-  saved.
+None.
 
 ## Rules that must always hold
 1. A reading that couldn't be taken, now or back then, counts as neither a match nor a mismatch.
+   It counts neither for nor against a part or a mix.
 2. Process numbers and start dates never affect similarity.
-3. If no past case is close enough, I'm told that the incident is new, and am offered no repair. If
-   one is close enough, I'm never told that it's new.
+3. If no past case is close enough by itself, I'm told that the incident is new, and am shown no
+   repair notes. If one is close enough, I'm never told that it's new.
 4. The tool never runs a repair. It starts no program, signals no process and only reads /proc.
 5. A rare symptom never counts for less than a common one, and the most similar case comes first.
 6. The next reading is the one that best tells the close matches apart, and none is taken twice.
 7. A colleague's repair notes are never lost, even in a crash or when two of us write at once.
 8. A check never skips a reading that looks for a symptom of any labeled incident.
-9. Watching longer never hides a steady crash loop or a steady leak.
+9. Watching longer never hides a steady crash loop or a steady leak whose rate is clear of its
+   margin. Each of the two kinds of restart has its own rate.
+10. A fault is named as a part of a mix only for a symptom that I have now, that it had, and that no
+    earlier part had.
 
 ## Other rules
 - A service is one process and all its descendants, which are its helpers.
@@ -44,7 +38,19 @@
 - A reading that's taken to rule out incidents names those that had a symptom in it, lowest number
   first, or counts them if there are more than five.
 - Equally similar cases are ordered by the weight that they share, then the same service first, then
-  the latest first. If a differently named fault ties with the best, the report says so.
+  the latest first. If a differently named fault ties with the best, the report says so, unless that
+  fault is in the mix.
+- The parts of a mix are found in one pass down the ranking of all the labeled incidents. The first
+  is a part if it's close enough. Otherwise, and for each later one, there are three conditions: no
+  earlier part has its fault's name, ignoring capitals; it had a symptom that's present now and that
+  no earlier part had; and those symptoms, which it then explains, weigh at least twice as much as
+  all of its symptoms that are known to be absent now.
+- Together, the parts have each symptom that any of them had, and lack those that all are known to
+  lack. The rest are unread. They're a mix if there are two or more, and that's close enough.
+- A part's "(or ...)" is the first incident ranked after it whose fault isn't in the mix, and which
+  in its place would have met the three conditions and explained exactly the same symptoms.
+- With a close match, every part is described with its notes, even beyond `--top`. The parts and the
+  top close matches come in ranking order, each once. "Close matches not shown" counts the rest.
 - An incident with no symptoms is new. A new incident's nearest case is shown without its notes.
 - Labeling again renames the fault and adds the notes. Only `forget` removes notes. Numbers aren't
   reused.
