@@ -44,6 +44,12 @@ the options. `check` exits with 0 if the incident was seen before, 1 if it's new
 - Restarts are counted at the same pace whatever `--for` is, but a watch under 5s gives only a rough
   rate. Older versions had that pace only at 5s, so make old healthy recordings of other lengths
   again, and `forget` the old ones.
+- A rate that's near its margin may show in one watch and not in another, even a longer one, since a
+  watch counts whole steps. A leak of 2 descriptors a minute shows with `--for 90s` or `600s`, but
+  is missed about one time in ten with `120s`.
+- The two kinds of restart, "helpers keep starting" and "helpers end as they start", aren't added
+  up. Each has to pass 20 a minute by itself. A helper that lives for under half a second counts
+  partly as each, so a loop of up to 40 a minute can be missed.
 - A check looks for every symptom that any labeled incident has, but may skip the other readings. So
   a symptom that no labeled incident has can be missed without `--full`, and the similarities may
   then be too high. If you doubt a match, run `check --full` before you repair anything. It saves
