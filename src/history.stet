@@ -7,9 +7,9 @@ import ./symptoms { Findings }
 pub data Case { number: Int, service: Text, recorded: Moment, label: Text, repairs: List<Repair> }
 
 // People who name the same fault don't always agree on its capitals.
-pub fn Case.is_same_fault(self, other: Case) -> Bool {
-  unicode.name_key(@label) == unicode.name_key(other.label)
-}
+pub fn Case.fault(self) -> Text { unicode.name_key(@label) }
+
+pub fn Case.is_same_fault(self, other: Case) -> Bool { @fault() == other.fault() }
 
 // The findings are apart from the cases, so that comparing them can't involve anything else.
 pub data History { cases: List<Case>, findings: List<Findings>, weights: Weights }
