@@ -5,6 +5,7 @@ import server/scenarios {
 }
 import shlex
 import ./fake_proc { MadeUp, Tcp, proc_files }
+import ./symptoms { Symptom }
 
 fn start(processes: [MadeUp]) {
   for (path, contents) in proc_files(processes) { write_file(path, contents) }
@@ -456,7 +457,11 @@ test "all that's written in the notes is shown as it was written" (
 type SavedFinding = (Str, Bool, Int)
 
 // An incident as casebook.json has it. `solved` is its label and its notes.
-fn saved_incident(findings: [SavedFinding], solved: (Str, Str)? = none) -> Text {
+fn saved_incident(
+  findings: [SavedFinding],
+  solved: (Str, Str)? = none,
+  service: Str = "relay",
+) -> Text {
   date = `"2026-11-03T02:15:00Z"`
   pairs = findings.map(((name, is_present, value)) => {
     judged = "\"is_present\": {is_present}, \"value\": {value}"
@@ -469,16 +474,16 @@ fn saved_incident(findings: [SavedFinding], solved: (Str, Str)? = none) -> Text 
     `"label": null, "repairs": []`
   }
 
-  "\{\"service\": \"relay\", \"recorded\": {date}, \"findings\": [{pairs.join(", ")}], {ending}}"
+  "\{\"service\": \"{service}\", \"recorded\": {date}, \"findings\": [{pairs.join(", ")}], {ending}}"
 }
 
 // Saves the incidents as #1, #2 and so on, and expects `show` to print this for the last.
-fn expect_last_shown(incidents: [Text], expected: Str) {
+fn expect_last_shown(incidents: [Text], expected: Str, options: Str = "") {
   count = incidents.size
   entries = List.filled_by(count, at => "[{at + 1}, \{\"incident\": {incidents[at]}}]").join(", ")
   with_tool(() => {
     write_file("book/casebook.json", "\{\"last_number\": {count}, \"entries\": [{entries}]}")
-    expect run_command("--book book show {count}") == CommandResult { stdout: expected }
+    expect run_command("--book book show {count} {options}") == CommandResult { stdout: expected }
   })
 }
 
@@ -508,11 +513,21 @@ test "a saved incident is compared on all that was read for it" with scenarios {
 
     Seen before: #2 half-done upgrade
 
+    These faults together are 100% similar:
+      #2 half-done upgrade (relay): waiting for a file lock, connections aren't accepted, running deleted code
+      #1 paused helper (relay): stopped helpers
+
     #2 half-done upgrade (relay, 2026-11-03): 75% similar
       Both have:    waiting for a file lock, connections aren't accepted, running deleted code
       Only now:     stopped helpers
       Repair notes of 2026-11-03:
         Finish the upgrade.
+
+    #1 paused helper (relay, 2026-11-03): 25% similar
+      Both have:    stopped helpers
+      Only now:     waiting for a file lock, connections aren't accepted, running deleted code
+      Repair notes of 2026-11-03:
+        Send it SIGCONT.
 
     """
   expect_last_shown(saved_rivals() + [saved_incident(saved_findings(true, true))], expected)
@@ -599,8 +614,37 @@ test "a match on the overview doesn't hide a better one" with scenarios {
     outcome = run_command("check relay 400")
     expect outcome.stdout.contains("Seen before: #3 half-done upgrade\n")
     expect outcome.stdout.contains("#3 half-done upgrade (relay, 2027-03-01): 75% similar\n")
-    expect outcome.exit_code == 0 and not outcome.stdout.contains("SIGCONT")
-    expect outcome.stdout.starts_with(steps)
+    expect outcome.exit_code == 0 and outcome.stdout.starts_with(steps)
+  })
+}
+
+test "a check names both faults with their notes, and so does showing what it saved"
+    with scenarios {
+  with_rivals(() => {
+    start_service(upgrading(400), "T")
+    verdict = """
+      Seen before: #3 half-done upgrade
+
+      These faults together are 100% similar:
+        #3 half-done upgrade (relay): waiting for a file lock, connections aren't accepted, running deleted code
+        #2 paused helper (relay): stopped helpers
+
+      #3 half-done upgrade (relay, 2027-03-01): 75% similar
+        Both have:    waiting for a file lock, connections aren't accepted, running deleted code
+        Only now:     stopped helpers
+        Repair notes of 2027-03-01:
+          Finish the upgrade.
+
+      #2 paused helper (relay, 2027-03-01): 25% similar
+        Both have:    stopped helpers
+        Only now:     waiting for a file lock, connections aren't accepted, running deleted code
+        Repair notes of 2027-03-01:
+          Send it SIGCONT.
+
+      """
+    outcome = run_command("check relay 400")
+    expect outcome.exit_code == 0 and outcome.stdout.contains("\n\n{verdict}\nSaved as #4.")
+    expect run_command("show 4").stdout.ends_with("\n\n{verdict}")
   })
 }
 
@@ -708,4 +752,235 @@ test "a slow leak that's recorded as healthy is pointed out" with scenarios {
     shown = watch_leak("healthy", 60s, 4s, with_descriptors)
     expect shown.contains("now count as healthy:\n  rising descriptors")
   })
+}
+
+table value_when_present(symptom: Symptom) -> Int {
+  :rising_memory  => 114_000
+  :rising_threads => 300
+  :many_threads   => 25
+  :stuck_threads  => 2
+  :busy           => 99
+  :half_closed    => 40
+  :backlog        => 6
+  :many_mappings  => 140
+  :deleted_code   => 3
+  :heavy_writing  => 500_000_000
+  else            => 1
+}
+
+// A saved incident in which only the `taken` symptoms were read.
+fn saved_with(
+  taken: [Symptom],
+  present: [Symptom],
+  solved: (Str, Str)? = none,
+  service: Str = "relay",
+) -> Text {
+  findings = taken.map(symptom => {
+    is_present = present.has(symptom)
+    (symptom.name, is_present, if is_present { value_when_present(symptom) } else { 0 })
+  })
+
+  saved_incident(findings, solved, service)
+}
+
+test "a spin and a leak at once each get their repair" with scenarios {
+  taken: List<Symptom> = [:rising_memory, :one_spinning, :busy, :stopped_helpers]
+  incidents = [
+    saved_with(taken, [:one_spinning, :busy], ("spin", "Restart the decoder.")),
+    saved_with(taken, [:rising_memory], ("cache leak", "Empty the cache.")),
+    saved_with(taken, [:stopped_helpers], ("paused helper", "Send it SIGCONT.")),
+    saved_with(taken, [:rising_memory, :one_spinning, :busy]),
+  ]
+
+  expected = """
+    #4, an incident of relay at 2026-11-03T02:15:00.000Z:
+      rising memory        114,000 KiB a minute  (healthy: 0)
+      one spinning thread  1                     (healthy: 0)
+      high CPU use         99% of a core         (healthy: 0)
+
+    Seen before: #1 spin
+
+    These faults together are 100% similar:
+      #1 spin (relay): one spinning thread, high CPU use
+      #2 cache leak (relay): rising memory
+
+    #1 spin (relay, 2026-11-03): 66% similar
+      Both have:    one spinning thread, high CPU use
+      Only now:     rising memory
+      Repair notes of 2026-11-03:
+        Restart the decoder.
+
+    #2 cache leak (relay, 2026-11-03): 33% similar
+      Both have:    rising memory
+      Only now:     one spinning thread, high CPU use
+      Repair notes of 2026-11-03:
+        Empty the cache.
+
+    """
+  expect_last_shown(incidents, expected)
+}
+
+test "a part is described beyond --top, and isn't called just as similar" with scenarios {
+  taken: List<Symptom> = [:stopped_helpers, :awaiting_lock]
+  incidents = [
+    saved_with(taken, [:stopped_helpers], ("paused helper", "Send it SIGCONT.")),
+    saved_with(taken, [:awaiting_lock], ("stale lock", "End the old exporter.")),
+    saved_with(taken, [:stopped_helpers, :awaiting_lock]),
+  ]
+
+  expected = """
+    #3, an incident of relay at 2026-11-03T02:15:00.000Z:
+      stopped helpers          1  (healthy: 0)
+      waiting for a file lock  1  (healthy: 0)
+
+    Seen before: #2 stale lock
+
+    These faults together are 100% similar:
+      #2 stale lock (relay): waiting for a file lock
+      #1 paused helper (relay): stopped helpers
+
+    #2 stale lock (relay, 2026-11-03): 50% similar
+      Both have:    waiting for a file lock
+      Only now:     stopped helpers
+      Repair notes of 2026-11-03:
+        End the old exporter.
+
+    #1 paused helper (relay, 2026-11-03): 50% similar
+      Both have:    stopped helpers
+      Only now:     waiting for a file lock
+      Repair notes of 2026-11-03:
+        Send it SIGCONT.
+
+    """
+  expect_last_shown(incidents, expected, "--top 1")
+}
+
+test "a part may have had a symptom that's absent now, and a mix may leave one unexplained"
+    with scenarios {
+  taken: List<Symptom> = [
+    :rising_memory,
+    :rising_threads,
+    :many_threads,
+    :stuck_threads,
+    :stopped_helpers,
+    :awaiting_lock,
+    :many_mappings,
+    :heavy_writing,
+  ]
+  incidents = [
+    saved_with(
+      taken,
+      [:stuck_threads, :stopped_helpers, :awaiting_lock],
+      ("frozen disk", "Reseat the disk."),
+    ),
+    saved_with(
+      taken,
+      [:rising_threads, :many_threads, :many_mappings],
+      ("thread leak", "Cap the pool."),
+    ),
+    saved_with(taken, [:rising_memory, :heavy_writing], ("log flood", "Turn off tracing.")),
+    saved_with(taken, [
+      :rising_memory,
+      :rising_threads,
+      :many_threads,
+      :stuck_threads,
+      :stopped_helpers,
+      :awaiting_lock,
+    ]),
+  ]
+
+  expected = """
+    #4, an incident of relay at 2026-11-03T02:15:00.000Z:
+      rising memory                114,000 KiB a minute  (healthy: 0)
+      rising threads               300 a minute          (healthy: 0)
+      many threads                 25                    (healthy: 0)
+      threads stuck in the kernel  2                     (healthy: 0)
+      stopped helpers              1                     (healthy: 0)
+      waiting for a file lock      1                     (healthy: 0)
+
+    Seen before: #1 frozen disk
+
+    These faults together are 71% similar:
+      #1 frozen disk (relay): threads stuck in the kernel, stopped helpers, waiting for a file lock
+      #2 thread leak (relay): rising threads, many threads
+      Unexplained: rising memory
+
+    #1 frozen disk (relay, 2026-11-03): 50% similar
+      Both have:    threads stuck in the kernel, stopped helpers, waiting for a file lock
+      Only now:     rising memory, rising threads, many threads
+      Repair notes of 2026-11-03:
+        Reseat the disk.
+
+    #2 thread leak (relay, 2026-11-03): 28% similar
+      Both have:    rising threads, many threads
+      Only now:     rising memory, threads stuck in the kernel, stopped helpers, waiting for a file lock
+      Only then:    many memory maps
+      Repair notes of 2026-11-03:
+        Cap the pool.
+
+    """
+  expect_last_shown(incidents, expected)
+}
+
+test "a part's symptom that's unread now isn't held against it" with scenarios {
+  taken: List<Symptom> = [:rising_memory, :one_spinning, :busy, :heavy_writing]
+  incidents = [
+    saved_with(taken, [:one_spinning, :busy], ("spin", "Restart the decoder.")),
+    saved_with(taken, [:rising_memory, :heavy_writing], ("log flood", "Turn off tracing.")),
+    saved_with([:rising_memory, :one_spinning, :busy], [:rising_memory, :one_spinning, :busy]),
+  ]
+
+  expected = """
+    #3, an incident of relay at 2026-11-03T02:15:00.000Z:
+      rising memory        114,000 KiB a minute  (healthy: 0)
+      one spinning thread  1                     (healthy: 0)
+      high CPU use         99% of a core         (healthy: 0)
+
+    Seen before: #1 spin
+
+    These faults together are 100% similar:
+      #1 spin (relay): one spinning thread, high CPU use
+      #2 log flood (relay): rising memory
+
+    #1 spin (relay, 2026-11-03): 66% similar
+      Both have:    one spinning thread, high CPU use
+      Only now:     rising memory
+      Repair notes of 2026-11-03:
+        Restart the decoder.
+
+    #2 log flood (relay, 2026-11-03): 33% similar
+      Both have:    rising memory
+      Only now:     one spinning thread, high CPU use
+      Not compared: heavy writing
+      Repair notes of 2026-11-03:
+        Turn off tracing.
+
+    """
+  expect_last_shown(incidents, expected)
+}
+
+test "one fault under two spellings isn't a mix" with scenarios {
+  taken: List<Symptom> = [:rising_memory, :one_spinning, :busy]
+  incidents = [
+    saved_with(taken, [:one_spinning, :busy], ("spin", "Restart the decoder.")),
+    saved_with(taken, [:rising_memory], ("SPIN", "Replace the bad frame.")),
+    saved_with(taken, [:rising_memory, :one_spinning, :busy]),
+  ]
+
+  expected = """
+    #3, an incident of relay at 2026-11-03T02:15:00.000Z:
+      rising memory        114,000 KiB a minute  (healthy: 0)
+      one spinning thread  1                     (healthy: 0)
+      high CPU use         99% of a core         (healthy: 0)
+
+    Seen before: #1 spin
+
+    #1 spin (relay, 2026-11-03): 66% similar
+      Both have:    one spinning thread, high CPU use
+      Only now:     rising memory
+      Repair notes of 2026-11-03:
+        Restart the decoder.
+
+    """
+  expect_last_shown(incidents, expected)
 }

@@ -5,6 +5,7 @@ import unicode
 import ./casebook { Casebook, Healthy, Incident, Repair }
 import ./history { Case, History }
 import ./investigation { Followup, Investigation }
+import ./mix { Mix, Part }
 import ./similarity { Match, Relation, relation }
 import ./symptoms { Finding, Findings, Measure, Symptom, sign }
 
@@ -83,10 +84,8 @@ fn contrast_lines(now: Findings, then: Findings) -> Text {
   seen = Symptom.all.filter(one => sign(now, one) == :present or sign(then, one) == :present)
   var lines = ""
   for (wanted, heading) in headings {
-    titles = seen
-      .filter(symptom => relation(sign(now, symptom), sign(then, symptom)) == wanted)
-      .map(symptom => symptom.title)
-    if not titles.is_empty() { lines.add("  {heading.pad_end(14)}{titles.join(", ")}\n") }
+    listed = seen.filter(symptom => relation(sign(now, symptom), sign(then, symptom)) == wanted)
+    if not listed.is_empty() { lines.add("  {heading.pad_end(14)}{titles_of(listed)}\n") }
   }
 
   lines
@@ -101,42 +100,69 @@ fn match_lines(now: Findings, found: Match, past: History) -> Text {
     + contrast_lines(now, past.findings[found.at])
 }
 
+fn titles_of(listed: [Symptom]) -> Text { listed.map(symptom => symptom.title).join(", ") }
+
+fn part_line(part: Part, past: History) -> Text {
+  case = past.cases[part.found.at]
+  "  {case_name(case)} ({safe(case.service)}): {titles_of(part.explains)}\n"
+}
+
+fn mix_lines(found: Mix, past: History) -> Text {
+  var lines = "\nThese faults together are {found.score.percent()}% similar:\n"
+  for part in found.parts { lines.add(part_line(part, past)) }
+  if not found.unexplained.is_empty() {
+    lines.add("  Unexplained: {titles_of(found.unexplained)}\n")
+  }
+
+  lines
+}
+
 // The nearest case is shown without its notes, since they're for some other fault.
-fn new_incident(now: Findings, past: History) -> Text {
+fn new_incident(now: Findings, ranking: [Match], past: History) -> Text {
   var text = "This incident is new: no past case is close enough.\n"
-  if similarity.rank(now, past.findings, past.weights).first() is some(nearest)
-      and nearest.score.shared > 0 {
+  if ranking.first() is some(nearest) and nearest.score.shared > 0 {
     text.add("\nThe nearest is {match_lines(now, nearest, past)}")
   }
 
   text
 }
 
-fn seen_before(now: Findings, close: [Match], past: History, top: Int) -> Text {
+// The top close matches lead the ranking, so the other parts come after them.
+fn to_describe(close: [Match], parts: [Part], top: Int) -> List<Match> {
+  leading = close.first_items(top)
+  leading + parts.map(part => part.found).filter(found => not leading.has(found))
+}
+
+fn seen_before(now: Findings, close: [Match], together: Mix?, past: History, top: Int) -> Text {
   // Notes are those of the match that was described last, and each match that's shown gets its own.
   claim before repair_lines(repairs) {
     last match_lines(found: shown) returned _ and repairs == past.cases[shown.at].repairs
   }
 
-  claim if top >= 0 { repair_lines.calls.size == min(top, close.size) }
+  claim last to_describe returned shown and repair_lines.calls.size == shown.size
 
+  parts = together?.parts else []
   best = past.cases[close[0].at]
   var text = "Seen before: {case_name(best)}\n"
   tie = close.first_where(other => {
     other.score.percent() == close[0].score.percent()
       and not past.cases[other.at].is_same_fault(best)
+      and not mix.has_fault(parts, past.cases[other.at])
   })
 
   if tie is some(other) {
     text.add("But {case_name(past.cases[other.at])} is just as similar.\n")
   }
 
-  for found in close.first_items(top) {
+  if together is some(found) { text.add(mix_lines(found, past)) }
+  described = to_describe(close, parts, top)
+  for found in described {
     text.add("\n{match_lines(now, found, past)}{repair_lines(past.cases[found.at].repairs)}")
   }
 
-  if close.size > top {
-    text.add("\nClose matches not shown: {close.size - top} (see --top).\n")
+  left_out = close.size - described.count(found => found.score.is_close())
+  if left_out > 0 {
+    text.add("\nClose matches not shown: {left_out} (see --top).\n")
   }
 
   text
@@ -147,7 +173,9 @@ fn verdict(now: Findings, close: [Match], past: History, top: Int) -> Text {
   // A new incident is offered no repair, and one that has a close match is never called new.
   claim if close.is_empty() { repair_lines never called } else { new_incident never called }
 
-  if close.is_empty() { new_incident(now, past) } else { seen_before(now, close, past, top) }
+  ranking = similarity.rank(now, past.findings, past.weights)
+  if close.is_empty() { return new_incident(now, ranking, past) }
+  seen_before(now, close, mix.find(now, ranking, past), past, top)
 }
 
 fn followup_line(followup: Followup) -> Text {
