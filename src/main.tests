@@ -984,3 +984,98 @@ test "one fault under two spellings isn't a mix" with scenarios {
     """
   expect_last_shown(incidents, expected)
 }
+
+test "a mix with no close match is still new, and has no notes" with scenarios {
+  taken: List<Symptom> = [:stopped_helpers, :awaiting_lock, :backlog, :deleted_code]
+  incidents = [
+    saved_with(taken, [:stopped_helpers], ("paused helper", "Send it SIGCONT.")),
+    saved_with(taken, [:awaiting_lock], ("stale lock", "End the old exporter.")),
+    saved_with(taken, [:deleted_code], ("half-done upgrade", "Finish the upgrade."), "archiver"),
+    saved_with(taken, [:stopped_helpers, :awaiting_lock, :backlog, :deleted_code]),
+  ]
+
+  expected = """
+    #4, an incident of relay at 2026-11-03T02:15:00.000Z:
+      stopped helpers              1  (healthy: 0)
+      waiting for a file lock      1  (healthy: 0)
+      connections aren't accepted  6  (healthy: 0)
+      running deleted code         3  (healthy: 0)
+
+    This incident is new: no past case is close enough.
+
+    These faults together are 64% similar:
+      #2 stale lock (relay): waiting for a file lock
+      #1 paused helper (relay): stopped helpers
+      #3 half-done upgrade (archiver): running deleted code
+      Unexplained: connections aren't accepted
+      (seen show N gives their notes.)
+
+    The nearest is #2 stale lock (relay, 2026-11-03): 21% similar
+      Both have:    waiting for a file lock
+      Only now:     stopped helpers, connections aren't accepted, running deleted code
+
+    """
+  expect_last_shown(incidents, expected)
+}
+
+test "known faults that explain too little aren't named" with scenarios {
+  taken: List<Symptom> = [:stopped_helpers, :awaiting_lock, :half_closed, :backlog, :heavy_writing]
+  incidents = [
+    saved_with(taken, [:stopped_helpers], ("paused helper", "Send it SIGCONT.")),
+    saved_with(taken, [:awaiting_lock], ("stale lock", "End the old exporter.")),
+    saved_with(taken, [:stopped_helpers, :awaiting_lock, :half_closed, :backlog, :heavy_writing]),
+  ]
+
+  expected = """
+    #3, an incident of relay at 2026-11-03T02:15:00.000Z:
+      stopped helpers               1                           (healthy: 0)
+      waiting for a file lock       1                           (healthy: 0)
+      connections left half closed  40                          (healthy: 0)
+      connections aren't accepted   6                           (healthy: 0)
+      heavy writing                 500,000,000 bytes a minute  (healthy: 0)
+
+    This incident is new: no past case is close enough.
+
+    The nearest is #2 stale lock (relay, 2026-11-03): 14% similar
+      Both have:    waiting for a file lock
+      Only now:     stopped helpers, connections left half closed, connections aren't accepted, heavy writing
+
+    """
+  expect_last_shown(incidents, expected)
+}
+
+test "a check that finds three known faults names them, but exits as new" with scenarios {
+  with_tool(() => {
+    expect run_command("healthy relay 100").exit_code == 0
+    for (number, fault, process, helper_state) in [
+      (2, "paused", MadeUp { number: 200 }, "T"),
+      (3, "locked", MadeUp { number: 300, awaited_locks: 1 }, "S"),
+      (4, "upgraded", MadeUp { number: 400, deleted_mappings: 3 }, "S"),
+    ] {
+      start_service(process, helper_state)
+      expect run_command("check relay {process.number} --full").exit_code == 1
+      expect run_command("label {number} {fault} --repair 'Mend it.'").exit_code == 0
+    }
+
+    start_service(MadeUp { number: 500, awaited_locks: 1, deleted_mappings: 3 }, "T")
+    verdict = """
+      This incident is new: no past case is close enough.
+
+      These faults together are 100% similar:
+        #4 upgraded (relay): running deleted code
+        #3 locked (relay): waiting for a file lock
+        #2 paused (relay): stopped helpers
+        (seen show N gives their notes.)
+
+      The nearest is #4 upgraded (relay, 2027-03-01): 33% similar
+        Both have:    running deleted code
+        Only now:     stopped helpers, waiting for a file lock
+
+      Saved as #5.
+      """
+    outcome = run_command("check relay 500")
+    expect outcome.exit_code == 1 and outcome.stdout.contains(verdict)
+    expect not outcome.stdout.contains("Mend it.")
+    for reading in Reading.all[1..] { expect outcome.stdout.contains("Then read {reading.title},") }
+  })
+}

@@ -117,9 +117,13 @@ fn mix_lines(found: Mix, past: History) -> Text {
   lines
 }
 
-// The nearest case is shown without its notes, since they're for some other fault.
-fn new_incident(now: Findings, ranking: [Match], past: History) -> Text {
+// The nearest case and any mix are shown without notes, which may be for some other fault.
+fn new_incident(now: Findings, ranking: [Match], together: Mix?, past: History) -> Text {
   var text = "This incident is new: no past case is close enough.\n"
+  if together is some(found) {
+    text.add("{mix_lines(found, past)}  (seen show N gives their notes.)\n")
+  }
+
   if ranking.first() is some(nearest) and nearest.score.shared > 0 {
     text.add("\nThe nearest is {match_lines(now, nearest, past)}")
   }
@@ -174,8 +178,9 @@ fn verdict(now: Findings, close: [Match], past: History, top: Int) -> Text {
   claim if close.is_empty() { repair_lines never called } else { new_incident never called }
 
   ranking = similarity.rank(now, past.findings, past.weights)
-  if close.is_empty() { return new_incident(now, ranking, past) }
-  seen_before(now, close, mix.find(now, ranking, past), past, top)
+  together = mix.find(now, ranking, past)
+  if close.is_empty() { return new_incident(now, ranking, together, past) }
+  seen_before(now, close, together, past, top)
 }
 
 fn followup_line(followup: Followup) -> Text {
