@@ -1079,3 +1079,63 @@ test "a check that finds three known faults names them, but exits as new" with s
     for reading in Reading.all[1..] { expect outcome.stdout.contains("Then read {reading.title},") }
   })
 }
+
+test "another fault that fits a part is named, and undescribed matches are counted" with scenarios {
+  taken: List<Symptom> = [:rising_memory, :one_spinning, :busy]
+  incidents = [
+    saved_with(taken, [:one_spinning, :busy], ("spin", "Restart the decoder.")),
+    saved_with(taken, [:one_spinning, :busy], ("Spin", "Replace the bad frame.")),
+    saved_with(taken, [:rising_memory], ("queue leak", "Drain the queue.")),
+    saved_with(taken, [:rising_memory], ("cache leak", "Empty the cache.")),
+    saved_with(taken, [:rising_memory, :one_spinning, :busy]),
+  ]
+
+  expected = """
+    #5, an incident of relay at 2026-11-03T02:15:00.000Z:
+      rising memory        114,000 KiB a minute  (healthy: 0)
+      one spinning thread  1                     (healthy: 0)
+      high CPU use         99% of a core         (healthy: 0)
+
+    Seen before: #2 Spin
+
+    These faults together are 100% similar:
+      #2 Spin (relay): one spinning thread, high CPU use
+      #4 cache leak (relay): rising memory (or #3 queue leak)
+
+    #2 Spin (relay, 2026-11-03): 66% similar
+      Both have:    one spinning thread, high CPU use
+      Only now:     rising memory
+      Repair notes of 2026-11-03:
+        Replace the bad frame.
+
+    #4 cache leak (relay, 2026-11-03): 33% similar
+      Both have:    rising memory
+      Only now:     one spinning thread, high CPU use
+      Repair notes of 2026-11-03:
+        Empty the cache.
+
+    Close matches not shown: 1 (see --top).
+
+    """
+  expect_last_shown(incidents, expected, "--top 1")
+}
+
+test "names in a mix can't send commands to the reader's terminal" with scenarios {
+  with_tool(() => {
+    expect run_command("healthy 'a\u{1b}[2J' 100").exit_code == 0
+    for (number, process) in [
+      (2, MadeUp { number: 200, memory: 90_000 }),
+      (3, MadeUp { number: 300, memory: 90_000 }),
+      (4, MadeUp { number: 400, deleted_mappings: 3 }),
+    ] {
+      start_service(process)
+      _ = run_command("check 'a\u{1b}[2J' {process.number} --full")
+      expect run_command("label {number} 'b{number}\u{1b}[2J' --repair x").exit_code == 0
+    }
+
+    start_service(MadeUp { number: 500, memory: 90_000, deleted_mappings: 3 })
+    shown = run_command("check 'a\u{1b}[2J' 500").stdout
+    expect shown.contains("  #3 b3\u{fffd}[2J (a\u{fffd}[2J): much memory (or #2 b2\u{fffd}[2J)\n")
+    expect not shown.has('\u{1b}')
+  })
+}

@@ -6,7 +6,13 @@ import ./symptoms { Finding, Findings, Symptom, sign }
 // One of the faults. `place` is its position in the ranking, and `fault` is its case's `fault()`.
 pub data Part { place: Size, found: Match, fault: Text, explains: List<Symptom> }
 
-pub data Mix { parts: List<Part>, unexplained: List<Symptom>, score: Score }
+// `alternatives` has, for each part, any other fault that would explain its symptoms as well.
+pub data Mix {
+  parts: List<Part>,
+  alternatives: List<Match?>,
+  unexplained: List<Symptom>,
+  score: Score,
+} where alternatives.size == parts.size
 
 pub fn has_fault(parts: [Part], case: Case) -> Bool {
   fault = case.fault()
@@ -51,6 +57,18 @@ fn find_parts(now: Findings, ranking: [Match], past: History) -> List<Part> {
   parts
 }
 
+// Returns the first later incident, of a fault outside the mix, that could replace `parts[at]`.
+fn alternative(now: Findings, ranking: [Match], parts: [Part], at: Size, past: History) -> Match? {
+  part = parts[at]
+  unexplained = left_unexplained(now, parts[..at])
+  ranking[part.place + 1..].first_where(other => {
+    then = past.findings[other.at]
+    had(then, unexplained) == part.explains
+      and explains_enough(now, then, part.explains, past.weights)
+      and not has_fault(parts, past.cases[other.at])
+  })
+}
+
 // Returns the finding that speaks for all the incidents: that of one which had the symptom, or else
 // any, if all are known to lack it.
 fn joint_finding(incidents: [Findings], symptom: Symptom) -> Finding? {
@@ -77,5 +95,6 @@ pub fn find(now: Findings, ranking: [Match], past: History) -> Mix? {
   joint = together(parts.map(part => past.findings[part.found.at]))
   score = similarity.score(now, joint, past.weights)
   if parts.size < 2 or not score.is_close() { return none }
-  Mix { unexplained: left_unexplained(now, parts), parts, score }
+  alternatives = List.filled_by(parts.size, at => alternative(now, ranking, parts, at, past))
+  Mix { unexplained: left_unexplained(now, parts), parts, alternatives, score }
 }

@@ -12,11 +12,16 @@ fn history_of(solved: [(Str, Findings)]) -> History {
   history.gather(book, "relay")
 }
 
-// Returns the mix in brief, as "100%: #2 busy; #1 backlog; left idle".
+// Returns the mix in brief, as "70%: #3 busy or #1; #2 backlog; left idle".
 fn mix_of(now: Findings, solved: [(Str, Findings)]) -> Text {
   past = history_of(solved)
   mix = find(now, similarity.rank(now, past.findings, past.weights), past) else return "no mix"
-  var pieces = mix.parts.map(part => "#{past.cases[part.found.at].number} {names(part.explains)}")
+  var pieces = List<Text>()
+  for at, part in mix.parts {
+    or_else = mix.alternatives[at].map(other => " or #{past.cases[other.at].number}") else ""
+    pieces.push("#{past.cases[part.found.at].number} {names(part.explains)}{or_else}")
+  }
+
   if not mix.unexplained.is_empty() { pieces.push("left {names(mix.unexplained)}") }
   "{mix.score.percent()}%: {pieces.join("; ")}"
 }
@@ -82,4 +87,35 @@ test "a symptom that's unread in a part stays unexplained, and doesn't count aga
 test "parts that aren't close enough together are no mix" {
   solved = [("spin", showing([:busy])), ("swamped", showing([:backlog]))]
   expect mix_of(showing([:busy, :backlog, :silent, :deleted_code]), solved) == "no mix"
+}
+
+test "an alternative is the first later incident whose fault isn't in the mix" {
+  solved = [
+    ("flood", showing([:backlog])),
+    ("storm", showing([:backlog])),
+    ("SPIN", showing([:backlog])),
+    ("Swamped", showing([:backlog])),
+    ("swamped", showing([:backlog])),
+    ("spin", showing([:busy])),
+  ]
+
+  expect mix_of(showing([:busy, :backlog]), solved) == "100%: #6 busy; #5 backlog or #2"
+}
+
+test "an alternative has to explain just the same symptoms, and enough of them" {
+  now = showing([:one_spinning, :busy, :busy_in_kernel, :backlog, :unread_data])
+  (findings, ending) = each(
+    (showing([:backlog, :unread_data]), " or #1"),
+    (showing([:backlog]), ""),
+    (showing([:backlog, :unread_data, :silent]), ""),
+  )
+
+  solved = [
+    ("flood", findings),
+    ("swamped", showing([:backlog, :unread_data])),
+    ("spin", showing([:one_spinning, :busy, :busy_in_kernel])),
+  ]
+
+  expect mix_of(now, solved)
+    == "100%: #3 one_spinning busy busy_in_kernel; #2 backlog unread_data{ending}"
 }

@@ -102,14 +102,15 @@ fn match_lines(now: Findings, found: Match, past: History) -> Text {
 
 fn titles_of(listed: [Symptom]) -> Text { listed.map(symptom => symptom.title).join(", ") }
 
-fn part_line(part: Part, past: History) -> Text {
+fn part_line(part: Part, alternative: Match?, past: History) -> Text {
   case = past.cases[part.found.at]
-  "  {case_name(case)} ({safe(case.service)}): {titles_of(part.explains)}\n"
+  or_else = alternative.map(other => " (or {case_name(past.cases[other.at])})") else ""
+  "  {case_name(case)} ({safe(case.service)}): {titles_of(part.explains)}{or_else}\n"
 }
 
 fn mix_lines(found: Mix, past: History) -> Text {
   var lines = "\nThese faults together are {found.score.percent()}% similar:\n"
-  for part in found.parts { lines.add(part_line(part, past)) }
+  for at, part in found.parts { lines.add(part_line(part, found.alternatives[at], past)) }
   if not found.unexplained.is_empty() {
     lines.add("  Unexplained: {titles_of(found.unexplained)}\n")
   }
