@@ -63,7 +63,10 @@ fn alternative(now: Findings, ranking: [Match], parts: [Part], at: Size, past: H
   unexplained = left_unexplained(now, parts[..at])
   ranking[part.place + 1..].first_where(other => {
     then = past.findings[other.at]
-    had(then, unexplained) == part.explains
+
+    // The first test is only for speed. It rules out most incidents without making a list.
+    part.explains.all(symptom => sign(then, symptom) == :present)
+      and had(then, unexplained) == part.explains
       and explains_enough(now, then, part.explains, past.weights)
       and not has_fault(parts, past.cases[other.at])
   })

@@ -1,4 +1,4 @@
-"""A service with two helpers and the fault that its argument names.
+"""A service with two helpers and the faults that its argument names, as in spin+lock-wait.
 
 It prints a line once the fault has set in, and ends with its helpers when its input closes.
 """
@@ -136,5 +136,6 @@ most_files = resource.getrlimit(resource.RLIMIT_NOFILE)[1]
 resource.setrlimit(resource.RLIMIT_NOFILE, (most_files, most_files))
 helpers = [start_helper(), start_helper()]
 listener = socket.create_server(("127.0.0.1", 0))
-faults[sys.argv[1]]()
+for name in sys.argv[1].split("+"):
+    faults[name]()
 serve()

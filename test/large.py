@@ -34,6 +34,27 @@ def add_lookalikes(count):
         file.write(json.dumps(book))
 
 
+def write_largest_mix(count):
+    """Starts again with incidents of one symptom each, and then an unlabeled one with them all."""
+    with open("book/casebook.json") as file:
+        book = json.load(file)
+    original = dict(book["entries"])[2]["incident"]
+    names = [name for name, _ in original["findings"]]
+
+    def incident(present, label):
+        findings = [
+            [name, {**finding, "is_present": name in present}]
+            for name, finding in original["findings"]
+        ]
+        return {"incident": {**original, "findings": findings, "label": label}}
+
+    singles = [names[at % len(names)] for at in range(count)]
+    entries = [incident([name], name) for name in singles] + [incident(names, None)]
+    with open("book/casebook.json", "w") as file:
+        file.write(json.dumps({"last_number": count + 1, "entries": list(enumerate(entries, 1))}))
+    return len(names)
+
+
 with service("none") as pid:
     seen("healthy", "relay", pid, "--for", "1s")
 
@@ -50,3 +71,9 @@ expect_in("Seen before: #2 crowd\n", timed("show", 10_003))
 timed("label", 10_003, "crowd", "--repair", "Thin it out again.")
 timed("forget", 3)
 assert timed("list").count("\n") == 10_004
+
+# No part has an alternative, so each search for one goes down the whole ranking.
+part_count = write_largest_mix(10_000)
+report = timed("show", 10_001)
+expect_in("These faults together are 100% similar:\n", report)
+assert report.count("\n  #") == part_count and " (or " not in report, report

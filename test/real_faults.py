@@ -68,4 +68,11 @@ for fault, report in again.items():
 
 # The two leaks have the same overview.
 expect_in("to tell apart", again["file-leak"])
+
+mixed = check("file-leak+stopped-helper", 0)
+expect_in("These faults together", mixed)
+for fault in ["file-leak", "stopped-helper"]:
+    assert re.search(rf"\n  #\d+ {fault} \(relay\): ", mixed), mixed
+    expect_in(f"touch repaired-{fault}", mixed)
+
 assert os.listdir(".") == ["book"], "a repair was run"
