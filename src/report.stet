@@ -134,6 +134,14 @@ fn new_incident(now: Findings, ranking: [Match], together: Mix?, past: History) 
 
 // The top close matches lead the ranking, so the other parts come after them.
 fn to_describe(close: [Match], parts: [Part], top: Int) -> List<Match> {
+  // Every part is described, as are the top close matches, and nothing else is.
+  claim every found: Match {
+    result.has(found)
+      == (close.first_items(top).has(found) or parts.any(part => part.found == found))
+  }
+
+  claim if top >= 0 and parts.is_empty() { result == close[..min(top, close.size)] }
+
   leading = close.first_items(top)
   leading + parts.map(part => part.found).filter(found => not leading.has(found))
 }
@@ -144,7 +152,11 @@ fn seen_before(now: Findings, close: [Match], together: Mix?, past: History, top
     last match_lines(found: shown) returned _ and repairs == past.cases[shown.at].repairs
   }
 
-  claim last to_describe returned shown and repair_lines.calls.size == shown.size
+  claim if together is some(found) {
+    repair_lines.calls.size == to_describe(close, found.parts, top).size
+  } else {
+    top < 0 or repair_lines.calls.size == min(top, close.size)
+  }
 
   parts = together?.parts else []
   best = past.cases[close[0].at]
@@ -173,7 +185,7 @@ fn seen_before(now: Findings, close: [Match], together: Mix?, past: History, top
   text
 }
 
-// `close` has the matches that are close enough, and the first `top` of them are shown.
+// `close` has the matches that are close enough. The first `top` are shown, and any parts of a mix.
 fn verdict(now: Findings, close: [Match], past: History, top: Int) -> Text {
   // A new incident is offered no repair, and one that has a close match is never called new.
   claim if close.is_empty() { repair_lines never called } else { new_incident never called }

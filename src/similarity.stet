@@ -149,6 +149,12 @@ pub fn Score.is_close(self) -> Bool {
   @percent() >= 50
 }
 
+pub proof fn close_shares_a_symptom(now: Findings, then: Findings, weights: Weights) {
+  claim if score(now, then, weights).is_close() {
+    Symptom.all.any(symptom => sign(now, symptom) == :present and sign(then, symptom) == :present)
+  }
+}
+
 // `at` is the incident's position among those that were ranked.
 pub data Match { at: Size, score: Score }
 
