@@ -3,7 +3,8 @@
 `seen` watches a troubled Linux service through /proc for a few seconds, turns what it sees into
 symptoms, and compares them with incidents that colleagues have solved. If several are close, it
 takes whichever further reading best tells them apart, and then those that could rule out the rest.
-It shows their repair notes, or says that the incident is new. It never runs a repair.
+It shows their repair notes, or says that the incident is new. If several known faults have struck
+at once, it names them all. It never runs a repair.
 
 ## Try it
 Build it with `stet release -o out/seen`, and put out/ on your PATH. Run it as root or as the
@@ -73,6 +74,28 @@ that either has, counting only what was read in both. 50% is close enough.
 
 NOTES.md lists what can't be seen, such as a helper that has detached.
 
+## Several faults at once
+If two or more known faults are close enough when they're taken together, that's a mix. `check`, and
+`show` of an unlabeled incident, list its parts after the verdict:
+
+    These faults together are 75% similar:
+      #2 spin (relay): one spinning thread, high CPU use
+      #4 cache leak (relay): rising memory (or #3 queue leak)
+      Unexplained: stopped helpers
+
+The best match is the first part, if it's close enough. Going down the ranking, another fault is a
+part if it had symptoms that are still unexplained, and they weigh at least twice as much as its
+symptoms that are absent now. Each part is listed with what it explains, and "(or ...)" names
+another fault that would explain just the same. NOTES.md has the exact rules.
+
+- **A part is weaker evidence than a close match.** It may rest on one symptom that has some other
+  cause today, so look at its own similarity and differences before you follow its notes.
+- With a close match, every part is described with its notes, even if it isn't close by itself or is
+  beyond `--top`. With none, the incident is still new, `check` exits with 1, and no notes are
+  printed. `seen show N` gives a part's notes.
+- An unexplained symptom counts against the mix only if it was read in every part. So a mix can be
+  100% similar and still leave something unexplained.
+
 ## What's proved
 - **Unread readings.** A symptom that's unread in either incident adds nothing to their score, for
   or against. A symptom is unread exactly when its measure is missing now or from every healthy
@@ -97,6 +120,13 @@ NOTES.md lists what can't be seen, such as a helper that has detached.
   is close enough on the readings that it took, and then it has tried them all.
 - **Notes.** A verdict with no close match formats no repair notes. Otherwise the notes that it
   formats are always those of the match that it has just described. The printed text is only tested.
+- **Mixes.** Each part is named for at least one symptom, and only for those that are present now,
+  that it had, and that no earlier part had. A mix has two or more parts, in ranking order, with no
+  fault twice. They're close enough together, and "Unexplained" is just the present symptoms that
+  none of them had. A symptom adds no weight for or against a part if it's unread now or in that
+  part. It adds none to the mix's score if it's unread now, or if no part had it and it's unread in
+  any. Which incidents become parts, that a mix is found when there is one, and the "(or ...)" are
+  only tested.
 - **The next reading.** A check takes no reading twice. While there are close matches, no untaken
   reading scores higher for telling those apart than the one that's taken next, and it doesn't stop
   while they differ in something that an untaken reading looks for. The score is above zero exactly
@@ -126,8 +156,8 @@ of its writes to files. At run time it's limited to reading /proc and editing th
   just the measures that need it have to be missing.
 - That process numbers and start times change no measure, for a service with threads, locks and
   sockets, and numbers up to about 4 million. The comparison is never given them.
-- The report. Its matches, their order, their percentages and their notes are compared with a slow
-  model, on generated casebooks. Generated notes have to come back as they were written.
+- The report. Its matches and mixes, their order, their percentages and their notes are compared
+  with a slow model, on generated casebooks. Generated notes have to come back as they were written.
 - Which reading is taken to confirm a match, to rule out other incidents, or when nothing is close
   yet. On generated casebooks, a check has to find the same matches as `--full` if each of the
   service's symptoms has been seen before.
@@ -136,4 +166,5 @@ of its writes to files. At run time it's limited to reading /proc and editing th
 - That those who can write a new casebook's folder can write the casebook. This goes by its
   permissions, and no test runs as a second user.
 - Size: with 10,000 incidents, and a service of 300 helpers and 15,000 descriptors,
-  `check --for 1s` took about 5 seconds. No test enforces that time.
+  `check --for 1s` took about 5 seconds, and `show` of a mix of 41 faults about 0.3. No test
+  enforces those times.
