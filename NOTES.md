@@ -1,7 +1,9 @@
 # Notes
 
 ## Open questions about the spec
-None.
+- Should `prune` remove an incident that had no symptom, but has repair notes? The ticket's words
+  cover it, since `show` prints "none in what was read". But rule 7 says that notes are never lost,
+  and the ticket doesn't mention them. So `prune` keeps it, and `forget` can still remove it.
 
 ## Rules that must always hold
 1. A reading that couldn't be taken, now or back then, counts as neither a match nor a mismatch.
@@ -18,6 +20,8 @@ None.
    margin. Each of the two kinds of restart has its own rate.
 10. A fault is named as a part of a mix only for a symptom that I have now, that it had, and that no
     earlier part had.
+11. Pruning never removes or changes a healthy recording, or an incident that had a symptom.
+12. A prune is saved whole or not at all, and a pruned number is never given out again.
 
 ## Other rules
 - A service is one process and all its descendants, which are its helpers.
@@ -54,6 +58,9 @@ None.
 - An incident with no symptoms is new. A new incident's nearest case is shown without its notes.
 - Labeling again renames the fault and adds the notes. Only `forget` removes notes. Numbers aren't
   reused.
+- `prune` removes every incident that had no symptom in what was read and has no repair notes, or
+  with `--service`, those of the service with exactly that name. It doesn't mention those it keeps.
+- A prune that removes nothing leaves the casebook's file as it is, and doesn't start a casebook.
 - Each `--repair` of one `label` is a line of its notes. Control characters other than tabs and line
   breaks are shown as U+FFFD.
 - A damaged casebook is refused and left as it is. Dates are in UTC.
