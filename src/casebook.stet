@@ -17,12 +17,23 @@ pub data Incident {
 
 pub type Entry = healthy(Healthy) | incident(Incident)
 
+// A check that found nothing, of that service or of any. Notes make even such a one worth keeping.
+fn Entry.is_prunable(self, service: Str?) -> Bool {
+  self is :incident(incident)
+    and (service is none or service == incident.service)
+    and incident.repairs.is_empty()
+    and not incident.findings.any((_, finding) => finding.is_present)
+}
+
 pub type Casebook { last_number: Size = 0, pub readonly entries: Map<Int, Entry> = Map() }
   // A number is never given out twice, even after its entry has been forgotten.
   claim every number, _ in @entries { number <= @last_number }
 
-  // Nothing but `forget` loses a note, or changes what was found in an incident.
-  claim every method except [forget] { keeps_incidents((old self).entries, @entries) }
+  // Nothing but `forget` and `prune` removes an incident, or changes what was found in one.
+  claim every method except [forget, prune] { keeps_incidents((old self).entries, @entries) }
+
+  // Nothing but `forget` loses a note.
+  claim every method except [forget] { keeps_notes((old self).entries, @entries) }
 
 spec fn keeps_incidents(earlier: Map<Int, Entry>, later: Map<Int, Entry>) -> Bool {
   every number, entry in earlier {
@@ -30,6 +41,16 @@ spec fn keeps_incidents(earlier: Map<Int, Entry>, later: Map<Int, Entry>) -> Boo
       later.get(number) is some(:incident(after))
         and identical(after.findings, before.findings)
         and before.repairs.all(repair => after.repairs.has(repair))
+    }
+  }
+}
+
+spec fn keeps_notes(earlier: Map<Int, Entry>, later: Map<Int, Entry>) -> Bool {
+  every number, entry in earlier {
+    if entry is :incident(before) {
+      every repair in before.repairs {
+        later.get(number) is some(:incident(after)) and after.repairs.has(repair)
+      }
     }
   }
 }
@@ -87,6 +108,15 @@ pub fn Casebook.forget(edit self, number: Int) {
 
   if not @entries.has(number) { fail Refusal.no_entry(number) }
   @entries.retain((other, _) => other != number)
+}
+
+// Returns the numbers that it removed, lowest first.
+pub fn Casebook.prune(edit self, service: Str?) -> List<Int> {
+  var pruned =
+    @entries.filter_map((number, entry) => if entry.is_prunable(service) { number } else { none })
+  @entries.retain((_, entry) => not entry.is_prunable(service))
+  pruned.sort()
+  pruned
 }
 
 pub fn Casebook.healthy_recordings(self, service: Str) -> List<Measurements> {

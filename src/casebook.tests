@@ -1,3 +1,5 @@
+import ./sample_findings { showing }
+
 fn incident_of(service: Str) -> Entry {
   :incident(Incident { service, recorded: Moment.epoch(), findings: Map() })
 }
@@ -34,4 +36,41 @@ test "a service is judged only by its own healthy recordings" {
   }
 
   expect book.healthy_recordings("relay").map(found => found[:helpers]) == [2]
+}
+
+test "a prune removes just the incidents with no symptom and no notes" {
+  var book = Casebook.new()
+  _ = book.add(healthy_of("relay", 2))
+  for findings in [
+    showing([]),
+    showing([:busy]),
+    showing([], unread: [:busy]),
+    showing([]),
+    Map(),
+  ] {
+    _ = book.add(:incident(Incident { service: "relay", recorded: Moment.epoch(), findings }))
+  }
+
+  book.label(5, "bad certificate", repair("Renew it."))
+  before = book.entries
+  expect book.prune(none) == [2, 4, 6]
+  expect book.entries == Map.of([1, 3, 5], number => (number, before[number]))
+  expect book.add(incident_of("relay")) == 7
+}
+
+test "a prune for one service goes by its exact name" {
+  var book = Casebook.new()
+  for service in ["Relay", "relay", "relay2", "relay ", "rela"] {
+    _ = book.add(incident_of(service))
+  }
+
+  expect book.prune("") == []
+  expect book.prune("relay") == [2]
+  expect book.entries.keys() == [1, 3, 4, 5]
+}
+
+test "pruned numbers come lowest first, whatever the casebook's order" {
+  entries = Map.of([10, 2, 9], number => (number, incident_of("relay")))
+  var book = Casebook { last_number: 10, entries }
+  expect book.prune(none) == [2, 9, 10]
 }
