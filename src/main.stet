@@ -35,6 +35,7 @@ type Command =
   | list                                      // list the recordings and incidents
   | show(number: Int, Show)                   // print one of them, without taking any reading
   | forget(number: Int)                       // remove one of them, with any notes
+  | prune(Prune)                              // remove the incidents with no symptom and no notes
 
 data Watch {
   length: Length = 5s,  // how long to watch the service
@@ -54,6 +55,10 @@ data Show {
   top: Top = 5,  // how many close matches to show
 }
 
+data Prune {
+  service: Text?,  // only those of the service with exactly this name
+}
+
 type Top = Int where it >= 1
 type Words = Text where not unicode.trim(it).is_empty(), "can't be blank"
 type Lines = List<Words> where it.size > 0
@@ -66,8 +71,10 @@ Watch is cli.Cli { length as "--for TIME" }
 Check is cli.Cli { length as "--for TIME" }
 Show is cli.Cli
 Label is cli.Cli { repair as "--repair NOTES" }
+Prune is cli.Cli { service as "--service NAME" }
 
 data NoHealthyRecording { service: Text }
+data NothingToPrune {}
 
 const exit_new = 1
 const exit_failed = 2
@@ -168,9 +175,24 @@ fn forget(folder: Path, number: Int) {
   print("Forgot #{number}.\n")
 }
 
+// Returns the numbers that it removed. If there are none, it saves nothing.
+fn prune(folder: Path, name: Str?) -> List<Int> {
+  if storage.is_missing(folder) { return [] }
+  storage.change(folder, book => {
+    pruned = book.prune(name)
+    if pruned.is_empty() { fail NothingToPrune {} }
+    pruned
+  }) catch NothingToPrune(_) {
+    []
+  }
+}
+
 fn run(options: Options) -> u8 {
-  // An entry is removed only when somebody asks to forget that very one.
+  // An entry is removed only when somebody asks to forget that very one, or asks for that prune.
   claim before Casebook.forget(_, number) { options.command is :forget(asked) and asked == number }
+  claim before Casebook.prune(_, name) {
+    options.command is :prune(asked) and asked.service == name
+  }
 
   folder = options.book?.path()
     else settings.path("SEEN_BOOK")
@@ -184,6 +206,7 @@ fn run(options: Options) -> u8 {
     :list => print(report.listing(storage.load(folder)))
     :show(number, how) => show(storage.load(folder), number, how.top)
     :forget(number) => forget(folder, number)
+    :prune(which) => print(report.pruned(prune(folder, which.service)))
   }
 
   0

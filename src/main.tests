@@ -364,6 +364,7 @@ test "no command takes a damaged or denied casebook for an empty one" with scena
       "list",
       "show 2",
       "forget 1",
+      "prune",
     ] {
       outcome = run_command(command)
       expect outcome.exit_code == 2 and outcome.stdout == ""
@@ -477,12 +478,20 @@ fn saved_incident(
   "\{\"service\": \"{service}\", \"recorded\": {date}, \"findings\": [{pairs.join(", ")}], {ending}}"
 }
 
+// Saves the entries as #1, #2 and so on.
+fn write_casebook(entries: [Text]) {
+  count = entries.size
+  pairs = List.filled_by(count, at => "[{at + 1}, {entries[at]}]").join(", ")
+  write_file("book/casebook.json", "\{\"last_number\": {count}, \"entries\": [{pairs}]}")
+}
+
+fn incident_entry(incident: Str) -> Text { "\{\"incident\": {incident}}" }
+
 // Saves the incidents as #1, #2 and so on, and expects `show` to print this for the last.
 fn expect_last_shown(incidents: [Text], expected: Str, options: Str = "") {
   count = incidents.size
-  entries = List.filled_by(count, at => "[{at + 1}, \{\"incident\": {incidents[at]}}]").join(", ")
   with_tool(() => {
-    write_file("book/casebook.json", "\{\"last_number\": {count}, \"entries\": [{entries}]}")
+    write_casebook(incidents.map(incident => incident_entry(incident)))
     expect run_command("--book book show {count} {options}") == CommandResult { stdout: expected }
   })
 }
@@ -1137,5 +1146,125 @@ test "names in a mix can't send commands to the reader's terminal" with scenario
     shown = run_command("check 'a\u{1b}[2J' 500").stdout
     expect shown.contains("  #3 b3\u{fffd}[2J (a\u{fffd}[2J): much memory (or #2 b2\u{fffd}[2J)\n")
     expect not shown.has('\u{1b}')
+  })
+}
+
+const healthy_entry =
+  `{"healthy": {"service": "relay", "recorded": "2026-11-03T02:15:00Z", "measurements": `
+    + `[["stopped_helpers", 0], ["awaited_locks", 0]]}}`
+
+const no_symptom: List<SavedFinding> = [("stopped_helpers", false, 0), ("awaiting_lock", false, 0)]
+
+fn empty_check(service: Str) -> Text {
+  incident_entry(saved_incident(no_symptom, service: service))
+}
+
+fn expect_printed(command: Str, stdout: Str) {
+  expect run_command(command) == CommandResult { stdout }
+}
+
+test "prune removes the incidents that had no symptom, however much was read" with scenarios {
+  paused = saved_incident(
+    [("stopped_helpers", true, 1), ("awaiting_lock", false, 0)],
+    ("paused helper", "Send it SIGCONT."),
+  )
+  waiting = saved_incident([("stopped_helpers", false, 0), ("awaiting_lock", true, 1)])
+  partly_read = saved_incident([("stopped_helpers", false, 0)], service: "archiver")
+  listing = """
+    #  DATE        SERVICE  WHAT
+    1  2026-11-03  relay    (healthy)
+    2  2026-11-03  relay    paused helper
+    4  2026-11-03  relay    (not labeled yet)
+
+    """
+  with_tool(() => {
+    write_casebook([
+      healthy_entry,
+      incident_entry(paused),
+      empty_check("relay"),
+      incident_entry(waiting),
+      incident_entry(partly_read),
+    ])
+
+    expect_printed("--book book prune", "Pruned #3, #5.\n")
+    expect_printed("--book book list", listing)
+    expect_printed("--book book prune", "Nothing to prune.\n")
+    expect_printed("healthy relay 100", "Saved as #6, a healthy recording of relay.\n")
+  })
+}
+
+test "prune --service goes by the exact name, and names up to five" with scenarios {
+  services = ["relay", "archiver", "Relay", "relay", "relay2", "relay", "relay", "relay"]
+  with_tool(() => {
+    write_casebook(services.map(name => empty_check(name)))
+    expect_printed("--book book prune --service relay", "Pruned #1, #4, #6, #7, #8.\n")
+    expect_printed("--book book prune --service decoder", "Nothing to prune.\n")
+    expect_printed("prune --service ''", "Nothing to prune.\n")
+    expect_printed("prune --service Relay", "Pruned #3.\n")
+    expect_printed("prune", "Pruned #2, #5.\n")
+  })
+}
+
+test "more than five pruned incidents are counted" with scenarios {
+  with_tool(() => {
+    write_casebook([healthy_entry] + List.filled(6, empty_check("relay")))
+    expect_printed("--book book prune", "Pruned 6 incidents.\n")
+  })
+}
+
+test "a prune that removes nothing saves nothing" with scenarios {
+  with_tool(() => {
+    expect_printed("--book book prune", "Nothing to prune.\n")
+    expect read_file("book/casebook.json") is none
+
+    write_casebook([healthy_entry])
+    saved = read_file("book/casebook.json")
+    expect_printed("prune", "Nothing to prune.\n")
+    expect read_file("book/casebook.json") == saved
+  })
+}
+
+test "prune fails as forget does if the casebook is damaged or can't be saved" with scenarios {
+  with_tool(() => {
+    write_casebook([empty_check("relay")])
+    (book, reason) = each(("book", "damaged"), ("book", "full"), ("book/casebook.json", "folder"))
+    if reason == "damaged" { write_file("book/casebook.json", `{"last_number": 3, "entr`) }
+    if reason == "full" {
+      main_host().edit_disk(disk => { disk.free_bytes = 0 })
+    }
+
+    saved = read_file("book/casebook.json")
+    outcome = run_command("--book {book} prune")
+    expect outcome.exit_code == 2 and outcome.stdout == "" and outcome.stderr.contains(reason)
+    expect read_file("book/casebook.json") == saved
+    expect run_command("--book {book} forget 1").exit_code == 2
+  })
+}
+
+// Adds #3 and #4 to the history, which are checks that found nothing.
+fn with_empty_checks(scene: fn()) {
+  with_history(() => {
+    for _ in 0..2 {
+      expect run_command("check relay 100").stdout.contains("none in what was read")
+    }
+
+    scene()
+  })
+}
+
+test "prune keeps an incident with no symptom if it has repair notes" with scenarios {
+  with_empty_checks(() => {
+    expect run_command("label 3 'bad certificate' --repair 'Renew it.'").exit_code == 0
+    shown = run_command("show 3").stdout
+    expect shown.contains("none in what was read") and shown.contains("Renew it.")
+    expect_printed(each("prune", "prune --service relay"), "Pruned #4.\n")
+    expect_printed("show 3", shown)
+  })
+}
+
+test "the help has prune and its option" with scenarios {
+  with_tool(() => {
+    expect run_command("--help").stdout.contains("\n  prune ")
+    expect run_command("prune --help").stdout.contains("--service NAME")
   })
 }

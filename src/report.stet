@@ -38,6 +38,12 @@ pub fn listing(book: Casebook) -> Text {
   unicode.format_table(rows, [:right])
 }
 
+pub fn pruned(numbers: [Int]) -> Text {
+  if numbers.is_empty() { return "Nothing to prune.\n" }
+  if numbers.size > 5 { return "Pruned {numbers.size} incidents.\n" }
+  "Pruned {numbers.map(number => "#{number}").join(", ")}.\n"
+}
+
 // Tabs are harmless, and notes may quote a file that needs them.
 fn indented(text: Str, by: Str) -> Text {
   text.lines().map(line => by + line.split('\t').map(part => safe(part)).join("\t") + "\n").join("")

@@ -24,6 +24,12 @@ pub fn load(folder: Path) -> Casebook {
   decode(saved)
 }
 
+// Unlike `io.exists`, this fails as `load` does if `folder` is really a file.
+pub fn is_missing(folder: Path) -> Bool {
+  _ = io.open("{folder}/casebook.json") catch io.Error { reason: :missing, .. } { return true }
+  false
+}
+
 const others_may_write = 0o022
 const sticky = 0o1000
 
