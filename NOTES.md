@@ -60,7 +60,7 @@
   reused.
 - `prune` removes every incident that had no symptom in what was read and has no repair notes, or
   with `--service`, those of the service with exactly that name. It doesn't mention those it keeps.
-- A prune that removes nothing leaves the casebook's file as it is, and doesn't start a casebook.
+- With no casebook yet, `prune` doesn't start one.
 - Each `--repair` of one `label` is a line of its notes. Control characters other than tabs and line
   breaks are shown as U+FFFD.
 - A damaged casebook is refused and left as it is. Dates are in UTC.

@@ -74,7 +74,6 @@ Label is cli.Cli { repair as "--repair NOTES" }
 Prune is cli.Cli { service as "--service NAME" }
 
 data NoHealthyRecording { service: Text }
-data NothingToPrune {}
 
 const exit_new = 1
 const exit_failed = 2
@@ -175,16 +174,15 @@ fn forget(folder: Path, number: Int) {
   print("Forgot #{number}.\n")
 }
 
-// Returns the numbers that it removed. If there are none, it saves nothing.
-fn prune(folder: Path, name: Str?) -> List<Int> {
-  if storage.is_missing(folder) { return [] }
-  storage.change(folder, book => {
-    pruned = book.prune(name)
-    if pruned.is_empty() { fail NothingToPrune {} }
-    pruned
-  }) catch NothingToPrune(_) {
+// It saves even if it removes nothing, since an earlier prune may not have reached the disk.
+fn prune(folder: Path, name: Str?) {
+  numbers: List<Int> = if storage.is_missing(folder) {
     []
+  } else {
+    storage.change(folder, book => book.prune(name))
   }
+
+  print(report.pruned(numbers))
 }
 
 fn run(options: Options) -> u8 {
@@ -206,7 +204,7 @@ fn run(options: Options) -> u8 {
     :list => print(report.listing(storage.load(folder)))
     :show(number, how) => show(storage.load(folder), number, how.top)
     :forget(number) => forget(folder, number)
-    :prune(which) => print(report.pruned(prune(folder, which.service)))
+    :prune(which) => prune(folder, which.service)
   }
 
   0

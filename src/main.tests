@@ -1212,13 +1212,20 @@ test "more than five pruned incidents are counted" with scenarios {
   })
 }
 
-test "a prune that removes nothing saves nothing" with scenarios {
+test "prune doesn't start a casebook" with scenarios {
   with_tool(() => {
     expect_printed("--book book prune", "Nothing to prune.\n")
     expect read_file("book/casebook.json") is none
+  })
+}
 
-    write_casebook([healthy_entry])
+test "a prune that removes nothing changes nothing, and works on a full disk" with scenarios {
+  with_history(() => {
     saved = read_file("book/casebook.json")
+    if each(false, true) {
+      main_host().edit_disk(disk => { disk.free_bytes = 0 })
+    }
+
     expect_printed("prune", "Nothing to prune.\n")
     expect read_file("book/casebook.json") == saved
   })
@@ -1266,5 +1273,57 @@ test "the help has prune and its option" with scenarios {
   with_tool(() => {
     expect run_command("--help").stdout.contains("\n  prune ")
     expect run_command("prune --help").stdout.contains("--service NAME")
+  })
+}
+
+test "whatever fails, a prune is saved whole or not at all" with scenarios {
+  with_empty_checks(() => check_all_or_nothing("prune", reads: ["list", "show 2"]))
+}
+
+test "a prune and a colleague's change act as if one came after the other" with scenarios {
+  other = each("label 3 x --repair y", "healthy alarms 100", "forget 4", "prune")
+  (first, second) = each(("prune", other), (other, "prune"))
+  with_empty_checks(() => check_concurrent(first, second, reads: ["list", "show 2"]))
+}
+
+test "a check that began before a prune doesn't undo it, or reuse its numbers" with scenarios {
+  with_empty_checks(() => {
+    checking = start_command("check relay 200")
+    wait(2s)
+    expect_printed("prune", "Pruned #3, #4.\n")
+    expect checking.wait_for_exit(1m) == 0
+    expect run_command("list").stdout.lines()[1..].map(line => line.cut(' ').0).join(" ") == "1 2 5"
+  })
+}
+
+// Whether it's a healthy recording, whether it's the relay's, whether it has notes, and what it
+// found of two symptoms.
+type DrawnEntry = (Bool, Bool, Bool, Bool?, Bool?)
+
+fn drawn_entry(drawn: DrawnEntry) -> Text {
+  (is_healthy, is_relay, has_notes, stopped, waiting) = drawn
+  if is_healthy { return healthy_entry }
+  var findings = List<SavedFinding>()
+  if stopped is some(is_present) { findings.push(("stopped_helpers", is_present, 1)) }
+  if waiting is some(is_present) { findings.push(("awaiting_lock", is_present, 1)) }
+  solved: (Str, Str)? = if has_notes { ("fault", "Mend it.") } else { none }
+  incident_entry(saved_incident(findings, solved, if is_relay { "relay" } else { "alarms" }))
+}
+
+test "prune removes what show prints with no symptom and no notes, and changes nothing else" (
+  drawn: [DrawnEntry; 8],
+  is_for_relay: Bool,
+) with scenarios {
+  with_tool(() => {
+    write_casebook(drawn.map(drawn_entry))
+    before = List.filled_by(drawn.size, at => run_command("show {at + 1}"))
+    expect run_command(if is_for_relay { "prune --service relay" } else { "prune" }).exit_code == 0
+    for at, shown in before {
+      is_pruned = shown.stdout.contains("none in what was read")
+        and not shown.stdout.contains("Repair notes")
+        and (not is_for_relay or shown.stdout.contains("an incident of relay at"))
+      expect run_command("show {at + 1}")
+        == if is_pruned { refusal("there's no #{at + 1} in the casebook") } else { shown }
+    }
   })
 }

@@ -55,6 +55,20 @@ def write_largest_mix(count):
     return len(names)
 
 
+def clear_symptoms(numbers):
+    """Turns those incidents into unlabeled checks that found nothing."""
+    with open("book/casebook.json") as file:
+        book = json.load(file)
+    entries = dict(book["entries"])
+    for number in numbers:
+        incident = entries[number]["incident"]
+        incident.update(label=None, repairs=[])
+        for _, finding in incident["findings"]:
+            finding["is_present"] = False
+    with open("book/casebook.json", "w") as file:
+        file.write(json.dumps(book))
+
+
 with service("none") as pid:
     seen("healthy", "relay", pid, "--for", "1s")
 
@@ -77,3 +91,8 @@ part_count = write_largest_mix(10_000)
 report = timed("show", 10_001)
 expect_in("These faults together are 100% similar:\n", report)
 assert report.count("\n  #") == part_count and " (or " not in report, report
+
+clear_symptoms(range(2, 10_001, 2))
+timed("forget", 1)
+assert timed("prune") == "Pruned 5000 incidents.\n"
+assert [int(row.split()[0]) for row in seen("list").splitlines()[1:]] == list(range(3, 10_002, 2))
