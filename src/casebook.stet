@@ -1,6 +1,6 @@
 // The station's memory: healthy recordings and incidents, under one series of numbers.
 import json { Json }
-import ./symptoms { Findings, Measurements }
+import ./symptoms { Findings, Measurements, Symptom, sign }
 
 pub data Healthy { service: Text, recorded: Moment, measurements: Measurements }
 
@@ -110,8 +110,44 @@ pub fn Casebook.forget(edit self, number: Int) {
   @entries.retain((other, _) => other != number)
 }
 
+spec fn is_empty_check(entry: Entry, service: Str?) -> Bool {
+  entry is :incident(incident)
+    and incident.repairs.size == 0
+    and (every _, finding in incident.findings { not finding.is_present })
+    and if service is some(name) { incident.service == name }
+}
+
+spec fn is_evidence(entry: Entry) -> Bool {
+  match entry {
+    :healthy(_) => true
+    :incident(incident) => any symptom: Symptom { sign(incident.findings, symptom) == :present }
+  }
+}
+
 // Returns the numbers that it removed, lowest first.
 pub fn Casebook.prune(edit self, service: Str?) -> List<Int> {
+  // It removes exactly the checks that found nothing, and changes no other entry.
+  claim every number: Int {
+    if (old @entries).get(number) is some(entry) and is_empty_check(entry, service) {
+      not @entries.has(number)
+    } else {
+      identical(@entries.get(number), (old @entries).get(number))
+    }
+  }
+
+  // A healthy recording, or an incident that had a symptom, stays as it was.
+  claim every number, entry in old @entries {
+    if is_evidence(entry) { identical(@entries.get(number), some(entry)) }
+  }
+
+  // The result is just what was removed, and those numbers stay used.
+  claim every number: Int {
+    result.has(number) == ((old @entries).has(number) and not @entries.has(number))
+  }
+
+  claim result.is_sorted() and result.size == (old @entries).size - @entries.size
+  claim @last_number == old @last_number
+
   var pruned =
     @entries.filter_map((number, entry) => if entry.is_prunable(service) { number } else { none })
   @entries.retain((_, entry) => not entry.is_prunable(service))
