@@ -56,6 +56,18 @@ the options. `check` exits with 0 if the incident was seen before, 1 if it's new
   then be too high. If you doubt a match, run `check --full` before you repair anything. It saves
   every reading, which lets later checks tell this incident from the one that it resembles.
 
+## Clearing out checks that found nothing
+Every `check` is saved, even one that only shows that a repair has worked. `seen prune` removes the
+incidents for which `show` prints "none in what was read", whether or not every reading was taken.
+`seen prune --service NAME` does so only for the service with exactly that name. It takes no
+readings and asks no questions.
+
+It prints `Pruned #3, #5.`, or `Pruned 6 incidents.` for more than five, or `Nothing to prune.`, and
+exits with 0. If the casebook is damaged or can't be saved, it exits with 2.
+
+**An incident that has repair notes is kept,** even if it had no symptom. To remove it along with
+its notes, use `seen forget N`.
+
 ## How it decides
 | Reading | Looks for |
 |-|-|
@@ -134,8 +146,12 @@ another fault that would explain just the same. NOTES.md has the exact rules.
 - **No stopping early.** A check tries every reading that looks for a symptom of any labeled
   incident. That it may skip the others is only tested.
 - **The casebook.** Adding, labeling or forgetting an entry changes no other entry. None of the
-  casebook's methods but `forget` loses a note or changes an incident's findings, and that one is
-  only called for the number given to `seen forget`. This is about the casebook in memory.
+  casebook's methods but `forget` loses a note, and that one is only called for the number given to
+  `seen forget`. None changes an incident's findings. This is about the casebook in memory.
+- **Pruning.** A prune removes exactly the incidents that have no symptom and no notes, of the
+  service that was asked for if there is one, and only `seen prune` does so. Every other entry stays
+  as it was, and the pruned numbers aren't given out again. This too is about the casebook in
+  memory. Saving it and the printed text are only tested.
 
 These are about calls that finish, and don't rule out a panic.
 
@@ -163,8 +179,10 @@ of its writes to files. At run time it's limited to reading /proc and editing th
   service's symptoms has been seen before.
 - That saved notes survive a kill, a power cut, a failing disk and two colleagues writing at once,
   and that a damaged casebook is left as it is.
+- That a prune is saved whole or not at all through the same faults, and beside a colleague's
+  change. On generated casebooks, what it removes is compared with what `show` prints.
 - That those who can write a new casebook's folder can write the casebook. This goes by its
   permissions, and no test runs as a second user.
 - Size: with 10,000 incidents, and a service of 300 helpers and 15,000 descriptors,
-  `check --for 1s` took about 5 seconds, and `show` of a mix of 41 faults about 0.3. No test
-  enforces those times.
+  `check --for 1s` took about 5 seconds, and `show` of a mix of 41 faults about 0.3. Pruning 5,000
+  of the incidents took about as long as one `forget`. No test enforces those times.
