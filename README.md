@@ -109,19 +109,24 @@ another fault that would explain just the same. NOTES.md has the exact rules.
   100% similar and still leave something unexplained.
 
 ## What's proved
+The proofs start from the numbers that were measured. That those numbers describe the service is
+only tested, so a real fault can still give "none in what was read". REVIEWS.md has known cases.
+The printed text is only tested too.
+
 - **Unread readings.** A symptom that's unread in either incident adds nothing to their score, for
   or against. A symptom is unread exactly when its measure is missing now or from every healthy
   recording, and a further reading that fails records nothing. That a reading does fail when /proc
   won't answer, and that the overview then leaves the measure out, is only tested.
 - **Symptoms.** A check judges each value against the range of all the service's healthy recordings,
-  and a value that one of them had is never a symptom. A symptom that's a shortage, such as "has
-  stopped writing", always shows on a fall from three or more to zero. Using 100% of the
-  descriptor limit always shows, unless a healthy recording did too. The margins are only tested,
-  apart from those for leaks.
+  and a value that one of them had is never a symptom. If its reading is taken, a shortage such as
+  "has stopped writing" shows when the value is zero and was never under three when healthy. The
+  margins are only tested, apart from those for descriptor use and leaks, below.
+- **Descriptor use.** A measured use of 100% of the limit is a symptom if every healthy recording
+  had less. But a process that holds more descriptors than its limit is measured as 0%.
 - **Leaks.** A measured growth in descriptors, threads or memory is a symptom exactly when it's over
   double the highest healthy growth, and passes that growth by more than the margin for the check's
-  `--for`. A value that's a symptom in one watch is one in any longer watch. Measuring the growth,
-  and whether it's steady, is only tested.
+  `--for`. A longer watch never has a wider margin. It can still miss a leak that a shorter one
+  shows, since growth that doesn't look steady is measured as zero.
 - **What's compared.** A check compares with every labeled incident in the casebook that it loaded,
   whatever its date or service, and with no other. Each is there once, with its own findings and
   notes, in an order that no date affects.
@@ -130,8 +135,8 @@ another fault that would explain just the same. NOTES.md has the exact rules.
   before a more similar one.
 - **The verdict.** A check that saves its incident exits with "new" exactly when no labeled incident
   is close enough on the readings that it took, and then it has tried them all.
-- **Notes.** A verdict with no close match formats no repair notes. Otherwise the notes that it
-  formats are always those of the match that it has just described. The printed text is only tested.
+- **Notes.** With no close match, a check gives no repair notes. Otherwise, the notes that it gives
+  after a past case are that case's own.
 - **Mixes.** Each part is named for at least one symptom, and only for those that are present now,
   that it had, and that no earlier part had. A mix has two or more parts, in ranking order, with no
   fault twice. They're close enough together, and "Unexplained" is just the present symptoms that
@@ -139,21 +144,21 @@ another fault that would explain just the same. NOTES.md has the exact rules.
   part. It adds none to the mix's score if it's unread now, or if no part had it and it's unread in
   any. Which incidents become parts, that a mix is found when there is one, and the "(or ...)" are
   only tested.
-- **The next reading.** A check takes no reading twice. While there are close matches, no untaken
-  reading scores higher for telling those apart than the one that's taken next, and it doesn't stop
-  while they differ in something that an untaken reading looks for. The score is above zero exactly
-  when they do. That it's the weight of their differences is only tested.
+- **The next reading.** A check takes no reading twice, and doesn't stop while a reading that's left
+  could tell the close matches apart. Without `--full`, it takes the one that scores highest for
+  telling them apart, and a reading scores above zero only if it can. That the score is the weight
+  of their differences is only tested.
 - **No stopping early.** A check tries every reading that looks for a symptom of any labeled
   incident. That it may skip the others is only tested.
-- **The casebook.** Adding, labeling or forgetting an entry changes no other entry. None of the
-  casebook's methods but `forget` loses a note, and that one is only called for the number given to
-  `seen forget`. None changes an incident's findings. This is about the casebook in memory.
+- **The casebook.** Adding, labeling or forgetting an entry changes no other entry, and never alters
+  an incident's findings. Only `seen forget N` loses notes, and only those of N.
 - **Pruning.** A prune removes exactly the incidents that have no symptom and no notes, of the
   service that was asked for if there is one, and only `seen prune` does so. Every other entry stays
-  as it was, and the pruned numbers aren't given out again. This too is about the casebook in
-  memory. Saving it and the printed text are only tested.
+  as it was, and the pruned numbers aren't given out again.
 
-These are about calls that finish, and don't rule out a panic.
+The last two are about the casebook in memory. Loading and saving it are only tested.
+
+All the proofs are about runs that finish, and don't rule out a crash of `seen` itself.
 
 The compiler checks that the program can't start or signal another, and that one function makes all
 of its writes to files. At run time it's limited to reading /proc and editing the casebook's folder.
