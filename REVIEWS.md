@@ -75,3 +75,86 @@ These follow from what's written there, but could hurt:
   10,000 threads, 2,000 helpers or 190,000 descriptors took 18 to 33s, and found its crash loop.
 
 Not tried: a second user, hidepid, chroots, namespaces, older kernels and real power cuts.
+
+## 2027-01-09, at 3126795
+A second look at the same code, so the three bugs above still stand. This one tried loaded machines,
+threaded helpers and other processes beside the service. It found four more bugs, each seen in the
+built program, as root, on 4 cores and Linux 7.3. The first and the last come with no warning. After
+the first three, `prune` would remove the incident.
+
+### Bugs, worst first
+**1. A large service's crash loop has no symptom when the machine is overloaded.**
+- Input: a Python service with 5,000 sleeping helpers is recorded as healthy. Then it runs
+  /bin/false over and over, with a pause of 0.1s. Start 32 unrelated `while :; do :; done` shells,
+  each in a session of its own, and run `check --full`.
+- Right: "helpers end as they start", or else that restarts couldn't be read. The service's own
+  count was 294 to 363 restarts a minute, and the margin is 20. NOTES.md says that restarts are
+  counted about every 0.45s, and gives no exception for size or load.
+- Seen: none of 4 checks showed it. Three said "none in what was read", and one gave only "waiting
+  for a helper to end". Without the shells, it showed as 75 a minute. With 2,000 helpers, the same
+  loop was 100 a minute on a quiet machine, 54 beside 16 shells, 27 beside 48, and missed beside 80.
+
+**2. The waits of a busy service can seldom be read, so a blocked pipe is missed.**
+- Input: a service has a helper with 32 threads, each of which works for 2ms and sleeps for 20ms.
+  That leaves about a quarter of the machine idle. Make healthy recordings. Then have the main
+  process write 1 MiB to a pipe that nobody reads, and run `check --full`.
+- Right: "blocked on a full pipe". Its wchan file said `anon_pipe_write`, root may read every
+  thread, and the kernel has wchan files. With just 1 such thread, 4 of 4 checks showed it.
+- Seen: all 8 healthy recordings, and 9 of 12 checks, said "Couldn't read: Linux won't say what a
+  thread is waiting for". The other 3 had no healthy value. So all 12 said "none in what was read".
+  A service of 16 threads that used under one core lost the reading in 1 of 7 runs at `--for 2s`.
+
+**3. A helper with several threads can make a whole measure unread, just by ending.**
+- Input: a service runs one job after another. Each starts 4 threads, fills 200 MB, and exits after
+  0.3s. It's recorded as healthy at 221,012 KiB. Then the main process keeps another 1 GB. Run
+  `check --full`.
+- Right: "much memory" every time. NOTES.md makes a measure unread if a *living* process can't be
+  read. With the same jobs on one thread, 14 of 14 checks showed it.
+- Seen: 4 of 14 said "Couldn't read: /proc doesn't give VmRSS" and "none in what was read". With
+  `node -e 'setTimeout(()=>0,100)'` as the job, 2 of 14 did, and another lost the sockets, with
+  "/proc/9739/net/tcp: no such file or folder".
+
+**4. A service can be given the symptoms of another process's socket.**
+- Input: an unrelated process leaves 50,000 bytes unread on a TCP connection. The service has no
+  socket at all, but holds a memfd whose inode number equals that socket's. Linux numbers the two
+  kinds separately. I arranged it by making and closing memfds until one had the number, so it will
+  be rare by chance. Run `check --full`.
+- Right: no symptom, since a service is one process and its descendants.
+- Seen: "received data isn't read  50,000 bytes  (healthy: 0)". It went away when the other process
+  read its data.
+
+### Gaps, for the owner to decide
+I tried each of these. README.md and NOTES.md don't name the first five.
+- **One `fork` doubles what the service seems to hold.** A 300 MB service with 53 descriptors forked
+  a child that only slept. That gave "much memory", "many descriptors", "many open files" and "many
+  memory maps", as a leak might.
+- **Some common waits have no symptom:** a hung helper under `subprocess.run(capture_output=True)`,
+  and a `sendfile` to a full pipe. Without the capture, and with `write`, both show.
+- **A service that has closed its only listening socket has no symptom.**
+- **A program that was replaced by `mv w w.old; cp new w` has no symptom,** though README.md says
+  "deleted or replaced". Replacing it with `install` gives "running deleted code".
+- **A check that finds nothing close takes three times its `--for`,** and prints nothing until the
+  end. `--for 60s` took 180s, so the README's `600s` would take half an hour.
+- **A 5s healthy recording can hide a leak from a 60s check.** A service fills and frees a 10 MB
+  buffer every 10s, and then leaks about 1 MB a second too. With only a 60s healthy recording, a 60s
+  check showed "rising memory". With 5s recordings beside it, it didn't, since they had taken the
+  buffer for growth of 59,278 KiB a minute. README.md leads a user to make both kinds.
+- **A crash loop with a 5s pause has no symptom, even at `--for 60s`.** A shell supervisor's only
+  worker died at once, every time. That's 12 restarts a minute, and its `sleep` counts as the
+  helper, so there's no "missing helpers" either.
+- A busy service under `strace -p` was "stopped main process" in 2 of 3 checks.
+- While a colleague's `seen` is suspended in the middle of a save, `check` holds back its report.
+  It does say which lock it's waiting for.
+
+### Tried, with no bug found
+- Waits for an inherited `flock`, a POSIX lock and a lease; a full FIFO; unread UDP over IPv6; and a
+  leak of memory that's never written to.
+- A casebook that's cut short at about 70 places, or is damaged, labeled or loses its match during a
+  check. A save keeps the file's owner and mode. Casebooks from the builds at 3cd7450 and 423f2c0.
+- Every Unicode character in notes. Only the last block of private-use ones came back changed.
+- Odd `--book`, `--for`, `--top` and numbers; no HOME; a full or closed output; and SIGINT, SIGTERM
+  and SIGHUP during `healthy`, which saved nothing.
+- Size: with 100,000 labeled incidents, `list`, `show`, `forget` and `prune` each took under 2s, and
+  `check --for 1s` under 7s. A check of 650,000 descriptors took 64s, and found its crash loop.
+
+Not tried: a second user, hidepid, chroots, namespaces, swap, older kernels and real power cuts.
