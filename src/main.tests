@@ -376,6 +376,25 @@ test "no command takes a damaged or denied casebook for an empty one" with scena
   })
 }
 
+test "a casebook that lacks its counter or its entries is damaged" with scenarios {
+  (command, damaged) = each(
+    ("prune", `{}`),
+    ("list", `{}`),
+    ("forget 7", `{"last_number": 7}`),
+    ("show 1", `{"entries": []}`),
+  )
+
+  with_tool(() => {
+    write_file("book/casebook.json", damaged)
+    outcome = run_command(command)
+    expect outcome.exit_code == 2 and outcome.stdout == "" and outcome.stderr.contains("damaged")
+    expect read_file("book/casebook.json") == damaged
+
+    write_file("book/casebook.json", `{"last_number": 7, "entries": []}`)
+    expect_printed("list", "The casebook is empty.\n")
+  })
+}
+
 table Writer | arguments: Str {
   label      | "label 2 one --repair 'First idea.'"
   relabel    | "label 2 two --repair 'Second idea.'"
