@@ -16,11 +16,42 @@ test "what's saved is read back" (entries: List<Entry>) {
 }
 
 test "a damaged casebook is left as it is" {
-  damaged = each("", `{"last_number":3,"entries":[`, `{"from_a_later_version":1}`)
+  damaged = each("", "null", "[]", `{"last_number":3,"entries":[`, `{"from_a_later_version":1}`)
   Fs.write_file("book/casebook.json", damaged)
   expect load("book") fails Damaged { .. }
   expect change("book", _ => {}) fails Damaged { .. }
   expect io.read_text("book/casebook.json") == damaged
+}
+
+// A member of the saved object as it was written, or else left out, null or of another kind.
+fn whole_or_spoiled(saved: json.Tree, name: Str) -> Text? {
+  written = saved.get(name) else panic("a save writes every member")
+  value: Text? = each(written.json(), none, "null", "\{}", `""`, "false")
+  "\"{name}\":{try value}"
+}
+
+test "a casebook opens just if it has all that was saved, and is otherwise left as it is" {
+  var book = Casebook.new()
+  for _ in 0..each(0, 1, 2) { _ = book.add(any_entry()) }
+  if book.entries.has(1) and each(false, true) { book.forget(1) }
+
+  whole = json.encode(book)
+  saved = json.decode<json.Tree>(whole)
+  :object(members) = saved else panic("a casebook is saved as an object")
+  var parts = List<Text>()
+  for name in members.names {
+    if whole_or_spoiled(saved, name) is some(part) { parts.push(part) }
+  }
+
+  contents = "\{{parts.join(",")}}"
+  Fs.write_file("book/casebook.json", contents)
+  if contents == whole {
+    expect load("book") == book
+  } else {
+    expect load("book") fails Damaged { .. }
+    expect change("book", latest => latest.add(any_entry())) fails Damaged { .. }
+    expect io.read_text("book/casebook.json") == contents
+  }
 }
 
 fn details_of(path: Path) -> Metadata {
