@@ -1,9 +1,7 @@
 # Notes
 
 ## Open questions about the spec
-- Should `prune` remove an incident that had no symptom, but has repair notes? The ticket's words
-  cover it, since `show` prints "none in what was read". But rule 7 says that notes are never lost,
-  and the ticket doesn't mention them. So `prune` keeps it, and `forget` can still remove it.
+None.
 
 ## Rules that must always hold
 1. A reading that couldn't be taken, now or back then, counts as neither a match nor a mismatch.
@@ -22,6 +20,7 @@
     earlier part had.
 11. Pruning never removes or changes a healthy recording, or an incident that had a symptom.
 12. A prune is saved whole or not at all, and a pruned number is never given out again.
+13. A damaged casebook is never written over.
 
 ## Other rules
 - A service is one process and all its descendants, which are its helpers.
@@ -63,7 +62,8 @@
 - With no casebook yet, `prune` doesn't start one.
 - Each `--repair` of one `label` is a line of its notes. Control characters other than tabs and line
   breaks are shown as U+FFFD.
-- A damaged casebook is refused and left as it is. Dates are in UTC.
+- Every command refuses a damaged casebook, such as one that lacks "last_number" or "entries".
+- Dates are in UTC.
 - If the main process ends during the overview, that's an error and nothing is saved. If it ends
   later, the remaining readings are unread.
 - If one living process of the service can't be read, the whole measure is unread, and not a partial

@@ -25,7 +25,10 @@ fn Entry.is_prunable(self, service: Str?) -> Bool {
     and not incident.findings.any((_, finding) => finding.is_present)
 }
 
-pub type Casebook { last_number: Size = 0, pub readonly entries: Map<Int, Entry> = Map() }
+pub type Casebook {
+  pub readonly last_number: Size = 0,
+  pub readonly entries: Map<Int, Entry> = Map(),
+}
   // A number is never given out twice, even after its entry has been forgotten.
   claim every number, _ in @entries { number <= @last_number }
 

@@ -1,7 +1,7 @@
 // Keeps the casebook in one file, which is replaced whole or not at all.
 import file_details
 import io
-import json
+import json { Json }
 import ./casebook { Casebook }
 
 pub data Damaged { cause: json.Error }
@@ -10,10 +10,20 @@ pub Damaged is Shown {
   fn text(self) -> LogLine { "the casebook is damaged, and was left as it is: {@cause}" }
 }
 
+// Every save has written both of these, so the file is damaged if it lacks either.
+data Outline is Json { last_number: Int, entries: List<json.RawJson> }
+
 // A damaged file is never taken for an empty one, or the next change would erase it.
 fn decode(saved: [u8]?) -> Casebook {
   contents = saved else return Casebook.new()
-  json.decode_saved<Casebook>(contents) catch cause { fail Damaged { cause } }
+  book = json.decode_saved<Casebook>(contents) catch cause { fail Damaged { cause } }
+
+  // These are the defaults, which a missing part is read as.
+  if book.last_number == 0 or book.entries.is_empty() {
+    _ = json.decode<Outline>(contents) catch cause { fail Damaged { cause } }
+  }
+
+  book
 }
 
 pub fn load(folder: Path) -> Casebook {
