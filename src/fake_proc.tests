@@ -24,8 +24,9 @@ pub data MadeUp {
   child_faults: Int = 0,
   more_threads: List<Thread> = [],
   has_lost_first_thread: Bool = false,
-  descriptors: Int = 3,     // these are files
-  sockets: List<Int> = [],  // the inodes of sockets that no table lists
+  descriptors: Int = 3,              // these are files
+  high_descriptors: List<Int> = [],  // the numbers of more files, above all the others
+  sockets: List<Int> = [],           // the inodes of sockets that no table lists
   tcp: List<Tcp> = [],
   network: Int = 0,  // which network namespace it's in
   limit: Int = 1024,
@@ -76,6 +77,11 @@ fn MadeUp.files(self, tcp_table: Str) -> List<(Text, Text)> {
     files.push(("fd/{number}", ""))
     locks = if number == 0 { @lock_lines("lock:\t1:", @held_locks) } else { "" }
     files.push(("fdinfo/{number}", "pos:\t0\nflags:\t02\nmnt_id:\t{mount}\nino:\t{inode}\n{locks}"))
+  }
+
+  for number in @high_descriptors {
+    files.push(("fd/{number}", ""))
+    files.push(("fdinfo/{number}", "mnt_id:\t28\n"))
   }
 
   if @has_lost_first_thread { return @without_first_thread(files) }

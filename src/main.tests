@@ -716,6 +716,16 @@ test "any service's incidents are ruled out, and up to five are named in order" 
   })
 }
 
+test "a service with descriptor 200 open can run out of its 128" with scenarios {
+  with_tool(() => {
+    start_service(MadeUp { number: 200, descriptors: 89, high_descriptors: [200], limit: 128 })
+    expect run_command("healthy relay 200").exit_code == 0
+    start_service(MadeUp { number: 200, descriptors: 128, high_descriptors: [200], limit: 128 })
+    expect run_command("check relay 200 --full").stdout
+      .contains("running out of descriptors  100% of the limit")
+  })
+}
+
 // Runs a command that watches process 200, which changes once in each `period` of the overview.
 fn watch_leak(command: Str, length: Duration, period: Duration, after: fn(Int) -> MadeUp) -> Text {
   start_service(after(0))
