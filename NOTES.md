@@ -82,7 +82,8 @@ None.
   chroots, the open files are unread.
 - "Running out of descriptors" is about the process that's nearest to its limit, and shows once it
   has used over half of the room that was left when healthy. So it can't show for a service that
-  normally has a process at its limit.
+  normally has a process at its limit. A descriptor whose number is at or above the limit uses no
+  room. README.md has the rule for sandboxed processes.
 - A helper that starts and ends between two counts shows as "helpers end as they start", and not as
   "helpers keep starting". It isn't seen if its parent ignores SIGCHLD, or has also lost a helper
   that was seen.

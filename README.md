@@ -51,6 +51,11 @@ the options. `check` exits with 0 if the incident was seen before, 1 if it's new
 - The two kinds of restart, "helpers keep starting" and "helpers end as they start", aren't added
   up. Each has to pass 20 a minute by itself. A helper that lives for under half a second counts
   partly as each, so a loop of up to 40 a minute can be missed.
+- A process that holds more descriptors than its limit is taken to be sandboxed, and is left out of
+  "running out of descriptors", if that limit is lower than the main process's, or under 16. So a
+  helper that has a lower limit of its own is missed if it really runs out while it holds a
+  descriptor above that limit. And a main process that lowers its limit on purpose, to 16 or more,
+  counts as being at it.
 - A check looks for every symptom that any labeled incident has, but may skip the other readings. So
   a symptom that no labeled incident has can be missed without `--full`, and the similarities may
   then be too high. If you doubt a match, run `check --full` before you repair anything. It saves
@@ -122,7 +127,7 @@ The printed text is only tested too.
   "has stopped writing" shows when the value is zero and was never under three when healthy. The
   margins are only tested, apart from those for descriptor use and leaks, below.
 - **Descriptor use.** A measured use of 100% of the limit is a symptom if every healthy recording
-  had less. But a process that holds more descriptors than its limit is measured as 0%.
+  had less. Measuring it, and leaving out sandboxed processes, are only tested.
 - **Leaks.** A measured growth in descriptors, threads or memory is a symptom exactly when it's over
   double the highest healthy growth, and passes that growth by more than the margin for the check's
   `--for`. A longer watch never has a wider margin. It can still miss a leak that a shorter one

@@ -23,21 +23,32 @@ data Sample {
   memory: Int?,
 }
 
-fn read_descriptors(processes: [Stat]) -> Descriptors {
-  each_process = read_each(processes, folder => {
-    open = procfs.list_numbers("{folder}/fd").size
-    limit = procfs.labeled_number(procfs.read("{folder}/limits"), "Max open files")
+// The limit is on the numbers of new descriptors, so those at or above it take up no room.
+data DescriptorTable { open: Int, below_limit: Int, limit: Size }
 
-    // Sandboxed helpers lower their limit on purpose, below what they have open.
-    Descriptors {
-      open,
-      percent_used: if open > limit or limit == 0 { 0 } else { 100 * open / limit },
-    }
+// Hardly any program could do its work with a lower limit than this.
+const least_working_limit = 16
+
+// A sandboxed process lowers its limit on purpose, below what it holds.
+fn DescriptorTable.is_sandboxed(self, main_limit: Int) -> Bool {
+  @open > @limit and @limit < max(main_limit, least_working_limit)
+}
+
+fn DescriptorTable.percent_used(self, main_limit: Int) -> Int {
+  if @limit == 0 or @is_sandboxed(main_limit) { 0 } else { 100 * @below_limit / @limit }
+}
+
+fn read_descriptors(processes: [Stat]) -> Descriptors {
+  tables = read_each(processes, folder => {
+    numbers = procfs.list_numbers("{folder}/fd")
+    limit = procfs.labeled_number(procfs.read("{folder}/limits"), "Max open files")
+    below_limit = numbers.count(number => number < limit)
+    DescriptorTable { open: numbers.size, below_limit, limit }
   })
 
   Descriptors {
-    open: each_process.sum(used => used.open),
-    percent_used: each_process.map(used => used.percent_used).max() else 0,
+    open: tables.sum(table => table.open),
+    percent_used: tables.map(table => table.percent_used(tables[0].limit)).max() else 0,
   }
 }
 

@@ -174,6 +174,12 @@ test "a process that has lowered its limit isn't running out of descriptors" {
   expect record(_ => [MadeUp { number: 100, limit }]).measurements.get(:descriptor_use) == percent
 }
 
+test "a main process that holds more than its limit is running out, unless the limit is tiny" {
+  (limit, percent) = each((64, 100), (16, 100), (15, 0))
+  found = overview_of(1s, 1h, _ => [MadeUp { number: 100, descriptors: 89, limit }])
+  expect found[:descriptor_use] == percent
+}
+
 fn measures_of(readings: [Reading]) -> List<Measure> {
   Measure.all.filter(measure => readings.has(measure.reading))
 }
