@@ -353,12 +353,12 @@ SlowProc is Fs {
 
 // Takes just the overview, of a service whose /proc changes once in each `period`. `after` lists
 // its processes after that many changes.
-fn overview_of(
+fn record_overview(
   watch: Duration,
   period: Duration,
   after: fn(Int) -> List<MadeUp>,
-  read_time: Duration = 0ms,
-) -> Measurements {
+  read_time: Duration,
+) -> Recording {
   sim.set_max_delay(0ms)
   Fs.files.clear()
   Fs.folders.clear()
@@ -377,7 +377,16 @@ fn overview_of(
     },
   )
 
-  found.measurements
+  found
+}
+
+fn overview_of(
+  watch: Duration,
+  period: Duration,
+  after: fn(Int) -> List<MadeUp>,
+  read_time: Duration = 0ms,
+) -> Measurements {
+  record_overview(watch, period, after, read_time).measurements
 }
 
 // Its one helper is replaced as soon as it dies.
@@ -447,6 +456,14 @@ test "a helper that starts while /proc is being listed, and is missed, counts as
 
 test "a fast poller has the rate that old 5s recordings have, however long the watch" {
   expect overview_of(each(1s, 1300ms, 5s, 5400ms, 7s, 40s), 200ms, polling)[:brief_helpers] == 132
+}
+
+test "a crash loop that's too slow to read is unread, with a reason, and not absent" {
+  // A sample then takes 3s, as one of 5,000 helpers does on an overloaded machine.
+  found = record_overview(5s, 100ms, polling, read_time: 600ms)
+  expect not found.measurements.has(:brief_helpers) and not found.measurements.has(:helper_starts)
+  expect found.problems.any(problem => problem.contains("restarts"))
+  expect found.measurements.has(:helpers)
 }
 
 test "a service that's slow to read has its restarts counted at one pace too" {
