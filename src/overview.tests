@@ -1,5 +1,5 @@
 import ./procfs { State }
-import ./symptoms { Amount, Measure, Measurements }
+import ./symptoms { Amount, Measure, Measurements, Symptom }
 
 fn stat(number: Int, state: State = :sleeping, ticks: Size = 0) -> Stat {
   Stat {
@@ -127,6 +127,35 @@ test "a helper that's never seen is noticed by its parent's count, and one that'
 
   seen = measured(second => sample_of(second, [parent_at[second], stat(100 + second)]))
   expect seen.get(:brief_helpers) == 0 and seen.get(:helper_starts) == 60
+}
+
+type GapMs = Int where 400 <= it <= 6000
+
+// A helper ends between each two counts, and `are_seen` says which counts catch the next one alive.
+fn expect_loop_shown_or_unread(gap: Duration, are_seen: [Bool]) {
+  samples = List.filled_by(sample_count, at => {
+    var family: List<Stat> = [Stat { ..stat(1), child_faults: 80 * at }]
+    if are_seen[at] { family.push(stat(100 + at)) }
+    Sample { ..sample_of(at, family), time: gap * at }
+  })
+
+  now = measured(at => samples[at])
+  healthy = measured(second => sample_of(second, [stat(1)]))
+  findings = symptoms.find(now, [healthy], 5s)
+  signs = [Symptom.restarting_helpers, :brief_helpers].map(kind => symptoms.sign(findings, kind))
+  expect signs.has(:present) or (gap > 1s and signs == [:unread, :unread])
+}
+
+test "a fast crash loop shows or is unread, however seldom it's counted" (
+  gap_ms: GapMs,
+  are_seen: [Bool; 12],
+) {
+  expect_loop_shown_or_unread(1ms * gap_ms, are_seen)
+}
+
+test "so does one that's split evenly between the two kinds of restart" {
+  are_seen = List.filled_by(sample_count, at => at < 6)
+  for gap_ms in 400..=6000 by 10 { expect_loop_shown_or_unread(1ms * gap_ms, are_seen) }
 }
 
 // Each item is a sample, with the state and the ticks of each helper that's there.
