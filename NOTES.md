@@ -87,9 +87,9 @@ None.
 - A helper that starts and ends between two counts shows as "helpers end as they start", and not as
   "helpers keep starting". It isn't seen if its parent ignores SIGCHLD, or has also lost a helper
   that was seen.
-- Restarts are counted about every 0.45s, as in a 5s recording, whatever `--for` is. Several
-  restarts of a helper between two counts are one, so a helper's rate is at most 132 a minute. The
-  overview's other measures come from 12 samples that are spread over the watch.
+- Restarts are counted about every 0.45s, plus the time that a sample takes, whatever `--for` is.
+  Several restarts of a helper between two counts are one, so a helper's rate is at most 132 a
+  minute. The overview's other measures come from 12 samples that are spread over the watch.
 - A helper that detaches, or ends while its parent ignores SIGCHLD, takes its I/O totals with it.
   The reads and writes are then unread if the service's totals fall, and otherwise too low.
 - Only root can read a zombie's I/O totals. For anyone else, the reads and writes are unread if a

@@ -51,6 +51,10 @@ the options. `check` exits with 0 if the incident was seen before, 1 if it's new
 - The two kinds of restart, "helpers keep starting" and "helpers end as they start", aren't added
   up. Each has to pass 20 a minute by itself. A helper that lives for under half a second counts
   partly as each, so a loop of up to 40 a minute can be missed.
+- A huge service or an overloaded machine slows the counting of restarts. If the counts average more
+  than 1.25s apart, both kinds are unread, and `seen` says "Couldn't read: restarts". Just short of
+  that, even the fastest loop counts as only 48 a minute, so it can be missed in a service that has
+  a few restarts when it's healthy.
 - A process that holds more descriptors than its limit is taken to be sandboxed, and is left out of
   "running out of descriptors", if that limit is lower than the main process's, or under 16. So a
   helper that has a lower limit of its own is missed if it really runs out while it holds a

@@ -10,6 +10,10 @@ const sample_count = 12
 // one between a 5s recording's samples, and saved recordings are only comparable while it stays so.
 const restart_pause = 5s / 11
 
+// This allows 48 counts a minute. With many fewer, a crash loop that's split between the two kinds
+// of restart couldn't pass the margin of either.
+const slowest_restart_pace = 1250ms
+
 // `percent_used` is for the process that's nearest to its own limit.
 data Descriptors { open: Int, percent_used: Int }
 
@@ -148,6 +152,7 @@ data Restarts {
   latest: (Duration, List<Stat>)? = none,
   seen: Set<Identity> = Set(),
   watched: Duration = 0s,
+  intervals: Int = 0,
   starts: Int = 0,
   unseen_endings: Int = 0,
 }
@@ -156,12 +161,23 @@ fn Restarts.count(edit self, time: Duration, processes: List<Stat>) {
   helpers = processes[1..].map(helper => helper.id)
   if @latest is some((then, before)) {
     @watched += time - then
+    @intervals += 1
     @starts += helpers.count(id => not @seen.has(id))
     @unseen_endings += unseen_endings(before, processes)
   }
 
   @seen.extend(helpers)
   @latest = (time, processes)
+}
+
+fn Restarts.put_rates(self, edit into: Recording) {
+  if @watched > slowest_restart_pace * @intervals {
+    into.problems.push("restarts, since /proc was too slow to count them often enough")
+    return
+  }
+
+  into.put(:helper_starts, per_minute(@starts, @watched))
+  into.put(:brief_helpers, per_minute(@unseen_endings, @watched))
 }
 
 fn summarize(samples: [Sample], restarts: Restarts, edit into: Recording) {
@@ -190,8 +206,7 @@ fn summarize(samples: [Sample], restarts: Restarts, edit into: Recording) {
     (try sample.are_stopped)[1..].count(is_stopped => is_stopped)
   }))
 
-  into.put(:helper_starts, per_minute(restarts.starts, restarts.watched))
-  into.put(:brief_helpers, per_minute(restarts.unseen_endings, restarts.watched))
+  restarts.put_rates(edit into)
 }
 
 // The samples are spread over `length`, and restarts are counted at their own pace. With a length
