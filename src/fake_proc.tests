@@ -1,7 +1,12 @@
 // Writes the files that /proc would have for made-up processes.
 
 // A thread other than a process's first.
-pub data Thread { number: Int, state: Text = "S", waits_in: Text = "do_poll" }
+pub data Thread {
+  number: Int,
+  state: Text = "S",
+  waits_in: Text = "do_poll",
+  is_exiting: Bool = false,
+}
 
 pub table TcpState | code: Str {
   established      | "01"
@@ -23,10 +28,10 @@ pub data MadeUp {
   child_kernel_ticks: Int = 0,
   child_faults: Int = 0,
   more_threads: List<Thread> = [],
-  has_lost_first_thread: Bool = false,
-  descriptors: Int = 3,              // these are files
-  high_descriptors: List<Int> = [],  // the numbers of more files, above all the others
-  sockets: List<Int> = [],           // the inodes of sockets that no table lists
+  has_lost_first_thread: Bool = false,  // it has ended, or is exiting if the state isn't Z yet
+  descriptors: Int = 3,                 // these are files
+  high_descriptors: List<Int> = [],     // the numbers of more files, above all the others
+  sockets: List<Int> = [],              // the inodes of sockets that no table lists
   tcp: List<Tcp> = [],
   network: Int = 0,  // which network namespace it's in
   limit: Int = 1024,
@@ -42,10 +47,15 @@ pub data MadeUp {
   write_calls: Int = 0,
 }
 
-fn MadeUp.stat(self, number: Int, state: Str) -> Text {
+fn MadeUp.first_thread(self) -> Thread {
+  Thread { number: @number, state: @state, waits_in: @waits_in, is_exiting: @has_lost_first_thread }
+}
+
+fn MadeUp.stat(self, thread: Thread) -> Text {
+  flags = if thread.is_exiting { 0x400004 } else { 0x400000 }
   usage = "0 {@child_faults} 0 0 {@ticks} {@kernel_ticks} {@child_ticks} {@child_kernel_ticks}"
   threads = 1 + @more_threads.size
-  "{number} (fake) {state} {@parent} 1 1 0 -1 4194304 {usage} 20 0 {threads} 0 {@started} 0\n"
+  "{thread.number} (fake) {thread.state} {@parent} 1 1 0 -1 {flags} {usage} 20 0 {threads} 0 {@started} 0\n"
 }
 
 fn MadeUp.tcp_inode(self, at: Int) -> Int { 1000 * @number + at }
@@ -53,7 +63,7 @@ fn MadeUp.tcp_inode(self, at: Int) -> Int { 1000 * @number + at }
 fn MadeUp.files(self, tcp_table: Str) -> List<(Text, Text)> {
   mapping = "1000-2000 r-xp 00000000 fe:00 11   /usr/bin/fake"
   var files: List<(Text, Text)> = [
-    ("stat", @stat(@number, @state)),
+    ("stat", @stat(@first_thread())),
     ("status", "Name:\tfake\nVmRSS:\t{@memory} kB\n"),
     ("limits", "Max open files            {@limit}                 4096                 files\n"),
     ("mountinfo", "28 1 254:0 / / rw - ext4 /dev/vda rw\n"),
@@ -66,8 +76,8 @@ fn MadeUp.files(self, tcp_table: Str) -> List<(Text, Text)> {
     ("net/udp", "headings\n"),
   ]
 
-  for thread in [Thread { number: @number, state: @state, waits_in: @waits_in }] + @more_threads {
-    files.push(("task/{thread.number}/stat", @stat(thread.number, thread.state)))
+  for thread in [@first_thread()] + @more_threads {
+    files.push(("task/{thread.number}/stat", @stat(thread)))
     files.push(("task/{thread.number}/wchan", thread.waits_in))
   }
 
@@ -92,14 +102,22 @@ fn in_folder(number: Int, files: [(Text, Text)]) -> List<(Text, Text)> {
   files.map(((name, contents)) => ("/proc/{number}/{name}", contents))
 }
 
+// A thread gives up its memory, its descriptors and its namespaces as it exits.
+fn left_after_exit(files: [(Text, Text)]) -> List<(Text, Text)> {
+  kept = files.filter(((name, _)) => name is "stat" | "io" | "limits" or name.starts_with("task/"))
+  kept + [("status", "Name:\tfake\n"), ("maps", "")]
+}
+
 // The process's own folder then shows little but its threads, and theirs show all the rest. Linux
 // doesn't list a thread's folder. A fake disk has to, so here it's nobody's child.
 fn MadeUp.without_first_thread(self, files: [(Text, Text)]) -> List<(Text, Text)> {
-  var all =
-    in_folder(@number, files.filter(((name, _)) => name == "stat" or name.starts_with("task/")))
+  var all = in_folder(@number, left_after_exit(files))
   for thread in @more_threads {
-    own_stat = ("stat", MadeUp { ..self, parent: 0 }.stat(thread.number, thread.state))
-    all.append(in_folder(thread.number, files.filter(((name, _)) => name != "stat") + [own_stat]))
+    own_stat = ("stat", MadeUp { ..self, parent: 0 }.stat(thread))
+    shown = files.filter(((name, _)) => name != "stat") + [own_stat]
+    all.append(
+      in_folder(thread.number, if thread.is_exiting { left_after_exit(shown) } else { shown })
+    )
   }
 
   all

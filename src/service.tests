@@ -1,7 +1,7 @@
 import io
 import system { FakeDisk }
 import unix { FakeProcess }
-import ./fake_proc { MadeUp, proc_files }
+import ./fake_proc { MadeUp, Thread, proc_files }
 
 with Fs, Disk, FileInfo, FileControl = FakeDisk.new(), Process = FakeProcess.new()
 
@@ -42,6 +42,18 @@ test "a helper that ends while it's read is left out" {
   start([MadeUp { number: 71, parent: 70, state: "Z" }])
   Fs.write_file("/proc/71/status", "Name:\tfake\n")
   expect read_each(processes, memory) == [2000]
+}
+
+test "a threaded helper that ends while it's read is left out, before its last thread has gone" {
+  helper = MadeUp { number: 71, parent: 70, more_threads: [Thread { number: 72 }] }
+  start([MadeUp { number: 70 }, helper])
+  processes = find(70).processes()
+  exiting: List<Thread> = [Thread { number: 72, state: "R", is_exiting: true }]
+  start([
+    MadeUp { ..helper, state: each("R", "Z"), has_lost_first_thread: true, more_threads: exiting },
+  ])
+  expect read_each(processes, memory) == [2000]
+  expect read_each(find(70).processes(), memory) == [2000]
 }
 
 test "a helper that vanishes while it's read is left out, even if its number is reused" {
