@@ -63,8 +63,11 @@ pub data Stat {
 pub fn Stat.ticks(self) -> Int { @user_ticks + @kernel_ticks }
 pub fn Stat.child_ticks(self) -> Int { @child_user_ticks + @child_kernel_ticks }
 
+// A process's own state is that of its first thread.
+pub fn Stat.has_thread_ended(self) -> Bool { @state == :dead or @is_exiting }
+
 // A process whose first thread has ended looks dead, but lives as long as it has other threads.
-pub fn Stat.has_ended(self) -> Bool { (@state == :dead or @is_exiting) and @threads <= 1 }
+pub fn Stat.has_ended(self) -> Bool { @has_thread_ended() and @threads <= 1 }
 
 table state_of(letter: Str) -> State? {
   "R"               => :running

@@ -29,6 +29,8 @@ pub fn find(number: Int) -> Service {
   fail Unreadable { reason: "no process {number} is running" }
 }
 
+fn main_ended() -> Unreadable { Unreadable { reason: "the main process has ended" } }
+
 // Returns the main process first, and then its helpers, dead ones included. This program isn't
 // one of them, even if it was started from the service.
 pub fn Service.processes(self) -> List<Stat> {
@@ -43,7 +45,7 @@ pub fn Service.processes(self) -> List<Stat> {
     }
   }
 
-  if family.is_empty() { fail Unreadable { reason: "the main process has ended" } }
+  if family.is_empty() { fail main_ended() }
   var next = 0
   while next < family.size {
     if children.swap_remove(family[next].id.number) is some(found) { family.append(found) }
@@ -53,18 +55,48 @@ pub fn Service.processes(self) -> List<Stat> {
   family
 }
 
-fn has_gone(process: Stat) -> Bool {
-  now = read_stat("/proc/{process.id.number}") else return true
-  now.id != process.id or now.has_ended()
+// Each thread has a folder that shows its whole process, though only the first one's is listed.
+fn folder_of(thread: Stat) -> Path { "/proc/{thread.id.number}" }
+
+// Returns its stat as it is now, or none if it has gone.
+fn read_again(earlier: Stat) -> Stat? {
+  now = try read_stat(folder_of(earlier))
+  if now.id == earlier.id { now } else { none }
 }
 
-// Once a process's first thread has ended, its folder shows no descriptors or memory. But each of
-// its other threads has an unlisted folder that shows the whole process.
-fn folder_of(process: Stat) -> Path {
-  own: Path = "/proc/{process.id.number}"
-  if process.state != :dead { return own }
-  survivor = living_threads(own).first() else fail Unreadable { reason: "a process is ending" }
-  "/proc/{survivor.id.number}"
+fn is_at_work(thread: Stat) -> Bool { read_again(thread)?.has_thread_ended() == false }
+
+// Returns the thread that's likeliest to last, or none if they're all ending.
+fn oldest_at_work(process: Stat) -> Stat? {
+  if (try read_again(process)).has_ended() { return none }
+  threads = living_threads(folder_of(process)) catch failure {
+    if read_again(process) is none { return none }
+    fail failure
+  }
+
+  threads.filter(thread => not thread.is_exiting).min_by(thread => thread.id.started)
+}
+
+// This only stops a process whose threads all end sooner than it can be read from holding us up.
+const most_threads_tried = 100
+
+// Returns none if the process has ended. Once a thread begins to exit, its folder shows no
+// descriptors or memory, so the process is then read through another.
+fn read_process<T: Owned>(process: Stat, read_one: fn(Path) -> T fails Unreadable) -> T?
+    fails Unreadable {
+  for tried in 0..most_threads_tried {
+    is_usual = tried == 0 and not process.has_thread_ended()
+    thread = if is_usual { process } else { try oldest_at_work(process) }
+    value = read_one(folder_of(thread)) catch failure {
+      if is_at_work(thread) { fail failure }
+      continue
+    }
+
+    // A first thread nearly always takes its process with it, so isn't worth another read.
+    if is_usual or is_at_work(thread) { return some(value) }
+  }
+
+  fail Unreadable { reason: "a process kept replacing all of its threads" }
 }
 
 // Calls `read_one` with the folder of each living process. A helper that ends meanwhile is left
@@ -74,9 +106,9 @@ pub fn read_each<T: Owned>(processes: [Stat], read_one: fn(Path) -> T fails Unre
   var results = List<T>()
   for at, process in processes {
     if process.has_ended() { continue }
-    value = read_one(folder_of(process)) catch failure {
-      if at > 0 and has_gone(process) { continue }
-      fail failure
+    value = read_process(process, read_one) else {
+      if at == 0 { fail main_ended() }
+      continue
     }
 
     results.push(value)
