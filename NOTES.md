@@ -1,7 +1,9 @@
 # Notes
 
 ## Open questions about the spec
-None.
+- Without root, the reads and writes are still unread if a zombie that was there as that reading
+  began is collected during it. Its totals are denied, and Linux adds them to its parent's, so any
+  figure could be far too high. Here rule 1 is put before rule 14. Is that right?
 
 ## Rules that must always hold
 1. A reading that couldn't be taken, now or back then, counts as neither a match nor a mismatch.
@@ -21,6 +23,7 @@ None.
 11. Pruning never removes or changes a healthy recording, or an incident that had a symptom.
 12. A prune is saved whole or not at all, and a pruned number is never given out again.
 13. A damaged casebook is never written over.
+14. A thread or helper that merely wakes or ends never makes a measure unread.
 
 ## Other rules
 - A service is one process and all its descendants, which are its helpers.
@@ -90,10 +93,12 @@ None.
 - Restarts are counted about every 0.45s, plus the time that a sample takes, whatever `--for` is.
   Several restarts of a helper between two counts are one, so a helper's rate is at most 132 a
   minute. The overview's other measures come from 12 samples that are spread over the watch.
+- A helper that ends while it's being read counts as gone. A process whose first thread has ended is
+  read through its oldest one, and is unread if 100 in a row end before they can be read.
 - A helper that detaches, or ends while its parent ignores SIGCHLD, takes its I/O totals with it.
-  The reads and writes are then unread if the service's totals fall, and otherwise too low.
-- Only root can read a zombie's I/O totals. For anyone else, the reads and writes are unread if a
-  zombie comes or goes during that reading.
+  The reads and writes are then too low.
+- Only root can read a zombie's I/O totals. For anyone else, that reading waits about half a second
+  for a new zombie to be collected, and then leaves it out.
 - Growth has to be steady through the recording, and more than double the highest healthy growth.
   For a leak that comes in bursts, give a longer `--for`.
 - The margin for growth (20 descriptors, 20 threads or 8,192 KiB a minute) is multiplied by 5s over

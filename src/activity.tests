@@ -1,4 +1,5 @@
 import io
+import sim
 import system { FakeDisk }
 import tasks
 import unix { FakeProcess }
@@ -95,6 +96,7 @@ test "a dead helper's old reading isn't traffic when it's collected" {
 
 // Only root may read a zombie's totals. A state of none means that the helper isn't there.
 fn traffic_without_root(before: Str?, after: Str?) -> Snapshot {
+  sim.set_max_delay(0ms)  // The expected rates are for pauses that end on time.
   running = show_helper(before, written: 0)
   (rates, _) = tasks.all(
     () => traffic(running, 60s),
@@ -120,11 +122,12 @@ fn show_helper(state: Str?, written: Int) -> Service {
   running
 }
 
-test "a zombie whose totals are denied leaves the traffic unread, unless it's there throughout" {
+test "a zombie whose totals are denied counts as gone, unless its parent then inherits them" {
   expect traffic_without_root("Z", "Z").has((:bytes_written, 3000))
   expect traffic_without_root("Z", none) fails Unreadable { .. }
-  expect traffic_without_root("S", "Z") fails Unreadable { .. }
-  expect traffic_without_root(none, "Z") fails Unreadable { .. }
+
+  // The reading waits 520ms more for the new zombie to be collected.
+  expect traffic_without_root(each("S", none), "Z").has((:bytes_written, 2974))
 }
 
 // The totals of these zombies are denied. Each had read 500 MB, as had each that was collected.
@@ -177,10 +180,10 @@ fn any_zombies() -> List<Identity> {
   zombies
 }
 
-test "the traffic is read just if the denied zombies are the very same ones throughout" {
+test "the traffic is read just if the very zombies that were denied are still there" {
   before = any_zombies()
   after = any_zombies()
-  if before == after {
+  if before.all(id => after.has(id)) {
     expect traffic_between_zombies(before, after).has((:bytes_read, 0))
   } else {
     expect traffic_between_zombies(before, after) fails Unreadable { .. }

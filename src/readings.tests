@@ -296,6 +296,28 @@ test "traffic is what was done during the reading, however helpers come and go" 
     and found.get(:bytes_written) == a_minute(2 * work)
 }
 
+test "a helper that nobody collects adds no traffic that it didn't make, and hides none" (
+  lives: [Life; 3],
+) {
+  found = record(second => service_of(lives, second, ignores_children: true)).measurements
+  staying = lives.filter(life => not life.is_collected(33))
+  expect found.get(:bytes_read) == a_minute(work_between(staying, 22, 33))
+}
+
+test "a helper's old traffic is taken off its heir's, though its parent has gone too" {
+  found = record(second => {
+    if second > 25 { return [MadeUp { number: 100, written: 700 + 11 * second }] }
+    [
+      MadeUp { number: 100, written: 11 * second },
+      MadeUp { number: 101, parent: 100, written: 300 },
+      MadeUp { number: 102, parent: 101, written: 400 },
+      MadeUp { number: 103, parent: 101, written: 9000 },  // This one is orphaned.
+    ]
+  })
+
+  expect found.measurements.get(:bytes_written) == 660
+}
+
 test "a service that keeps a core busy with short jobs isn't idle" {
   found = record(second => [
     MadeUp { number: 100, child_ticks: 100 * second },

@@ -59,7 +59,7 @@ pub fn Service.processes(self) -> List<Stat> {
 fn folder_of(thread: Stat) -> Path { "/proc/{thread.id.number}" }
 
 // Returns its stat as it is now, or none if it has gone.
-fn read_again(earlier: Stat) -> Stat? {
+pub fn read_again(earlier: Stat) -> Stat? {
   now = try read_stat(folder_of(earlier))
   if now.id == earlier.id { now } else { none }
 }
@@ -101,20 +101,28 @@ fn read_process<T: Owned>(process: Stat, read_one: fn(Path) -> T fails Unreadabl
 
 // Calls `read_one` with the folder of each living process. A helper that ends meanwhile is left
 // out. Any other failure fails them all, since a part of a total would be a false reading.
-pub fn read_each<T: Owned>(processes: [Stat], read_one: fn(Path) -> T fails Unreadable) -> List<T>
-    fails Unreadable {
-  var results = List<T>()
+pub fn read_by_process<T: Owned>(
+  processes: [Stat],
+  read_one: fn(Path) -> T fails Unreadable,
+) -> Map<Identity, T> fails Unreadable {
+  var results = Map<Identity, T>()
   for at, process in processes {
     if process.has_ended() { continue }
-    value = read_process(process, read_one) else {
+    results[process.id] = read_process(process, read_one) else {
       if at == 0 { fail main_ended() }
       continue
     }
-
-    results.push(value)
   }
 
   results
+}
+
+// The same, as a list with the main process first.
+pub fn read_each<T: Owned + Copy>(
+  processes: [Stat],
+  read_one: fn(Path) -> T fails Unreadable,
+) -> List<T> fails Unreadable {
+  read_by_process(processes, read_one).values()
 }
 
 pub fn living_threads(process: Path) -> List<Stat> {
