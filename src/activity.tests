@@ -3,7 +3,7 @@ import sim
 import system { FakeDisk }
 import tasks
 import unix { FakeProcess }
-import ./fake_proc { MadeUp, proc_files }
+import ./fake_proc { MadeUp, Thread, proc_files }
 
 with Fs, Disk, FileInfo, FileControl = FakeDisk.new(), Process = FakeProcess.new()
 
@@ -23,6 +23,20 @@ test "sleeping threads are counted by what they wait for" {
   ])
 
   expect waits(running.processes()) == [(:mutex_waits, 2), (:pipe_waits, 1), (:child_waits, 1)]
+}
+
+test "a busy helper's threads don't hide a blocked pipe" {
+  workers = List.filled_by(32, at => Thread {
+    number: 100 + at,
+    waits_in: if at % 10 == 0 { "0" } else { "hrtimer_nanosleep" },
+  })
+
+  running = start([
+    MadeUp { number: 70, waits_in: "anon_pipe_write" },
+    MadeUp { number: 71, parent: 70, more_threads: workers },
+  ])
+
+  expect waits(running.processes()) == [(:mutex_waits, 0), (:pipe_waits, 1), (:child_waits, 0)]
 }
 
 test "a wait that Linux hides is unread, and not absent" {

@@ -1,6 +1,7 @@
 // Writes the files that /proc would have for made-up processes.
 
-// A thread other than a process's first.
+// A thread other than a process's first. It waits in "0" if it has just woken, or has only just
+// gone to sleep.
 pub data Thread {
   number: Int,
   state: Text = "S",
@@ -28,6 +29,7 @@ pub data MadeUp {
   child_kernel_ticks: Int = 0,
   child_faults: Int = 0,
   more_threads: List<Thread> = [],
+  hides_waits: Bool = false,  // as it does from a reader who may not trace it
   has_lost_first_thread: Bool = false,  // it has ended, or is exiting if the state isn't Z yet
   descriptors: Int = 3,                 // these are files
   high_descriptors: List<Int> = [],     // the numbers of more files, above all the others
@@ -55,7 +57,9 @@ fn MadeUp.stat(self, thread: Thread) -> Text {
   flags = if thread.is_exiting { 0x400004 } else { 0x400000 }
   usage = "0 {@child_faults} 0 0 {@ticks} {@kernel_ticks} {@child_ticks} {@child_kernel_ticks}"
   threads = 1 + @more_threads.size
-  "{thread.number} (fake) {thread.state} {@parent} 1 1 0 -1 {flags} {usage} 20 0 {threads} 0 {@started} 0\n"
+  shows_wait = if @hides_waits or thread.state == "R" { 0 } else { 1 }
+  rest = "20 0 {threads} 0 {@started}{" 0".repeat(12)} {shows_wait} 0"
+  "{thread.number} (fake) {thread.state} {@parent} 1 1 0 -1 {flags} {usage} {rest}\n"
 }
 
 fn MadeUp.tcp_inode(self, at: Int) -> Int { 1000 * @number + at }
@@ -78,7 +82,7 @@ fn MadeUp.files(self, tcp_table: Str) -> List<(Text, Text)> {
 
   for thread in [@first_thread()] + @more_threads {
     files.push(("task/{thread.number}/stat", @stat(thread)))
-    files.push(("task/{thread.number}/wchan", thread.waits_in))
+    files.push(("task/{thread.number}/wchan", if @hides_waits { "0" } else { thread.waits_in }))
   }
 
   sockets = @sockets + List.filled_by(@tcp.size, at => @tcp_inode(at))
