@@ -59,6 +59,70 @@ test "a thread that ends before its wchan is read is left out" {
   expect waiting_in("/proc/70/task/71") is none
 }
 
+// What a thread can look like when it's read.
+table Doing         | state: Str | waits_in: Str {
+  running           | "R"        | "0"
+  waking            | "S"        | "0"
+  leaving_disk_wait | "D"        | "0"
+  locked            | "S"        | "futex_wait"
+  writing           | "S"        | "pipe_write"
+}
+
+data Helper { threads: [Doing; 3], is_denied: Bool }
+
+test "the waits are read just if no sleeping thread is denied, whichever threads are waking" (
+  helpers: [Helper; 2],
+) {
+  var processes: List<MadeUp> = [MadeUp { number: 70, waits_in: "do_wait" }]
+  for at, helper in helpers {
+    number = 100 + 10 * at
+    more_threads = List.filled_by(3, nth => Thread {
+      number: number + 1 + nth,
+      state: helper.threads[nth].state,
+      waits_in: helper.threads[nth].waits_in,
+    })
+
+    processes.push(MadeUp {
+      number,
+      parent: 70,
+      state: "R",
+      more_threads,
+      hides_waits: helper.is_denied,
+    })
+  }
+
+  running = start(processes)
+  if helpers.any(helper => helper.is_denied and helper.threads.any(doing => doing != :running)) {
+    expect waits(running.processes()) fails Unreadable { .. }
+  } else {
+    expect waits(running.processes()) == [
+      (:mutex_waits, helpers.sum(helper => helper.threads.count(doing => doing == :locked))),
+      (:pipe_waits, helpers.sum(helper => helper.threads.count(doing => doing == :writing))),
+      (:child_waits, 1),
+    ]
+  }
+}
+
+test "a service's only thread is read, though it's slow to leave the run queue" {
+  running = start([MadeUp { number: 70, waits_in: "0" }])
+  (found, _) = tasks.all(
+    () => waits(running.processes()),
+    () => {
+      pause(each(1ms, 50ms, 500ms))
+      Fs.write_file("/proc/70/task/70/wchan", "pipe_write")
+    },
+  )
+
+  expect found.has((:pipe_waits, 1))
+}
+
+test "a thread that ends once its wchan is open is left out" {
+  _ = start([MadeUp { number: 70 }])
+  Fs.read.answer_next(:ok(io.read("/proc/70/stat")))
+  Fs.read.answer_next(:failed(:other))  // Linux says "no such process".
+  expect waiting_in("/proc/70/task/71") is none
+}
+
 test "only code from a file that's gone counts as deleted" {
   running = start([MadeUp { number: 70 }])
   maps = """
