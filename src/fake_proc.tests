@@ -29,7 +29,7 @@ pub data MadeUp {
   child_kernel_ticks: Int = 0,
   child_faults: Int = 0,
   more_threads: List<Thread> = [],
-  hides_waits: Bool = false,  // as it does from a reader who may not trace it
+  hides_waits: Bool = false,            // as it does from a reader who may not trace it
   has_lost_first_thread: Bool = false,  // it has ended, or is exiting if the state isn't Z yet
   descriptors: Int = 3,                 // these are files
   high_descriptors: List<Int> = [],     // the numbers of more files, above all the others

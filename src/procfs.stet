@@ -58,6 +58,9 @@ pub data Stat {
   child_faults: Size = 0,
   child_user_ticks: Size = 0,
   child_kernel_ticks: Size = 0,
+
+  // The stat file's own wchan is just a flag. It's set if the thread sleeps, and we may see where.
+  shows_wait: Bool = false,
 }
 
 pub fn Stat.ticks(self) -> Int { @user_ticks + @kernel_ticks }
@@ -96,6 +99,7 @@ fn try_parse_stat(text: Str) -> Stat? {
     child_faults: try to_size(fields[8]),
     child_user_ticks: try to_size(fields[13]),
     child_kernel_ticks: try to_size(fields[14]),
+    shows_wait: fields.get(32) is some(flag) and flag != "0",
   }
 }
 
