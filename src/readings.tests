@@ -538,3 +538,22 @@ test "a sandboxed helper neither causes nor hides running out" {
   sandbox = Sandbox { limit: each(0, 3, 40), excess: 0, has_high_descriptor: each(false, true) }
   expect_descriptor_use(usage, is_in_helper: false, sandbox)
 }
+
+// Once a minute, a helper holds 20 MB for 4 seconds. The main process leaks `leak` KiB a second.
+fn with_short_job(second: Int, leak: Int) -> List<MadeUp> {
+  var all: List<MadeUp> = [MadeUp { number: 100, memory: 9000 + leak * second }]
+  if second % 60 < 4 {
+    all.push(MadeUp { number: 200 + second / 60, parent: 100, memory: 20_000 })
+  }
+
+  all
+}
+
+test "a short job neither hides a leak from a long watch nor looks like one" {
+  healthy = overview_of(60s, 1s, second => with_short_job(second, leak: 0))
+  leak = each(0, 342)
+  for began in 0..60 by 5 {
+    now = overview_of(60s, 1s, second => with_short_job(began + second, leak))
+    expect shown(now, healthy, 60s).has(:rising_memory) == (leak > 0)
+  }
+}
