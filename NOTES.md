@@ -24,6 +24,8 @@
 12. A prune is saved whole or not at all, and a pruned number is never given out again.
 13. A damaged casebook is never written over.
 14. A thread or helper that merely wakes or ends never makes a measure unread.
+15. Helpers that come and go never hide a clear, steady leak in a process that lasts through the
+    watch.
 
 ## Other rules
 - A service is one process and all its descendants, which are its helpers.
@@ -103,6 +105,9 @@
   for a new zombie to be collected, and then leaves it out.
 - Growth has to be steady through the recording, and more than double the highest healthy growth.
   For a leak that comes in bursts, give a longer `--for`.
+- Growth is the fastest steady rise of three: in the main process, in the total of the processes
+  that last through the watch, and in the service's total if helpers pile up. They pile up if their
+  number rises steadily, or if that total does while new ones keep coming and staying.
 - The margin for growth (20 descriptors, 20 threads or 8,192 KiB a minute) is multiplied by 5s over
   the `--for`, which counts as at least 5s and at most 60s. So 1 descriptor a minute is never
   "rising". When `healthy` warns of former symptoms, it goes by its own `--for`.

@@ -42,6 +42,10 @@ the options. `check` exits with 0 if the incident was seen before, 1 if it's new
 - For a slow leak, watch for longer. Growth has to pass 20 descriptors or threads, or 8 MiB, a
   minute in a watch of 5s, and that margin shrinks to a twelfth at 60s. Make a healthy recording as
   long, since a short one can't see the slow growth that's normal.
+- A helper that starts or ends during the watch is left out of growth, unless helpers are piling up.
+  So a leak in a helper that has only just started needs another check. Those that last through the
+  watch are added up, so one whose use swings widely can hide a leak in another helper, though not
+  in the main process.
 - Restarts are counted at the same pace whatever `--for` is, but a watch under 5s gives only a rough
   rate. Older versions had that pace only at 5s, so make old healthy recordings of other lengths
   again, and `forget` the old ones.

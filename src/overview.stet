@@ -1,7 +1,7 @@
 // The first reading: a few seconds of samples of a service's processes and threads.
 import ./procfs { Identity, Stat, Unreadable, ticks_per_second }
 import ./recording { Recording, per_minute }
-import ./service { Service, living_threads, read_each, read_stat }
+import ./service { Service, living_threads, read_by_process, read_stat }
 
 // A multiple of three, since trends are found by comparing thirds.
 const sample_count = 12
@@ -14,18 +14,24 @@ const restart_pause = 5s / 11
 // of restart couldn't pass the margin of either.
 const slowest_restart_pace = 1250ms
 
+// How much of something each living process holds.
+type Shares = Map<Identity, Int>
+
 // `percent_used` is for the process that's nearest to its own limit.
-data Descriptors { open: Int, percent_used: Int }
+data Descriptors { open: Shares, percent_used: Int }
+data Threads { counts: Shares, all: List<Stat> }
 
 // A part is none if it couldn't be read.
 data Sample {
   time: Duration,
   processes: List<Stat>,
-  are_stopped: List<Bool>?,  // for each living process, the main one first
-  threads: List<Stat>?,
+  threads: Threads?,
   descriptors: Descriptors?,
-  memory: Int?,
+  memory: Shares?,
+  are_stopped: Map<Identity, Bool>?,  // for each process that still lived once the rest was read
 }
+
+fn total(shares: Shares?) -> Int? { shares?.values().sum() }
 
 // The limit is on the numbers of new descriptors, so those at or above it take up no room.
 data DescriptorTable { open: Int, below_limit: Int, limit: Size }
@@ -43,39 +49,55 @@ fn DescriptorTable.percent_used(self, main_limit: Int) -> Int {
 }
 
 fn read_descriptors(processes: [Stat]) -> Descriptors {
-  tables = read_each(processes, folder => {
+  tables = read_by_process(processes, folder => {
     numbers = procfs.list_numbers("{folder}/fd")
     limit = procfs.labeled_number(procfs.read("{folder}/limits"), "Max open files")
     below_limit = numbers.count(number => number < limit)
     DescriptorTable { open: numbers.size, below_limit, limit }
   })
 
+  main_limit = tables[processes[0].id].limit
   Descriptors {
-    open: tables.sum(table => table.open),
-    percent_used: tables.map(table => table.percent_used(tables[0].limit)).max() else 0,
+    open: Map.of_pairs(tables.map((id, table) => (id, table.open))),
+    percent_used: tables.map((_, table) => table.percent_used(main_limit)).max() else 0,
   }
 }
 
-fn read_memory(processes: [Stat]) -> Int {
-  read_each(processes, folder => procfs.labeled_number(procfs.read("{folder}/status"), "VmRSS:"))
-    .sum()
+fn read_threads(processes: [Stat]) -> Threads {
+  each_process = read_by_process(processes, living_threads)
+  Threads {
+    counts: Map.of_pairs(each_process.map((id, threads) => (id, threads.size))),
+    all: each_process.values().flat_map(threads => threads),
+  }
+}
+
+fn read_memory(processes: [Stat]) -> Shares {
+  read_by_process(processes, folder => {
+    Int(procfs.labeled_number(procfs.read("{folder}/status"), "VmRSS:"))
+  })
 }
 
 // A process's own state is that of its first thread, which may have ended.
-fn read_stopped(processes: [Stat]) -> List<Bool> {
-  read_each(processes, folder => read_stat(folder)?.state == :stopped)
+fn read_stopped(processes: [Stat]) -> Map<Identity, Bool> {
+  read_by_process(processes, folder => {
+    if read_stat(folder) is some(thread) and not thread.has_thread_ended() {
+      return thread.state == :stopped
+    }
+
+    fail Unreadable { reason: "a process is ending" }
+  })
 }
 
 fn take_sample(time: Duration, processes: List<Stat>, edit into: Recording) -> Sample {
-  are_stopped = into.attempt(() => read_stopped(processes))
-  threads = into.attempt(() => read_each(processes, living_threads).flat_map(all => all))
+  threads = into.attempt(() => read_threads(processes))
   descriptors = into.attempt(() => read_descriptors(processes))
   memory = into.attempt(() => read_memory(processes))
-  Sample { time, processes, are_stopped, threads, descriptors, memory }
+  are_stopped = into.attempt(() => read_stopped(processes))
+  Sample { time, processes, threads, descriptors, memory, are_stopped }
 }
 
 // Returns the value in every sample, or none if any sample lacks it.
-fn series(samples: [Sample], value: fn(Sample) -> Int?) -> List<Int>? {
+fn series<T: Owned>(samples: [Sample], value: fn(Sample) -> T?) -> List<T>? {
   values = samples.filter_map(value)
   if values.size == samples.size { values } else { none }
 }
@@ -88,17 +110,46 @@ fn level(samples: [Sample], value: fn(Sample) -> Int?) -> Int? {
 
 // A leak lifts each third of the recording above the one before, from its lowest value to its
 // highest. A single step or a sawtooth doesn't, and random noise does about once in 75 times.
-fn growth(samples: [Sample], value: fn(Sample) -> Int?) -> Int? {
-  values = try series(samples, value)
+fn is_rising(values: [Int]) -> Bool {
   third = values.size / 3
   early = values[..third].sorted()
   middle = values[third..2 * third].sorted()
   late = values[2 * third..].sorted()
   for at in 0..third {
-    if not (early[at] < middle[at] < late[at]) { return 0 }
+    if not (early[at] < middle[at] < late[at]) { return false }
   }
 
-  per_minute(late[0] - early[0], samples[2 * third].time - samples[0].time)
+  true
+}
+
+// From the lowest value in the first third to the lowest in the last.
+fn rise(values: [Int]) -> Int {
+  third = values.size / 3
+  values[2 * third..].sorted()[0] - values[..third].sorted()[0]
+}
+
+// Returns the fastest steady rise in the main process, in the processes that last through the
+// watch, or in helpers that pile up. Any other helper would only blur a leak, or pass for one.
+fn growth(samples: [Sample], held: fn(Sample) -> Shares?) -> Int? {
+  shares = try series(samples, held)
+
+  // A helper that was ending in the last sample may have let go of its share already.
+  staying = (try samples[samples.size - 1].are_stopped).keys()
+  lasting = staying.filter(id => shares.all(now => now.has(id)))
+  of_main = shares.map(now => now[samples[0].processes[0].id])
+  of_lasting = shares.map(now => lasting.sum(id => now[id]))
+  of_all = shares.map(now => now.values().sum())
+
+  // Helpers pile up if their number rises. Small jobs can blur that, so it's enough that the total
+  // rises while helpers keep coming to stay.
+  are_piling_up = is_rising(shares.map(now => now.size))
+    or (is_rising(of_all) and is_rising(shares.map(now => staying.count(id => now.has(id)))))
+
+  var fastest = 0
+  if is_rising(of_main) { fastest = max(fastest, rise(of_main)) }
+  if is_rising(of_lasting) { fastest = max(fastest, rise(of_lasting)) }
+  if are_piling_up { fastest = max(fastest, rise(of_all)) }
+  per_minute(fastest, samples[2 * samples.size / 3].time - samples[0].time)
 }
 
 fn duration(samples: [Sample]) -> Duration { samples[samples.size - 1].time - samples[0].time }
@@ -124,7 +175,7 @@ fn cpu_percent(samples: [Sample], own: fn(Stat) -> Int, children: fn(Stat) -> In
 fn spinning_threads(samples: [Sample]) -> Int? {
   var times_running = Map<Identity, Int>()
   for sample in samples {
-    for thread in try sample.threads {
+    for thread in (try sample.threads).all {
       if thread.state == :running { times_running.increment(thread.id) }
     }
   }
@@ -181,29 +232,29 @@ fn Restarts.put_rates(self, edit into: Recording) {
 }
 
 fn summarize(samples: [Sample], restarts: Restarts, edit into: Recording) {
-  into.put(:descriptors, level(samples, sample => sample.descriptors?.open))
+  into.put(:descriptors, level(samples, sample => total(sample.descriptors?.open)))
   into.put(:descriptor_growth, growth(samples, sample => sample.descriptors?.open))
   into.put(:descriptor_use, level(samples, sample => sample.descriptors?.percent_used))
-  into.put(:memory, level(samples, sample => sample.memory))
+  into.put(:memory, level(samples, sample => total(sample.memory)))
   into.put(:memory_growth, growth(samples, sample => sample.memory))
-  into.put(:threads, level(samples, sample => sample.threads?.size))
-  into.put(:thread_growth, growth(samples, sample => sample.threads?.size))
+  into.put(:threads, level(samples, sample => sample.threads?.all.size))
+  into.put(:thread_growth, growth(samples, sample => sample.threads?.counts))
   into.put(:spinning_threads, spinning_threads(samples))
   into.put(:stuck_threads, level(samples, sample => {
-    sample.threads?.count(thread => thread.state == :stuck)
+    sample.threads?.all.count(thread => thread.state == :stuck)
   }))
 
   into.put(:cpu, cpu_percent(samples, one => one.ticks(), one => one.child_ticks()))
   kernel_cpu = cpu_percent(samples, one => one.kernel_ticks, one => one.child_kernel_ticks)
   into.put(:kernel_cpu, kernel_cpu)
   into.put(:main_stopped, level(samples, sample => {
-    if (try sample.are_stopped)[0] { 1 } else { 0 }
+    if (try sample.are_stopped).value_at(0) { 1 } else { 0 }
   }))
 
   into.put(:helpers, level(samples, sample => sample.helpers().count(one => not one.has_ended())))
   into.put(:dead_helpers, level(samples, sample => sample.helpers().count(one => one.has_ended())))
   into.put(:stopped_helpers, level(samples, sample => {
-    (try sample.are_stopped)[1..].count(is_stopped => is_stopped)
+    (try sample.are_stopped).values()[1..].count(is_stopped => is_stopped)
   }))
 
   restarts.put_rates(edit into)

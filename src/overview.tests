@@ -13,16 +13,21 @@ fn stat(number: Int, state: State = :sleeping, ticks: Size = 0) -> Stat {
   }
 }
 
+// The main process holds all the descriptors.
 fn sample_of(second: Int, processes: List<Stat>, open: Int? = 3) -> Sample {
-  descriptors = open.map(count => Descriptors { open: count, percent_used: 1 })
-  are_stopped = processes.filter(one => not one.has_ended()).map(one => one.state == :stopped)
+  living = [processes[0]] + processes[1..].filter(one => not one.has_ended())
+  descriptors = open.map(count => Descriptors {
+    open: Map.of(living, one => (one.id, if one == processes[0] { count } else { 0 })),
+    percent_used: 1,
+  })
+
   Sample {
     time: 1s * second,
     processes,
-    are_stopped,
-    threads: processes,
+    threads: Threads { counts: Map.of(living, one => (one.id, 1)), all: processes },
     descriptors,
-    memory: 2000,
+    memory: Map.of(living, one => (one.id, 2000)),
+    are_stopped: Map.of(living, one => (one.id, one.state == :stopped)),
   }
 }
 
@@ -78,6 +83,23 @@ test "a leak of 1 a minute shows in no watch" {
 test "noise whose low points happen to rise isn't growth" {
   noise = [30, 10, 35, 22, 31, 12, 20, 28, 15, 33, 19, 27]
   expect descriptor_growth(second => noise[second]) == 0
+}
+
+test "a helper that's ending in the last sample doesn't hide a leak in one that lasts" {
+  (main, leaking, ending) = (stat(1), stat(2), stat(3))
+  found = measured(second => {
+    is_last = second == sample_count - 1
+    open: Shares =
+      Map.of_pairs([(main.id, 3), (leaking.id, second), (ending.id, if is_last { 0 } else { 50 })])
+    living: List<Stat> = if is_last { [main, leaking] } else { [main, leaking, ending] }
+    Sample {
+      ..sample_of(second, living),
+      processes: [main, leaking, ending],
+      descriptors: Descriptors { open, percent_used: 1 },
+    }
+  })
+
+  expect found.get(:descriptor_growth) == 60
 }
 
 test "a gap in the samples leaves the measure unread" {

@@ -625,6 +625,17 @@ test "helpers that pile up are growth, whenever a short job runs beside them" {
   }) is 38..=82
 }
 
+test "so are helpers that pile up though each soon ends, or among a crowd of small jobs" {
+  expect growth_in_units(second => {
+    [holding(100, 1)] + List.filled_by(second, at => holding(300 + 20 * second + at, 1))
+  }) == 60
+
+  expect growth_in_units(second => {
+    crowd = List.filled_by(second % 2 * 5, at => holding(400 + 10 * second + at, 1))
+    [holding(100, 1)] + List.filled_by(second / 4, at => holding(300 + at, 8)) + crowd
+  }) == 120
+}
+
 test "helpers that only replace others aren't growth" {
   pool = each(1, 4, 12, 20)
   expect growth_in_units(second => {
