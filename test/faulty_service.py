@@ -2,8 +2,10 @@
 
 It prints a line once the fault has set in, and ends with its helpers when its input closes.
 """
+import contextlib
 import ctypes
 import fcntl
+import hashlib
 import os
 import resource
 import signal
@@ -17,9 +19,10 @@ from pathlib import Path
 kept = []
 
 
-def start_helper():
+def start_helper(prepare=lambda: None):
     pid = os.fork()
     if pid == 0:
+        prepare()
         os.read(0, 1)
         os._exit(0)
     return pid
@@ -88,6 +91,53 @@ def crash_loop(lifetime=0, pause=0.3):
     in_background(keep_restarting)
 
 
+def run_jobs(megabytes, lifetime, pause):
+    """Runs one job after another. Each has four more threads, which are still there as it exits."""
+    def keep_running():
+        while True:
+            pid = os.fork()
+            if pid == 0:
+                for _ in range(4):
+                    in_background(lambda: time.sleep(600))
+                kept.append(b"x" * (megabytes * 1_000_000))
+                time.sleep(lifetime)
+                os._exit(0)
+            os.waitpid(pid, 0)
+            time.sleep(pause)
+
+    in_background(keep_running)
+
+
+def start_busy_threads():
+    def work():
+        while True:
+            began = time.thread_time()
+            while time.thread_time() < began + 0.002:
+                hashlib.pbkdf2_hmac("sha256", b"", b"", 2000)
+            time.sleep(0.02)
+
+    for _ in range(32):
+        in_background(work)
+
+
+def limit_files(limit):
+    resource.setrlimit(resource.RLIMIT_NOFILE, (limit, limit))
+
+
+def hold_files(count):
+    """Holds descriptor 200, and as many more files as a limit of 128 allows, up to `count`."""
+    os.dup2(0, 200)
+    limit_files(128)
+    with contextlib.suppress(OSError):
+        for _ in range(count):
+            os.open(os.devnull, os.O_RDONLY)
+
+
+def start_sleepers():
+    for _ in range(5000):
+        os.posix_spawnp("sleep", ["sleep", "900"], {})
+
+
 def crowd():
     helpers.extend(start_helper() for _ in range(300))
     kept.extend(os.open(os.devnull, os.O_RDONLY) for _ in range(min(most_files - 100, 15_000)))
@@ -129,6 +179,17 @@ faults = {
     "full-pipe": lambda: in_background(lambda: os.write(os.pipe()[1], bytes(1 << 21))),
     "first-thread-ends": end_first_thread,
     "crowd": crowd,
+    "steady-leak": lambda: leak(lambda: b"x" * 35_000, pause=0.1),
+    "gigabyte": lambda: kept.append(b"x" * 1_000_000_000),
+    "small-jobs": lambda: run_jobs(20, lifetime=0.05, pause=0),
+    "large-jobs": lambda: run_jobs(200, lifetime=0.3, pause=0),
+    "job-a-minute": lambda: run_jobs(20, lifetime=4, pause=56),
+    "busy-helper": lambda: start_helper(start_busy_threads),
+    "sandbox": lambda: start_helper(lambda: limit_files(3)),
+    "files-to-spare": lambda: hold_files(85),
+    "out-of-files": lambda: hold_files(128),
+    "sleepers": start_sleepers,
+    "fast-crash-loop": lambda: crash_loop(pause=0.1),
 }
 
 os.setsid()

@@ -15,9 +15,9 @@ def service(fault):
         yield process.pid
 
 
-def seen(*arguments, exit_code=0):
+def seen(*arguments, exit_code=0, timeout=120):
     command = [os.environ["PROGRAM"], "--book", "book", *map(str, arguments)]
-    done = subprocess.run(command, capture_output=True, text=True, timeout=120)
+    done = subprocess.run(command, capture_output=True, text=True, timeout=timeout)
     assert done.returncode == exit_code, f"{arguments}: {done.returncode}\n{done.stdout}{done.stderr}"
     return done.stdout
 
