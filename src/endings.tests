@@ -75,6 +75,12 @@ fn stages_of(ending: Ending) -> List<List<MadeUp>> {
     lives.push(process)
   }
 
+  // The last thread starts another as it ends.
+  if ending is :helper_threads | :main_threads {
+    process.more_threads[0].number += 1
+    lives.push(process)
+  }
+
   stages = lives.map(now => {
     stage: List<MadeUp> = if ending == :main_threads { [now, helper] } else { [main, now] }
     stage

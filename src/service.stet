@@ -66,15 +66,21 @@ pub fn read_again(earlier: Stat) -> Stat? {
 
 fn is_at_work(thread: Stat) -> Bool { read_again(thread)?.has_thread_ended() == false }
 
-// Returns the thread that's likeliest to last, or none if they're all ending.
+// Returns the thread that's likeliest to last, or none if they're all ending. It looks more than
+// once, since a listed thread may start another just before it ends.
 fn oldest_at_work(process: Stat) -> Stat? {
-  if (try read_again(process)).has_ended() { return none }
-  threads = living_threads(folder_of(process)) catch failure {
-    if read_again(process) is none { return none }
-    fail failure
+  for _ in 0..3 {
+    if (try read_again(process)).has_ended() { return none }
+    threads = living_threads(folder_of(process)) catch failure {
+      if read_again(process) is none { return none }
+      fail failure
+    }
+
+    at_work = threads.filter(thread => not thread.is_exiting)
+    if at_work.min_by(thread => thread.id.started) is some(oldest) { return oldest }
   }
 
-  threads.filter(thread => not thread.is_exiting).min_by(thread => thread.id.started)
+  none
 }
 
 // This only stops a process whose threads all end sooner than it can be read from holding us up.
