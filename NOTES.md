@@ -82,8 +82,9 @@
 - A service holds a lock if one of its descriptors does, whoever took it. Shared locks that /proc
   describes in the same words count as one.
 - Before Linux 5.14 the sockets are unread. On a kernel without wchan files the waits are unread.
-- A thread that has only just woken or gone to sleep isn't waiting for anything. The waits are unread
-  if a sleeping thread is denied, or if some sleep and Linux names none of their waits for a second.
+- A thread that has only just woken or gone to sleep isn't waiting for anything. The waits are
+  unread if a sleeping thread is denied, or if some sleep and Linux names none of their waits for a
+  second.
 - A descriptor is a file if its process lists its mount, and otherwise counts as a pipe or a socket,
   as a memfd or a file from outside a chroot does. If a process lists no mounts at all, as in many
   chroots, the open files are unread.

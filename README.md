@@ -182,10 +182,16 @@ of its writes to files. At run time it's limited to reading /proc and editing th
   locks, and stopped or crashing helpers. Network namespaces, chroots, kernels without wchan files
   and denied files are only made up.
 - That CPU use and traffic are what generated helpers really did as they came and went, and that a
-  lock counts for whoever holds it now. Without root, that the traffic is unread if any zombie comes
-  or goes, even when another takes its place.
+  lock counts for whoever holds it now. Without root, that the traffic is unread if a denied zombie
+  is collected, even when another takes its place.
+- That helpers which come and go neither hide a leak nor look like one, for generated jobs, and that
+  helpers which pile up are growth.
+- That no measure is unread because a helper or a thread ends, between any two reads of /proc, or
+  because a thread wakes. NOTES.md has the exceptions.
+- That descriptor use is the share of a process's room that's gone, beside any sandboxed helper.
 - That restarts have the same rate in a watch of any length, for generated crash loops and watches
-  of up to a minute, and a few longer ones.
+  of up to a minute, and a few longer ones. That a fast loop shows or is unread, however slowly it's
+  counted, if the healthy service had no restarts.
 - That what can't be read is unread. Each kind of file in /proc is denied and removed in turn, and
   just the measures that need it have to be missing.
 - That process numbers and start times change no measure, for a service with threads, locks and
@@ -204,3 +210,6 @@ of its writes to files. At run time it's limited to reading /proc and editing th
 - Size: with 10,000 incidents, and a service of 300 helpers and 15,000 descriptors,
   `check --for 1s` took about 5 seconds, and `show` of a mix of 41 faults about 0.3. Pruning 5,000
   of the incidents took about as long as one `forget`. No test enforces those times.
+
+slow/under_load.py tries long watches, busy threads and an overloaded machine on real processes. It
+takes about ten minutes, so `stet test --scripts` doesn't run it.

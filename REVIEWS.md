@@ -1,4 +1,6 @@
 # Reviews
+Two of the bugs below are still there: the first review's 3, and the second's 4. The others have
+been fixed, within the limits that README.md gives.
 
 ## 2027-01-09, at c421119
 Three bugs, each seen in the built program on real processes. In each, a troubled service gets "none

@@ -83,7 +83,7 @@ fn oldest_at_work(process: Stat) -> Stat? {
   none
 }
 
-// This only stops a process whose threads all end sooner than it can be read from holding us up.
+// Without this, a process whose threads all end sooner than it can be read would never be done.
 const most_threads_tried = 100
 
 // Returns none if the process has ended. Once a thread begins to exit, its folder shows no
