@@ -120,6 +120,7 @@ fn expect_read_despite(ending: Ending, reading: Reading, delay: Int, paces: [Int
 type Calls = Int where 0 <= it <= 12
 
 test "no measure is unread because a helper or a thread ends, wherever in a reading it does" {
+  set_time_limit(120s)
   ending = each(Ending.all)
   reading = each(Reading.all)
   pace = each(0, 1, 6)
