@@ -1,10 +1,5 @@
 # Notes
 
-## Open questions about the spec
-- Without root, the reads and writes are still unread if a zombie that was there as that reading
-  began is collected during it. Its totals are denied, and Linux adds them to its parent's, so any
-  figure could be far too high. Here rule 1 is put before rule 14. Is that right?
-
 ## Rules that must always hold
 1. A reading that couldn't be taken, now or back then, counts as neither a match nor a mismatch.
    It counts neither for nor against a part or a mix.
@@ -17,15 +12,22 @@
 7. A colleague's repair notes are never lost, even in a crash or when two of us write at once.
 8. A check never skips a reading that looks for a symptom of any labeled incident.
 9. Watching longer never hides a steady crash loop or a steady leak whose rate is clear of its
-   margin. Each of the two kinds of restart has its own rate.
+   margin. Each of the two kinds of restart has its own rate. Nor do helpers that come and go hide
+   such a leak in a process that lasts through the watch.
 10. A fault is named as a part of a mix only for a symptom that I have now, that it had, and that no
     earlier part had.
 11. Pruning never removes or changes a healthy recording, or an incident that had a symptom.
 12. A prune is saved whole or not at all, and a pruned number is never given out again.
-13. A damaged casebook is never written over.
-14. A thread or helper that merely wakes or ends never makes a measure unread.
-15. Helpers that come and go never hide a clear, steady leak in a process that lasts through the
-    watch.
+13. Every command refuses a damaged casebook, such as one that lacks "last_number" or "entries", and
+    never writes over it.
+14. A thread or helper that merely wakes or ends never makes a measure unread. A helper that ends
+    while it's being read counts as gone, and a process whose first thread has ended is read through
+    its oldest one. Rule 1 outranks this rule, so there are two exceptions:
+    - Without root, the reads and writes are unread if a zombie that was there as that reading began
+      is collected during it. Its totals are denied, and Linux adds them to its parent's, so any
+      figure could be far too high.
+    - A process whose first thread has ended is unread if 100 of its threads in a row end before
+      they can be read.
 
 ## Other rules
 - A service is one process and all its descendants, which are its helpers.
@@ -67,7 +69,6 @@
 - With no casebook yet, `prune` doesn't start one.
 - Each `--repair` of one `label` is a line of its notes. Control characters other than tabs and line
   breaks are shown as U+FFFD.
-- Every command refuses a damaged casebook, such as one that lacks "last_number" or "entries".
 - Dates are in UTC.
 - If the main process ends during the overview, that's an error and nothing is saved. If it ends
   later, the remaining readings are unread.
@@ -98,17 +99,15 @@
 - Restarts are counted about every 0.45s, plus the time that a sample takes, whatever `--for` is.
   Several restarts of a helper between two counts are one, so a helper's rate is at most 132 a
   minute. The overview's other measures come from 12 samples that are spread over the watch.
-- A helper that ends while it's being read counts as gone. A process whose first thread has ended is
-  read through its oldest one, and is unread if 100 in a row end before they can be read.
 - A helper that detaches, or ends while its parent ignores SIGCHLD, takes its I/O totals with it.
   The reads and writes are then too low.
 - Only root can read a zombie's I/O totals. For anyone else, that reading waits about half a second
   for a new zombie to be collected, and then leaves it out.
-- Growth has to be steady through the recording, and more than double the highest healthy growth.
-  For a leak that comes in bursts, give a longer `--for`.
 - Growth is the fastest steady rise of three: in the main process, in the total of the processes
   that last through the watch, and in the service's total if helpers pile up. They pile up if their
-  number rises steadily, or if that total does while new ones keep coming and staying.
+  number rises steadily, or if that total does while new ones keep coming and staying. It has to be
+  more than double the highest healthy growth. For a leak that comes in bursts, give a longer
+  `--for`.
 - The margin for growth (20 descriptors, 20 threads or 8,192 KiB a minute) is multiplied by 5s over
   the `--for`, which counts as at least 5s and at most 60s. So 1 descriptor a minute is never
   "rising". When `healthy` warns of former symptoms, it goes by its own `--for`.
