@@ -30,84 +30,71 @@
       they can be read.
 
 ## Other rules
-- A service is one process and all its descendants, which are its helpers.
-- 50% is close enough: the symptoms that two incidents share weigh at least as much as those on
-  which they differ.
-- Other services' incidents count, since symptoms are relative to each service's own health. The
-  report always names the service that a repair was made on.
-- Every check saves an incident, but only labeled ones are compared with, or affect the weights.
-- A symptom's rarity is its share of the labeled incidents in which it was read, after adding one
-  that has it and one that doesn't. So one that has seldom been read counts as fairly common.
+These are the ones that neither SPEC.md nor README.md gives. README.md has all the limits.
+
+### Comparing
+- A check needs a healthy recording under exactly the same service name.
 - An incident keeps its symptoms as they were judged then. Later healthy recordings don't alter
   them.
-- A check needs a healthy recording under exactly the same service name.
-- With a close match, readings that would separate the matches come first, then those in which a
-  match had a symptom. Then come those in which any labeled incident had one, to rule those out,
-  starting with the one that best tells all the labeled incidents apart. No others are taken, and
-  the choice starts afresh after each. With no close match, every reading is tried before "new".
-- A reading that's taken to rule out incidents names those that had a symptom in it, lowest number
-  first, or counts them if there are more than five.
+- A symptom's rarity is its share of the labeled incidents in which it was read, after adding one
+  that has it and one that doesn't. So one that has seldom been read counts as fairly common.
 - Equally similar cases are ordered by the weight that they share, then the same service first, then
   the latest first. If a differently named fault ties with the best, the report says so, unless that
   fault is in the mix.
+- The report always names the service that a repair was made on.
+- An incident with no symptoms is new. A new incident's nearest case is shown without its notes.
+
+### The next reading
+- With a close match, readings that would separate the matches come first, then those in which a
+  match had a symptom. Then come those in which any labeled incident had one, to rule those out,
+  starting with the one that best tells all the labeled incidents apart. No others are taken, and
+  the choice starts afresh after each.
+- A reading that's taken to rule out incidents names those that had a symptom in it, lowest number
+  first, or counts them if there are more than five.
+
+### Mixes
 - The parts of a mix are found in one pass down the ranking of all the labeled incidents. The first
   is a part if it's close enough. Otherwise, and for each later one, there are three conditions: no
   earlier part has its fault's name, ignoring capitals; it had a symptom that's present now and that
   no earlier part had; and those symptoms, which it then explains, weigh at least twice as much as
   all of its symptoms that are known to be absent now.
 - Together, the parts have each symptom that any of them had, and lack those that all are known to
-  lack. The rest are unread. They're a mix if there are two or more, and that's close enough.
+  lack. The rest are unread.
 - A part's "(or ...)" is the first incident ranked after it whose fault isn't in the mix, and which
   in its place would have met the three conditions and explained exactly the same symptoms.
-- With a close match, every part is described with its notes, even beyond `--top`. The parts and the
-  top close matches come in ranking order, each once. "Close matches not shown" counts the rest.
-- An incident with no symptoms is new. A new incident's nearest case is shown without its notes.
-- Labeling again renames the fault and adds the notes. Only `forget` removes notes. Numbers aren't
-  reused.
-- `prune` removes every incident that had no symptom in what was read and has no repair notes, or
-  with `--service`, those of the service with exactly that name. It doesn't mention those it keeps.
-- With no casebook yet, `prune` doesn't start one.
+- The parts and the top close matches are described in ranking order, each once. "Close matches not
+  shown" counts the rest.
+
+### The casebook
+- Labeling again renames the fault and adds the notes.
 - Each `--repair` of one `label` is a line of its notes. Control characters other than tabs and line
   breaks are shown as U+FFFD.
+- A forgotten number is never given out again.
+- `prune` doesn't mention the incidents that it keeps. With no casebook yet, it doesn't start one.
 - Dates are in UTC.
+
+### Readings
 - If the main process ends during the overview, that's an error and nothing is saved. If it ends
   later, the remaining readings are unread.
 - If one living process of the service can't be read, the whole measure is unread, and not a partial
-  total. If /proc lists any process that it won't describe (hidepid=1), the overview fails.
-- These aren't seen: helpers that have detached from the main process or that /proc doesn't list
-  (hidepid=2), the last CPU time and the I/O of a helper whose parent ignores SIGCHLD, sockets other
-  than TCP and UDP ones, sockets from a network namespace that none of the service's processes is in
-  (as systemd can hand over), and waits for open-file-description locks. They count as absent and
-  not as unread, in healthy recordings and incidents alike, so they can give "none in what was
-  read".
+  total.
+- Restarts are counted about every 0.45s, plus the time that a sample takes, whatever `--for` is.
+  The overview's other measures come from 12 samples that are spread over the watch.
+- Several restarts of a helper between two counts are one. A helper that's noticed though it started
+  and ended between two counts shows as "helpers end as they start", and not as "helpers keep
+  starting".
+- Growth is the fastest steady rise of three: in the main process, in the total of the processes
+  that last through the watch, and in the service's total if helpers pile up. They pile up if their
+  number rises steadily, or if that total does while new ones keep coming and staying.
+- The margin for growth is multiplied by 5s over the `--for`, which counts as at least 5s and at
+  most 60s. When `healthy` warns of former symptoms, it goes by its own `--for`.
+- "Running out of descriptors" shows once over half of the room that was left when healthy is used.
+  A descriptor whose number is at or above the limit uses no room.
+- A descriptor is a file if its process lists its mount, and otherwise counts as a pipe or a socket.
 - A service holds a lock if one of its descriptors does, whoever took it. Shared locks that /proc
   describes in the same words count as one.
-- Before Linux 5.14 the sockets are unread. On a kernel without wchan files the waits are unread.
 - A thread that has only just woken or gone to sleep isn't waiting for anything. The waits are
   unread if a sleeping thread is denied, or if some sleep and Linux names none of their waits for a
   second.
-- A descriptor is a file if its process lists its mount, and otherwise counts as a pipe or a socket,
-  as a memfd or a file from outside a chroot does. If a process lists no mounts at all, as in many
-  chroots, the open files are unread.
-- "Running out of descriptors" is about the process that's nearest to its limit, and shows once it
-  has used over half of the room that was left when healthy. So it can't show for a service that
-  normally has a process at its limit. A descriptor whose number is at or above the limit uses no
-  room. README.md has the rule for sandboxed processes.
-- A helper that starts and ends between two counts shows as "helpers end as they start", and not as
-  "helpers keep starting". It isn't seen if its parent ignores SIGCHLD, or has also lost a helper
-  that was seen.
-- Restarts are counted about every 0.45s, plus the time that a sample takes, whatever `--for` is.
-  Several restarts of a helper between two counts are one, so a helper's rate is at most 132 a
-  minute. The overview's other measures come from 12 samples that are spread over the watch.
-- A helper that detaches, or ends while its parent ignores SIGCHLD, takes its I/O totals with it.
-  The reads and writes are then too low.
 - Only root can read a zombie's I/O totals. For anyone else, that reading waits about half a second
   for a new zombie to be collected, and then leaves it out.
-- Growth is the fastest steady rise of three: in the main process, in the total of the processes
-  that last through the watch, and in the service's total if helpers pile up. They pile up if their
-  number rises steadily, or if that total does while new ones keep coming and staying. It has to be
-  more than double the highest healthy growth. For a leak that comes in bursts, give a longer
-  `--for`.
-- The margin for growth (20 descriptors, 20 threads or 8,192 KiB a minute) is multiplied by 5s over
-  the `--for`, which counts as at least 5s and at most 60s. So 1 descriptor a minute is never
-  "rising". When `healthy` warns of former symptoms, it goes by its own `--for`.

@@ -6,6 +6,8 @@ takes whichever further reading best tells them apart, and then those that could
 It shows their repair notes, or says that the incident is new. If several known faults have struck
 at once, it names them all. It never runs a repair.
 
+A service is one process and all its descendants, which are its helpers.
+
 ## Try it
 Build it with `stet release -o out/seen`, and put out/ on your PATH. Run it as root or as the
 service's user, and set SEEN_BOOK to a folder that everyone on the shift can write, and that isn't
@@ -37,38 +39,6 @@ The second check prints, among other lines:
 the options. `check` exits with 0 if the incident was seen before, 1 if it's new, 2 on an error, and
 3 if it printed its report but couldn't save the incident.
 
-- Make several healthy recordings, at quiet and at busy times. Their range is what counts as normal.
-  Use the same `--for` for them and for checks.
-- For a slow leak, watch for longer. Growth has to pass 20 descriptors or threads, or 8 MiB, a
-  minute in a watch of 5s, and that margin shrinks to a twelfth at 60s. Make a healthy recording as
-  long, since a short one can't see the slow growth that's normal.
-- A helper that starts or ends during the watch is left out of growth, unless helpers are piling up.
-  So a leak in a helper that has only just started needs another check. Those that last through the
-  watch are added up, so one whose use swings widely can hide a leak in another helper, though not
-  in the main process.
-- Restarts are counted at the same pace whatever `--for` is, but a watch under 5s gives only a rough
-  rate. Older versions had that pace only at 5s, so make old healthy recordings of other lengths
-  again, and `forget` the old ones.
-- A rate that's near its margin may show in one watch and not in another, even a longer one, since a
-  watch counts whole steps. A leak of 2 descriptors a minute shows with `--for 90s` or `600s`, but
-  is missed about one time in ten with `120s`.
-- The two kinds of restart, "helpers keep starting" and "helpers end as they start", aren't added
-  up. Each has to pass 20 a minute by itself. A helper that lives for under half a second counts
-  partly as each, so a loop of up to 40 a minute can be missed.
-- A huge service or an overloaded machine slows the counting of restarts. If the counts average more
-  than 1.25s apart, both kinds are unread, and `seen` says "Couldn't read: restarts". Just short of
-  that, even the fastest loop counts as only 48 a minute, so it can be missed in a service that has
-  a few restarts when it's healthy.
-- A process that holds more descriptors than its limit is taken to be sandboxed, and is left out of
-  "running out of descriptors", if that limit is lower than the main process's, or under 16. So a
-  helper that has a lower limit of its own is missed if it really runs out while it holds a
-  descriptor above that limit. And a main process that lowers its limit on purpose, to 16 or more,
-  counts as being at it.
-- A check looks for every symptom that any labeled incident has, but may skip the other readings. So
-  a symptom that no labeled incident has can be missed without `--full`, and the similarities may
-  then be too high. If you doubt a match, run `check --full` before you repair anything. It saves
-  every reading, which lets later checks tell this incident from the one that it resembles.
-
 ## Clearing out checks that found nothing
 Every `check` is saved, even one that only shows that a repair has worked. `seen prune` removes the
 incidents for which `show` prints "none in what was read", whether or not every reading was taken.
@@ -97,8 +67,6 @@ src/symptoms.stet). It weighs from 100, if nearly every labeled incident has it,
 none does. Similarity is the weight of the symptoms that both incidents have, as a share of those
 that either has, counting only what was read in both. 50% is close enough.
 
-NOTES.md lists what can't be seen, such as a helper that has detached.
-
 ## Several faults at once
 If two or more known faults are close enough when they're taken together, that's a mix. `check`, and
 `show` of an unlabeled incident, list its parts after the verdict:
@@ -121,10 +89,98 @@ another fault that would explain just the same. NOTES.md has the exact rules.
 - An unexplained symptom counts against the mix only if it was read in every part. So a mix can be
   100% similar and still leave something unexplained.
 
+## Limits
+A real fault can have no symptom, and a symptom can be false. These are the known cases.
+
+### Checks
+- A check looks for every symptom that any labeled incident has, but may skip the other readings. So
+  it can miss a symptom that no labeled incident has, and the similarities may then be too high. If
+  you doubt a match, run `check --full` before you repair anything. That saves every reading, which
+  lets later checks tell this incident from the one that it resembles.
+- A check that takes every reading lasts three times its `--for`, and prints nothing until the end.
+  It also holds back its report while a colleague's `seen` is in the middle of a save.
+- Only what the healthy recordings saw counts as normal. So make several, at quiet and at busy
+  times, with the same `--for` as your checks.
+- A rate that's near its margin may show in one watch and not in another, even a longer one, since a
+  watch counts whole steps. A leak of 2 descriptors a minute shows with `--for 90s` or `600s`, but
+  is missed about one time in ten with `120s`.
+
+### Leaks
+- A slow leak, or one that comes in bursts, needs a longer watch. Growth has to pass 20 descriptors
+  or threads, or 8 MiB, a minute in a watch of 5s, and that margin shrinks to a twelfth at 60s and
+  no further. So 1 descriptor a minute is never "rising".
+- A short healthy recording can't see the slow growth that's normal, so make one as long as the
+  check. If memory normally rises and falls, a short one can also take that for fast growth, and
+  hide a leak from a long check.
+- A leak that hits its limit early in the watch stops being "rising".
+- A helper that starts or ends during the watch is left out of growth, unless helpers are piling up.
+  So a leak in a helper that has only just started needs another check.
+- The processes that last through the watch are added up. So a helper whose use swings widely can
+  hide a leak in another helper, though not in the main process.
+
+### Crash loops
+- A loop of under 20 restarts a minute doesn't show. The two kinds of restart, "helpers keep
+  starting" and "helpers end as they start", each have to pass that by themselves. A helper that
+  lives for under half a second counts partly as each, so a loop of up to 40 a minute can be missed.
+- A loop doesn't show beside a brief helper that normally runs every second. The rate has to be over
+  double the healthy one, and a helper's restarts count as at most 132 a minute.
+- A helper that fails to start by vfork, as with Python's `subprocess.run` of a missing file, shows
+  no crash loop.
+- A helper that starts and ends between two counts isn't seen if its parent ignores SIGCHLD, or has
+  also lost a helper that was seen.
+- A huge service or an overloaded machine slows the counting. If the counts average more than 1.25s
+  apart, both kinds of restart are unread, and `seen` says "Couldn't read: restarts". Just short of
+  that, even the fastest loop counts as only 48 a minute, so it can be missed in a service that has
+  a few restarts when it's healthy.
+- A watch of under 5s gives only a rough rate.
+- Older versions of `seen` counted at today's pace only with `--for 5s`. Make their healthy
+  recordings of other lengths again, and `forget` the old ones.
+
+### Descriptors, memory and traffic
+- "Running out of descriptors" is about the process that's nearest to its limit, so it can't show
+  for a service that normally has a process at its limit.
+- A process that holds more descriptors than its limit is taken to be sandboxed, and is left out of
+  "running out of descriptors", if that limit is lower than the main process's, or under 16. So a
+  helper that has a lower limit of its own is missed if it really runs out while it holds a
+  descriptor above that limit. And a main process that lowers its limit on purpose, to 16 or more,
+  counts as being at it.
+- A memfd, or a file from outside a chroot, counts as a pipe or a socket.
+- One `fork` doubles the memory and the descriptors that a service seems to hold.
+- Traffic by `send` and `recv` isn't counted in the reads and writes.
+- A helper that detaches, or ends while its parent ignores SIGCHLD, takes its I/O totals with it, so
+  the reads and writes are too low. If its parent ignores SIGCHLD, its last CPU time is lost too.
+
+### What has no symptom
+What `seen` can't see counts as absent and not as unread, in healthy recordings and incidents alike.
+So any of these can give "none in what was read":
+- a deadlocked pool of threads, if they also wait on futexes when they're idle
+- a hung helper whose output is captured
+- `sendfile` to a full pipe
+- a listening socket that has been closed
+- a program that was moved aside, and not deleted, when it was replaced
+- a helper that has detached from the main process, or that /proc doesn't list (hidepid=2)
+- sockets other than TCP and UDP ones
+- sockets from a network namespace that none of the service's processes is in, as systemd can hand
+  over
+- a wait for an open-file-description lock
+
+### False symptoms
+- A service that runs under strace can show "stopped main process".
+- A service that ignores SIGCHLD can show "has stopped writing", if brief helpers do its writing.
+- Rarely, a service is given the symptoms of a stranger's socket, because one of its memfds has the
+  same inode number.
+
+### What can't be read
+- Before Linux 5.14 the sockets are unread, and on a kernel without wchan files the waits are.
+- If a process lists no mounts at all, as in many chroots, the open files are unread.
+- If /proc lists any process that it won't describe (hidepid=1), the overview fails.
+- Without root, the reads and writes are unread if a zombie that was there as that reading began is
+  collected during it.
+
 ## What's proved
 The proofs start from the numbers that were measured. That those numbers describe the service is
-only tested, so a real fault can still give "none in what was read". REVIEWS.md has known cases.
-The printed text is only tested too.
+only tested, so a real fault can still give "none in what was read". [Limits](#limits) has the known
+cases. The printed text is only tested too.
 
 - **Unread readings.** A symptom that's unread in either incident adds nothing to their score, for
   or against. A symptom is unread exactly when its measure is missing now or from every healthy

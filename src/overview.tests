@@ -64,7 +64,7 @@ fn is_leak_shown(watch: Duration, period: Duration, delay: Duration) -> Bool {
 }
 
 test "a steady leak shows in every watch that's long enough for a step in each third" {
-  // These leak from 600 down to 2.3 a minute. NOTES.md says what can happen to a slower one.
+  // These leak from 600 down to 2.3 a minute. README.md says what can happen to a slower one.
   period = each(100ms, 1s, 4s, 11s, 20s, 26s)
   for seconds in (3 * period).seconds() + 1..=240 {
     for quarter in 1..=4 {
