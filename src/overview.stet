@@ -1,18 +1,11 @@
 // The first reading: a few seconds of samples of a service's processes and threads.
 import ./procfs { Identity, Stat, Unreadable, ticks_per_second }
 import ./recording { Recording, per_minute }
+import ./restarts { Restarts }
 import ./service { Service, living_threads, read_by_process, read_stat }
 
 // A multiple of three, since trends are found by comparing thirds.
 const sample_count = 12
-
-// Several restarts between two counts look like one, so the rates depend on this pause. It's the
-// one between a 5s recording's samples, and saved recordings are only comparable while it stays so.
-const restart_pause = 5s / 11
-
-// This allows 48 counts a minute. With many fewer, a crash loop that's split between the two kinds
-// of restart couldn't pass the margin of either.
-const slowest_restart_pace = 1250ms
 
 // How much of something each living process holds.
 type Shares = Map<Identity, Int>
@@ -185,52 +178,6 @@ fn spinning_threads(samples: [Sample]) -> Int? {
 
 fn Sample.helpers(self) -> [Stat] { @processes[1..] }
 
-// A helper that starts and ends between two counts is in neither, but its page faults are added to
-// its parent's count. This counts the parents whose count rose though no child that was seen left.
-fn unseen_endings(before: [Stat], after: [Stat]) -> Int {
-  faults_before = Map.of(before, process => (process.id, process.child_faults))
-  remaining = Set.of(after.map(process => process.id))
-  lost_a_child = Set.of(before[1..].filter(one => not remaining.has(one.id)).map(one => one.parent))
-  after.count(process => {
-    faults_before.get(process.id) is some(faults)
-      and process.child_faults > faults
-      and not lost_a_child.has(process.id.number)
-  })
-}
-
-// Running totals, since a long watch has too many counts to keep each one's processes.
-data Restarts {
-  latest: (Duration, List<Stat>)? = none,
-  seen: Set<Identity> = Set(),
-  watched: Duration = 0s,
-  intervals: Int = 0,
-  starts: Int = 0,
-  unseen_endings: Int = 0,
-}
-
-fn Restarts.count(edit self, time: Duration, processes: List<Stat>) {
-  helpers = processes[1..].map(helper => helper.id)
-  if @latest is some((then, before)) {
-    @watched += time - then
-    @intervals += 1
-    @starts += helpers.count(id => not @seen.has(id))
-    @unseen_endings += unseen_endings(before, processes)
-  }
-
-  @seen.extend(helpers)
-  @latest = (time, processes)
-}
-
-fn Restarts.put_rates(self, edit into: Recording) {
-  if @watched > slowest_restart_pace * @intervals {
-    into.problems.push("restarts, since /proc was too slow to count them often enough")
-    return
-  }
-
-  into.put(:helper_starts, per_minute(@starts, @watched))
-  into.put(:brief_helpers, per_minute(@unseen_endings, @watched))
-}
-
 fn summarize(samples: [Sample], restarts: Restarts, edit into: Recording) {
   into.put(:descriptors, level(samples, sample => total(sample.descriptors?.open)))
   into.put(:descriptor_growth, growth(samples, sample => sample.descriptors?.open))
@@ -263,11 +210,11 @@ fn summarize(samples: [Sample], restarts: Restarts, edit into: Recording) {
 // The samples are spread over `length`, and restarts are counted at their own pace. With a length
 // of 5s, the two fall due together.
 pub fn record(service: Service, length: Duration, edit into: Recording) {
-  var samples = List<Sample>(), restarts = Restarts {}
+  var samples = List<Sample>(), restarts = Restarts.new()
   began = Clock.monotonic()
-  var sample_due = 0s, count_due = 0s, sample_took = 0s
+  var sample_due = 0s, sample_took = 0s
   while samples.size < sample_count {
-    wait = min(sample_due, count_due) - (Clock.monotonic() - began)
+    wait = min(sample_due, restarts.next_due) - (Clock.monotonic() - began)
     if wait > 0s { recording.pause(wait) }
     time = Clock.monotonic() - began
     processes = service.processes()
@@ -277,11 +224,7 @@ pub fn record(service: Service, length: Duration, edit into: Recording) {
       sample_due = time + sample_took + length / (sample_count - 1)
     }
 
-    // A 5s recording's pace includes the time that a sample takes, which grows with the service.
-    if time >= count_due {
-      restarts.count(time, processes)
-      count_due = time + sample_took + restart_pause
-    }
+    if time >= restarts.next_due { restarts.count(time, processes, sample_took) }
   }
 
   summarize(samples, restarts, edit into)

@@ -34,8 +34,11 @@ fn sample_of(second: Int, processes: List<Stat>, open: Int? = 3) -> Sample {
 // Takes one sample a second, and counts the restarts at each.
 fn measured(sample_at: fn(Int) -> Sample) -> Measurements {
   samples = List.filled_by(sample_count, second => sample_at(second))
-  var found = Recording {}, restarts = Restarts {}
-  for sample in samples { restarts.count(sample.time, sample.processes) }
+  var found = Recording {}, restarts = Restarts.new()
+  for sample in samples {
+    restarts.count(sample.time, sample.processes, sample_took: 0s)
+  }
+
   summarize(samples, restarts, edit found)
   found.measurements
 }
