@@ -8,7 +8,7 @@ fn read_mounts(process: Path) -> Set<Int> {
 }
 
 // Returns the fdinfo text of each descriptor. One that's closed meanwhile is left out.
-fn read_descriptors(process: Path) -> List<Text> {
+fn read_fdinfo(process: Path) -> List<Text> {
   procfs.list_numbers("{process}/fdinfo")
     .filter_map(number => procfs.read_if_present("{process}/fdinfo/{number}"))
 }
@@ -25,7 +25,7 @@ pub fn files(processes: [Stat]) -> Snapshot {
       fail Unreadable { reason: "/proc lists no mounts for a process" }
     }
 
-    read_descriptors(folder).map(info => is_file(info, mounts))
+    read_fdinfo(folder).map(info => is_file(info, mounts))
   })
 
   are_files = each_process.flat_map(all => all)
@@ -82,7 +82,7 @@ pub fn sockets(processes: [Stat]) -> Snapshot {
     }
 
     mounts = read_mounts(folder)
-    read_descriptors(folder)
+    read_fdinfo(folder)
       .filter(info => not is_file(info, mounts))
       .map(info => Int(labeled_number(info, "ino:")))
   })
@@ -105,7 +105,7 @@ pub fn sockets(processes: [Stat]) -> Snapshot {
 // now. But each descriptor that holds it repeats its line, under another position in the list.
 fn held_locks(processes: [Stat]) -> Int {
   var held = Set<Text>()
-  for info in read_each(processes, read_descriptors).flat_map(all => all) {
+  for info in read_each(processes, read_fdinfo).flat_map(all => all) {
     for line in info.lines() {
       numbered = line.strip_prefix("lock:") else continue
       held.add(numbered.cut(':').1 else fail garbled("a lock"))

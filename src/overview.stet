@@ -1,4 +1,5 @@
 // The first reading: a few seconds of samples of a service's processes and threads.
+import ./descriptor_use { DescriptorUse }
 import ./procfs { Identity, Stat, Unreadable, ticks_per_second }
 import ./recording { Recording, per_minute }
 import ./restarts { Restarts }
@@ -10,8 +11,6 @@ const sample_count = 12
 // How much of something each living process holds.
 type Shares = Map<Identity, Int>
 
-// `percent_used` is for the process that's nearest to its own limit.
-data Descriptors { open: Shares, percent_used: Int }
 data Threads { counts: Shares, all: List<Stat> }
 
 // A part is none if it couldn't be read.
@@ -19,42 +18,12 @@ data Sample {
   time: Duration,
   processes: List<Stat>,
   threads: Threads?,
-  descriptors: Descriptors?,
+  descriptors: DescriptorUse?,
   memory: Shares?,
   are_stopped: Map<Identity, Bool>?,  // for each process that still lived once the rest was read
 }
 
 fn total(shares: Shares?) -> Int? { shares?.values().sum() }
-
-// The limit is on the numbers of new descriptors, so those at or above it take up no room.
-data DescriptorTable { open: Int, below_limit: Int, limit: Size }
-
-// Hardly any program could do its work with a lower limit than this.
-const least_working_limit = 16
-
-// A sandboxed process lowers its limit on purpose, below what it holds.
-fn DescriptorTable.is_sandboxed(self, main_limit: Int) -> Bool {
-  @open > @limit and @limit < max(main_limit, least_working_limit)
-}
-
-fn DescriptorTable.percent_used(self, main_limit: Int) -> Int {
-  if @limit == 0 or @is_sandboxed(main_limit) { 0 } else { 100 * @below_limit / @limit }
-}
-
-fn read_descriptors(processes: [Stat]) -> Descriptors {
-  tables = read_by_process(processes, folder => {
-    numbers = procfs.list_numbers("{folder}/fd")
-    limit = procfs.labeled_number(procfs.read("{folder}/limits"), "Max open files")
-    below_limit = numbers.count(number => number < limit)
-    DescriptorTable { open: numbers.size, below_limit, limit }
-  })
-
-  main_limit = tables[processes[0].id].limit
-  Descriptors {
-    open: Map.of_pairs(tables.map((id, table) => (id, table.open))),
-    percent_used: tables.map((_, table) => table.percent_used(main_limit)).max() else 0,
-  }
-}
 
 fn read_threads(processes: [Stat]) -> Threads {
   each_process = read_by_process(processes, living_threads)
@@ -83,7 +52,7 @@ fn read_stopped(processes: [Stat]) -> Map<Identity, Bool> {
 
 fn take_sample(time: Duration, processes: List<Stat>, edit into: Recording) -> Sample {
   threads = into.attempt(() => read_threads(processes))
-  descriptors = into.attempt(() => read_descriptors(processes))
+  descriptors = into.attempt(() => descriptor_use.read(processes))
   memory = into.attempt(() => read_memory(processes))
   are_stopped = into.attempt(() => read_stopped(processes))
   Sample { time, processes, threads, descriptors, memory, are_stopped }

@@ -16,7 +16,7 @@ fn stat(number: Int, state: State = :sleeping, ticks: Size = 0) -> Stat {
 // The main process holds all the descriptors.
 fn sample_of(second: Int, processes: List<Stat>, open: Int? = 3) -> Sample {
   living = [processes[0]] + processes[1..].filter(one => not one.has_ended())
-  descriptors = open.map(count => Descriptors {
+  descriptors = open.map(count => DescriptorUse {
     open: Map.of(living, one => (one.id, if one == processes[0] { count } else { 0 })),
     percent_used: 1,
   })
@@ -98,7 +98,7 @@ test "a helper that's ending in the last sample doesn't hide a leak in one that 
     Sample {
       ..sample_of(second, living),
       processes: [main, leaking, ending],
-      descriptors: Descriptors { open, percent_used: 1 },
+      descriptors: DescriptorUse { open, percent_used: 1 },
     }
   })
 
