@@ -1,4 +1,6 @@
-import ./procfs { State }
+import ./descriptor_use { DescriptorUse }
+import ./procfs { Identity, Stat, State }
+import ./samples { Threads }
 import ./symptoms { Amount, Measure, Measurements, Symptom }
 
 fn stat(number: Int, state: State = :sleeping, ticks: Size = 0) -> Stat {

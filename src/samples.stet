@@ -1,0 +1,62 @@
+// One look at all of a service's processes and threads.
+import ./descriptor_use { DescriptorUse }
+import ./procfs { Identity, Stat, Unreadable }
+import ./recording { Recording }
+import ./service { living_threads, read_by_process, read_stat }
+
+// How much of something each living process holds.
+pub type Shares = Map<Identity, Int>
+
+pub data Threads { counts: Shares, all: List<Stat> }
+
+// A part is none if it couldn't be read.
+pub data Sample {
+  time: Duration,
+  processes: List<Stat>,
+  threads: Threads?,
+  descriptors: DescriptorUse?,
+  memory: Shares?,
+  are_stopped: Map<Identity, Bool>?,  // for each process that still lived once the rest was read
+}
+
+pub fn Sample.main(self) -> Identity { @processes[0].id }
+pub fn Sample.helpers(self) -> [Stat] { @processes[1..] }
+
+fn read_threads(processes: [Stat]) -> Threads {
+  each_process = read_by_process(processes, living_threads)
+  Threads {
+    counts: Map.of_pairs(each_process.map((id, threads) => (id, threads.size))),
+    all: each_process.values().flat_map(threads => threads),
+  }
+}
+
+fn read_memory(processes: [Stat]) -> Shares {
+  read_by_process(processes, folder => {
+    Int(procfs.labeled_number(procfs.read("{folder}/status"), "VmRSS:"))
+  })
+}
+
+// A process's own state is that of its first thread, which may have ended.
+fn read_stopped(processes: [Stat]) -> Map<Identity, Bool> {
+  read_by_process(processes, folder => {
+    if read_stat(folder) is some(thread) and not thread.has_thread_ended() {
+      return thread.state == :stopped
+    }
+
+    fail Unreadable { reason: "a process is ending" }
+  })
+}
+
+pub fn take_sample(time: Duration, processes: List<Stat>, edit into: Recording) -> Sample {
+  threads = into.attempt(() => read_threads(processes))
+  descriptors = into.attempt(() => descriptor_use.read(processes))
+  memory = into.attempt(() => read_memory(processes))
+  are_stopped = into.attempt(() => read_stopped(processes))
+  Sample { time, processes, threads, descriptors, memory, are_stopped }
+}
+
+// Returns the value in every sample, or none if any sample lacks it.
+pub fn series<T: Owned>(samples: [Sample], value: fn(Sample) -> T?) -> List<T>? {
+  values = samples.filter_map(value)
+  if values.size == samples.size { values } else { none }
+}
