@@ -81,3 +81,48 @@ test "a helper that can't be read spoils the total" {
   Fs.denied = ["/proc/71/stat"]
   expect find(70).processes() fails Unreadable { .. }
 }
+
+// Process 70, whose first thread has ended. Those numbered below `at_work` are exiting.
+fn handed_to(at_work: Int) -> MadeUp {
+  more_threads =
+    [at_work - 1, at_work].map(number => Thread { number, is_exiting: number < at_work })
+
+  MadeUp { number: 70, state: "Z", has_lost_first_thread: true, more_threads, mappings: 5 }
+}
+
+test "a read that succeeds through an exiting thread is made again through another" {
+  start([handed_to(101)])
+  processes = find(70).processes()
+
+  // Its maps are then empty, and reading them doesn't fail.
+  expect read_each(processes, folder => {
+    start([handed_to(102)])
+    procfs.read("{folder}/maps").lines().size
+  }) == [5]
+}
+
+// Each of the first `endings` reads finds that its thread has just handed its work to a new one.
+fn memory_despite(endings: Int, process: MadeUp) -> List<Int> {
+  start([process])
+  var ended = 0
+  read_each(find(70).processes(), folder => {
+    if ended < endings {
+      ended += 1
+      io.remove_tree("/proc/70/task") catch _ { panic("the fake disk has no faults") }
+      start([handed_to(101 + ended)])
+    }
+
+    memory(folder)
+  })
+}
+
+test "a process is unread once 100 threads in a row have ended before they could be read" {
+  process = each(MadeUp { number: 70 }, handed_to(101))
+  if each(false, true) {
+    expect memory_despite(99, process) == [2000]
+  } else {
+    expect memory_despite(100, process) fails Unreadable {
+      reason: "a process kept replacing all of its threads",
+    }
+  }
+}
