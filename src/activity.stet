@@ -1,8 +1,9 @@
 // The further readings that say what a service is doing: what it waits for, what it has mapped,
 // and how much it reads and writes.
-import ./procfs { Identity, Stat, Unreadable, labeled_number }
+import ./living { living_threads, read_again, read_by_process, read_each }
+import ./procfs { Identity, Stat, Unreadable, labeled_number, read_stat }
 import ./recording { Snapshot, pause, per_minute }
-import ./service { Service, living_threads, read_again, read_by_process, read_each, read_stat }
+import ./service { Service }
 
 // Linux gives this for a thread that's on a run queue, as it is when it has just woken, and can be
 // for a while after it goes to sleep. It gives the same for one that we may not look at.

@@ -1,6 +1,6 @@
 // Counts a service's descriptors, and says how near it is to running out of them.
+import ./living { read_by_process }
 import ./procfs { Identity, Stat }
-import ./service { read_by_process }
 
 // `percent_used` is for the process that's nearest to its own limit.
 pub data DescriptorUse { open: Map<Identity, Int>, percent_used: Int }

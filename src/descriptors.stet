@@ -1,7 +1,7 @@
 // The further readings that say what a service has open: its files, sockets and file locks.
+import ./living { read_each }
 import ./procfs { Stat, Unreadable, garbled, labeled_number }
 import ./recording { Snapshot }
-import ./service { read_each }
 
 fn read_mounts(process: Path) -> Set<Int> {
   Set.of(procfs.read("{process}/mountinfo").lines().filter_map(line => line.cut(' ').0.to_int()))

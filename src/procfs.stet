@@ -105,6 +105,18 @@ fn try_parse_stat(text: Str) -> Stat? {
 
 pub fn parse_stat(text: Str) -> Stat { try_parse_stat(text) else fail garbled("a stat file") }
 
+// Returns none if the process or thread has gone. If it's there but can't be read, that's a
+// failure, since leaving it out would look like a missing helper.
+pub fn read_stat(folder: Path) -> Stat? {
+  text = read("{folder}/stat") catch failure {
+    is_there = io.exists(folder) catch _ { fail failure }
+    if is_there { fail failure }
+    return none
+  }
+
+  parse_stat(text)
+}
+
 // Returns the number that follows a label at the start of a line, as in "VmRSS:  1696 kB".
 pub fn labeled_number(text: Str, label: Str) -> Size {
   rest = text.lines().filter_map(line => line.strip_prefix(label)).first()

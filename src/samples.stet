@@ -1,8 +1,8 @@
 // One look at all of a service's processes and threads.
 import ./descriptor_use { DescriptorUse }
-import ./procfs { Identity, Stat, Unreadable }
+import ./living { living_threads, read_by_process }
+import ./procfs { Identity, Stat, Unreadable, read_stat }
 import ./recording { Recording }
-import ./service { living_threads, read_by_process, read_stat }
 
 // How much of something each living process holds.
 pub type Shares = Map<Identity, Int>

@@ -1,0 +1,85 @@
+// Reads each living process of a service, though any of its threads may end meanwhile.
+import ./procfs { Identity, Stat, Unreadable, read_stat }
+import ./service { main_ended }
+
+// Each thread has a folder that shows its whole process, though only the first one's is listed.
+fn folder_of(thread: Stat) -> Path { "/proc/{thread.id.number}" }
+
+// Returns its stat as it is now, or none if it has gone.
+pub fn read_again(earlier: Stat) -> Stat? {
+  now = try read_stat(folder_of(earlier))
+  if now.id == earlier.id { now } else { none }
+}
+
+fn is_at_work(thread: Stat) -> Bool { read_again(thread)?.has_thread_ended() == false }
+
+// Returns the thread that's likeliest to last, or none if they're all ending. It looks more than
+// once, since a listed thread may start another just before it ends.
+fn oldest_at_work(process: Stat) -> Stat? {
+  for _ in 0..3 {
+    if (try read_again(process)).has_ended() { return none }
+    threads = living_threads(folder_of(process)) catch failure {
+      if read_again(process) is none { return none }
+      fail failure
+    }
+
+    at_work = threads.filter(thread => not thread.is_exiting)
+    if at_work.min_by(thread => thread.id.started) is some(oldest) { return oldest }
+  }
+
+  none
+}
+
+// Without this, a process whose threads all end sooner than it can be read would never be done.
+const most_threads_tried = 100
+
+// Returns none if the process has ended. Once a thread begins to exit, its folder shows no
+// descriptors or memory, so the process is then read through another.
+fn read_process<T: Owned>(process: Stat, read_one: fn(Path) -> T fails Unreadable) -> T?
+    fails Unreadable {
+  for tried in 0..most_threads_tried {
+    is_usual = tried == 0 and not process.has_thread_ended()
+    thread = if is_usual { process } else { try oldest_at_work(process) }
+    value = read_one(folder_of(thread)) catch failure {
+      if is_at_work(thread) { fail failure }
+      continue
+    }
+
+    // A first thread nearly always takes its process with it, so isn't worth another read.
+    if is_usual or is_at_work(thread) { return some(value) }
+  }
+
+  fail Unreadable { reason: "a process kept replacing all of its threads" }
+}
+
+// Calls `read_one` with the folder of each living process. A helper that ends meanwhile is left
+// out. Any other failure fails them all, since a part of a total would be a false reading.
+pub fn read_by_process<T: Owned>(
+  processes: [Stat],
+  read_one: fn(Path) -> T fails Unreadable,
+) -> Map<Identity, T> fails Unreadable {
+  var results = Map<Identity, T>()
+  for at, process in processes {
+    if process.has_ended() { continue }
+    results[process.id] = read_process(process, read_one) else {
+      if at == 0 { fail main_ended() }
+      continue
+    }
+  }
+
+  results
+}
+
+// The same, as a list with the main process first.
+pub fn read_each<T: Owned + Copy>(
+  processes: [Stat],
+  read_one: fn(Path) -> T fails Unreadable,
+) -> List<T> fails Unreadable {
+  read_by_process(processes, read_one).values()
+}
+
+pub fn living_threads(process: Path) -> List<Stat> {
+  procfs.list_numbers("{process}/task")
+    .filter_map(number => read_stat("{process}/task/{number}"))
+    .filter(thread => thread.state != :dead)
+}
