@@ -1,6 +1,6 @@
 // The further readings that say what a service is doing: what it waits for, what it has mapped,
 // and how much it reads and writes.
-import ./living { living_threads, read_again, read_by_process, read_each }
+import ./living { read_again, read_by_process, read_each }
 import ./procfs { Identity, Stat, Unreadable, labeled_number, read_stat }
 import ./recording { Snapshot, pause, per_minute }
 import ./service { Service }
@@ -20,7 +20,7 @@ fn waiting_in(thread: Path) -> Text? {
   var failure = hidden_wait()
   for _ in 0..3 {
     stat = try read_stat(thread)
-    if stat.is_exiting or stat.state is not (:sleeping | :stuck) { return none }
+    if not stat.is_at_work() or stat.state is not (:sleeping | :stuck) { return none }
     found = procfs.read_if_present("{thread}/wchan") catch e {
       failure = e
       continue
@@ -37,7 +37,8 @@ fn waiting_in(thread: Path) -> Text? {
 fn waiting_places(processes: [Stat]) -> List<Text> {
   for _ in 0..20 {
     each_process = read_each(processes, folder => {
-      living_threads(folder).filter_map(thread => waiting_in("{folder}/task/{thread.id.number}"))
+      procfs.read_threads(folder)
+        .filter_map(thread => waiting_in("{folder}/task/{thread.id.number}"))
     })
 
     places = each_process.flat_map(all => all)

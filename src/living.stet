@@ -11,19 +11,19 @@ pub fn read_again(earlier: Stat) -> Stat? {
   if now.id == earlier.id { now } else { none }
 }
 
-fn is_at_work(thread: Stat) -> Bool { read_again(thread)?.has_thread_ended() == false }
+fn is_still_at_work(thread: Stat) -> Bool { read_again(thread)?.is_at_work() == true }
 
 // Returns the thread that's likeliest to last, or none if they're all ending. It looks more than
 // once, since a listed thread may start another just before it ends.
 fn oldest_at_work(process: Stat) -> Stat? {
   for _ in 0..3 {
     if (try read_again(process)).has_ended() { return none }
-    threads = living_threads(folder_of(process)) catch failure {
+    threads = procfs.read_threads(folder_of(process)) catch failure {
       if read_again(process) is none { return none }
       fail failure
     }
 
-    at_work = threads.filter(thread => not thread.is_exiting)
+    at_work = threads.filter(thread => thread.is_at_work())
     if at_work.min_by(thread => thread.id.started) is some(oldest) { return oldest }
   }
 
@@ -38,15 +38,15 @@ const most_threads_tried = 100
 fn read_process<T: Owned>(process: Stat, read_one: fn(Path) -> T fails Unreadable) -> T?
     fails Unreadable {
   for tried in 0..most_threads_tried {
-    is_usual = tried == 0 and not process.has_thread_ended()
+    is_usual = tried == 0 and process.is_at_work()
     thread = if is_usual { process } else { try oldest_at_work(process) }
     value = read_one(folder_of(thread)) catch failure {
-      if is_at_work(thread) { fail failure }
+      if is_still_at_work(thread) { fail failure }
       continue
     }
 
     // A first thread nearly always takes its process with it, so isn't worth another read.
-    if is_usual or is_at_work(thread) { return some(value) }
+    if is_usual or is_still_at_work(thread) { return some(value) }
   }
 
   fail Unreadable { reason: "a process kept replacing all of its threads" }
@@ -76,10 +76,4 @@ pub fn read_each<T: Owned + Copy>(
   read_one: fn(Path) -> T fails Unreadable,
 ) -> List<T> fails Unreadable {
   read_by_process(processes, read_one).values()
-}
-
-pub fn living_threads(process: Path) -> List<Stat> {
-  procfs.list_numbers("{process}/task")
-    .filter_map(number => read_stat("{process}/task/{number}"))
-    .filter(thread => thread.state != :dead)
 }

@@ -66,11 +66,12 @@ pub data Stat {
 pub fn Stat.ticks(self) -> Int { @user_ticks + @kernel_ticks }
 pub fn Stat.child_ticks(self) -> Int { @child_user_ticks + @child_kernel_ticks }
 
-// A process's own state is that of its first thread.
-pub fn Stat.has_thread_ended(self) -> Bool { @state == :dead or @is_exiting }
+// This is about one thread, which for a process's stat is its first. A thread stops work as it
+// begins to exit, some time before it's dead.
+pub fn Stat.is_at_work(self) -> Bool { @state != :dead and not @is_exiting }
 
-// A process whose first thread has ended looks dead, but lives as long as it has other threads.
-pub fn Stat.has_ended(self) -> Bool { @has_thread_ended() and @threads <= 1 }
+// This is about a whole process, which lives on after its first thread as long as it has others.
+pub fn Stat.has_ended(self) -> Bool { not @is_at_work() and @threads <= 1 }
 
 table state_of(letter: Str) -> State? {
   "R"               => :running
@@ -115,6 +116,13 @@ pub fn read_stat(folder: Path) -> Stat? {
   }
 
   parse_stat(text)
+}
+
+// Returns a process's threads, including those that are exiting but aren't zombies yet.
+pub fn read_threads(process: Path) -> List<Stat> {
+  list_numbers("{process}/task")
+    .filter_map(number => read_stat("{process}/task/{number}"))
+    .filter(thread => thread.state != :dead)
 }
 
 // Returns the number that follows a label at the start of a line, as in "VmRSS:  1696 kB".

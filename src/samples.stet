@@ -1,6 +1,6 @@
 // One look at all of a service's processes and threads.
 import ./descriptor_use { DescriptorUse }
-import ./living { living_threads, read_by_process }
+import ./living { read_by_process }
 import ./procfs { Identity, Stat, Unreadable, read_stat }
 import ./recording { Recording }
 
@@ -22,8 +22,8 @@ pub data Sample {
 pub fn Sample.main(self) -> Identity { @processes[0].id }
 pub fn Sample.helpers(self) -> [Stat] { @processes[1..] }
 
-fn read_threads(processes: [Stat]) -> Threads {
-  each_process = read_by_process(processes, living_threads)
+fn count_threads(processes: [Stat]) -> Threads {
+  each_process = read_by_process(processes, procfs.read_threads)
   Threads {
     counts: Map.of_pairs(each_process.map((id, threads) => (id, threads.size))),
     all: each_process.values().flat_map(threads => threads),
@@ -39,16 +39,14 @@ fn read_memory(processes: [Stat]) -> Shares {
 // A process's own state is that of its first thread, which may have ended.
 fn read_stopped(processes: [Stat]) -> Map<Identity, Bool> {
   read_by_process(processes, folder => {
-    if read_stat(folder) is some(thread) and not thread.has_thread_ended() {
-      return thread.state == :stopped
-    }
+    if read_stat(folder) is some(thread) and thread.is_at_work() { return thread.state == :stopped }
 
     fail Unreadable { reason: "a process is ending" }
   })
 }
 
 pub fn take_sample(time: Duration, processes: List<Stat>, edit into: Recording) -> Sample {
-  threads = into.attempt(() => read_threads(processes))
+  threads = into.attempt(() => count_threads(processes))
   descriptors = into.attempt(() => descriptor_use.read(processes))
   memory = into.attempt(() => read_memory(processes))
   are_stopped = into.attempt(() => read_stopped(processes))
