@@ -30,26 +30,44 @@ fn oldest_at_work(process: Stat) -> Stat? {
   none
 }
 
-// Without this, a process whose threads all end sooner than it can be read would never be done.
-const most_threads_tried = 100
-
-// Returns none if the process has ended. Once a thread begins to exit, its folder shows no
-// descriptors or memory, so the process is then read through another.
-fn read_process<T: Owned>(process: Stat, read_one: fn(Path) -> T fails Unreadable) -> T?
+// Returns none if the read fails because the thread has stopped work.
+fn read_through<T: Owned>(thread: Stat, read_one: fn(Path) -> T fails Unreadable) -> T?
     fails Unreadable {
-  for tried in 0..most_threads_tried {
-    is_usual = tried == 0 and process.is_at_work()
-    thread = if is_usual { process } else { try oldest_at_work(process) }
-    value = read_one(folder_of(thread)) catch failure {
-      if is_still_at_work(thread) { fail failure }
-      continue
-    }
+  read_one(folder_of(thread)) catch failure {
+    if is_still_at_work(thread) { fail failure }
+    return none
+  }
+}
 
-    // A first thread nearly always takes its process with it, so isn't worth another read.
-    if is_usual or is_still_at_work(thread) { return some(value) }
+// Once a thread begins to exit, its folder shows no descriptors or memory, and a read of it may
+// succeed and find nothing. So a value only counts if its thread is still at work afterward.
+fn read_through_other_threads<T: Owned>(
+  process: Stat,
+  tries: Int,
+  read_one: fn(Path) -> T fails Unreadable,
+) -> T? fails Unreadable {
+  for _ in 0..tries {
+    thread = try oldest_at_work(process)
+    value = read_through(thread, read_one) else continue
+    if is_still_at_work(thread) { return some(value) }
   }
 
   fail Unreadable { reason: "a process kept replacing all of its threads" }
+}
+
+// Without this, a process whose threads all end sooner than it can be read would never be done.
+const most_threads_tried = 100
+
+// Returns none if the process has ended.
+fn read_process<T: Owned>(process: Stat, read_one: fn(Path) -> T fails Unreadable) -> T?
+    fails Unreadable {
+  if not process.is_at_work() {
+    return read_through_other_threads(process, most_threads_tried, read_one)
+  }
+
+  // A first thread nearly always takes its process with it, so isn't worth a second look.
+  read_through(process, read_one)
+    else read_through_other_threads(process, most_threads_tried - 1, read_one)
 }
 
 // Calls `read_one` with the folder of each living process. A helper that ends meanwhile is left
