@@ -28,7 +28,7 @@ pub fn rate(samples: [Sample], held: fn(Sample) -> Shares?) -> Int? {
   shares = try series(samples, held)
 
   // A helper that was ending in the last sample may have let go of its share already.
-  staying = (try samples[samples.size - 1].are_stopped).keys()
+  staying = (try samples[samples.size - 1].survivors).keys()
   lasting = staying.filter(id => shares.all(now => now.has(id)))
   of_main = shares.map(now => now[samples[0].main()])
   of_lasting = shares.map(now => lasting.sum(id => now[id]))

@@ -1,5 +1,5 @@
 // Reads each living process of a service, though any of its threads may end meanwhile.
-import ./procfs { Identity, Stat, Unreadable, read_stat }
+import ./procfs { Identity, Stat, State, Unreadable, read_stat }
 import ./service { main_ended }
 
 // Each thread has a folder that shows its whole process, though only the first one's is listed.
@@ -30,25 +30,16 @@ fn oldest_at_work(process: Stat) -> Stat? {
   none
 }
 
-// Returns none if the read fails because the thread has stopped work.
-fn read_through<T: Owned>(thread: Stat, read_one: fn(Path) -> T fails Unreadable) -> T?
-    fails Unreadable {
-  read_one(folder_of(thread)) catch failure {
-    if is_still_at_work(thread) { fail failure }
-    return none
-  }
-}
-
 // Once a thread begins to exit, its folder shows no descriptors or memory, and a read of it may
 // succeed and find nothing. So a value only counts if its thread is still at work afterward.
-fn read_through_other_threads<T: Owned>(
+fn read_later_threads<T: Owned>(
   process: Stat,
   tries: Int,
-  read_one: fn(Path) -> T fails Unreadable,
+  read_thread: fn(Stat) -> T? fails Unreadable,
 ) -> T? fails Unreadable {
   for _ in 0..tries {
     thread = try oldest_at_work(process)
-    value = read_through(thread, read_one) else continue
+    value = read_thread(thread) else continue
     if is_still_at_work(thread) { return some(value) }
   }
 
@@ -58,28 +49,27 @@ fn read_through_other_threads<T: Owned>(
 // Without this, a process whose threads all end sooner than it can be read would never be done.
 const most_threads_tried = 100
 
-// Returns none if the process has ended.
-fn read_process<T: Owned>(process: Stat, read_one: fn(Path) -> T fails Unreadable) -> T?
+// Returns none if the process has ended. `read_thread` returns none if its thread has stopped work.
+fn read_process<T: Owned>(process: Stat, read_thread: fn(Stat) -> T? fails Unreadable) -> T?
     fails Unreadable {
   if not process.is_at_work() {
-    return read_through_other_threads(process, most_threads_tried, read_one)
+    return read_later_threads(process, most_threads_tried, read_thread)
   }
 
   // A first thread nearly always takes its process with it, so isn't worth a second look.
-  read_through(process, read_one)
-    else read_through_other_threads(process, most_threads_tried - 1, read_one)
+  read_thread(process) else read_later_threads(process, most_threads_tried - 1, read_thread)
 }
 
-// Calls `read_one` with the folder of each living process. A helper that ends meanwhile is left
-// out. Any other failure fails them all, since a part of a total would be a false reading.
-pub fn read_by_process<T: Owned>(
+// A helper that ends meanwhile is left out. Any other failure fails them all, since a part of a
+// total would be a false reading.
+fn read_processes<T: Owned>(
   processes: [Stat],
-  read_one: fn(Path) -> T fails Unreadable,
+  read_thread: fn(Stat) -> T? fails Unreadable,
 ) -> Map<Identity, T> fails Unreadable {
   var results = Map<Identity, T>()
   for at, process in processes {
     if process.has_ended() { continue }
-    results[process.id] = read_process(process, read_one) else {
+    results[process.id] = read_process(process, read_thread) else {
       if at == 0 { fail main_ended() }
       continue
     }
@@ -88,10 +78,37 @@ pub fn read_by_process<T: Owned>(
   results
 }
 
+// Returns none if the read fails because the thread has stopped work.
+fn read_folder<T: Owned>(thread: Stat, read_one: fn(Path) -> T fails Unreadable) -> T?
+    fails Unreadable {
+  read_one(folder_of(thread)) catch failure {
+    if is_still_at_work(thread) { fail failure }
+    return none
+  }
+}
+
+// Calls `read_one` with a folder in /proc for each living process.
+pub fn read_by_process<T: Owned>(
+  processes: [Stat],
+  read_one: fn(Path) -> T fails Unreadable,
+) -> Map<Identity, T> fails Unreadable {
+  read_processes(processes, thread => read_folder(thread, read_one))
+}
+
 // The same, as a list with the main process first.
 pub fn read_each<T: Owned + Copy>(
   processes: [Stat],
   read_one: fn(Path) -> T fails Unreadable,
 ) -> List<T> fails Unreadable {
   read_by_process(processes, read_one).values()
+}
+
+fn state_if_at_work(folder: Path) -> State? {
+  thread = try read_stat(folder)
+  if thread.is_at_work() { thread.state } else { none }
+}
+
+// Returns the processes that still live, each with the state of its oldest thread that's at work.
+pub fn survivors(processes: [Stat]) -> Map<Identity, State> {
+  read_processes(processes, thread => try read_folder(thread, state_if_at_work))
 }

@@ -33,13 +33,13 @@ fn summarize(samples: [Sample], restarts: Restarts, edit into: Recording) {
   into.put(:cpu, cpu.total_percent(samples))
   into.put(:kernel_cpu, cpu.kernel_percent(samples))
   into.put(:main_stopped, level(samples, sample => {
-    if (try sample.are_stopped).value_at(0) { 1 } else { 0 }
+    if (try sample.survivors)[sample.main()] == :stopped { 1 } else { 0 }
   }))
 
   into.put(:helpers, level(samples, sample => sample.helpers().count(one => not one.has_ended())))
   into.put(:dead_helpers, level(samples, sample => sample.helpers().count(one => one.has_ended())))
   into.put(:stopped_helpers, level(samples, sample => {
-    (try sample.are_stopped).values()[1..].count(is_stopped => is_stopped)
+    (try sample.survivors).count((id, state) => id != sample.main() and state == :stopped)
   }))
 
   restarts.put_rates(edit into)

@@ -29,7 +29,7 @@ fn sample_of(second: Int, processes: List<Stat>, open: Int? = 3) -> Sample {
     threads: Threads { counts: Map.of(living, one => (one.id, 1)), all: processes },
     descriptors,
     memory: Map.of(living, one => (one.id, 2000)),
-    are_stopped: Map.of(living, one => (one.id, one.state == :stopped)),
+    survivors: Map.of(living, one => (one.id, one.state)),
   }
 }
 

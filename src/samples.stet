@@ -1,7 +1,7 @@
 // One look at all of a service's processes and threads.
 import ./descriptor_use { DescriptorUse }
 import ./living { read_by_process }
-import ./procfs { Identity, Stat, Unreadable, read_stat }
+import ./procfs { Identity, Stat, State }
 import ./recording { Recording }
 
 // How much of something each living process holds.
@@ -16,7 +16,7 @@ pub data Sample {
   threads: Threads?,
   descriptors: DescriptorUse?,
   memory: Shares?,
-  are_stopped: Map<Identity, Bool>?,  // for each process that still lived once the rest was read
+  survivors: Map<Identity, State>?,  // the processes that still lived once the rest had been read
 }
 
 pub fn Sample.main(self) -> Identity { @processes[0].id }
@@ -36,21 +36,18 @@ fn read_memory(processes: [Stat]) -> Shares {
   })
 }
 
-// A process's own state is that of its first thread, which may have ended.
-fn read_stopped(processes: [Stat]) -> Map<Identity, Bool> {
-  read_by_process(processes, folder => {
-    if read_stat(folder) is some(thread) and thread.is_at_work() { return thread.state == :stopped }
-
-    fail Unreadable { reason: "a process is ending" }
-  })
-}
-
 pub fn take_sample(time: Duration, processes: List<Stat>, edit into: Recording) -> Sample {
+  // A process that ends while it's read may show a share of nothing. It's no survivor then, so long
+  // as the survivors are read last.
+  claim before living.survivors(_) {
+    count_threads called and descriptor_use.read called and read_memory called
+  }
+
   threads = into.attempt(() => count_threads(processes))
   descriptors = into.attempt(() => descriptor_use.read(processes))
   memory = into.attempt(() => read_memory(processes))
-  are_stopped = into.attempt(() => read_stopped(processes))
-  Sample { time, processes, threads, descriptors, memory, are_stopped }
+  survivors = into.attempt(() => living.survivors(processes))
+  Sample { time, processes, threads, descriptors, memory, survivors }
 }
 
 // Returns the value in every sample, or none if any sample lacks it.
