@@ -3,13 +3,12 @@ import sim
 import system { FakeDisk }
 import tasks
 import unix { FakeProcess }
-import ./fake_proc { MadeUp, Thread, proc_files }
+import ./fake_proc { MadeUp, Thread, write_proc }
 
 with Fs, Disk, FileInfo, FileControl = FakeDisk.new(), Process = FakeProcess.new()
 
 fn start(processes: [MadeUp]) -> Service {
-  for (path, contents) in proc_files(processes) { Fs.write_file(path, contents) }
-
+  write_proc(processes)
   service.find(processes[0].number)
 }
 

@@ -1,12 +1,12 @@
 import file_details
 import io
 import system { FakeDisk }
-import ./fake_proc { MadeUp, Tcp, proc_files, socket_line }
+import ./fake_proc { MadeUp, Tcp, socket_line, write_proc }
 
 with Fs, Disk, FileInfo, FileControl = FakeDisk.new()
 
 fn start_all(processes: [MadeUp]) -> List<Stat> {
-  for (path, contents) in proc_files(processes) { Fs.write_file(path, contents) }
+  write_proc(processes)
   processes.map(process => procfs.parse_stat(procfs.read("/proc/{process.number}/stat")))
 }
 

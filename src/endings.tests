@@ -1,7 +1,7 @@
 // These tests end a helper or a thread between any two of the calls that a reading makes.
 import system { At, FakeDisk }
 import unix { FakeProcess }
-import ./fake_proc { MadeUp, Thread, proc_files }
+import ./fake_proc { MadeUp, Thread, replace_proc }
 import ./readings { take_reading }
 import ./recording { Recording }
 import ./service
@@ -10,22 +10,10 @@ import ./symptoms { Measure, Reading }
 with Fs, Disk, FileInfo, FileControl = FakeDisk.new(), Process = FakeProcess.new()
 
 // Shows the next of its stages whenever the program has made that many more calls.
-type ChangingProc { stages: List<(Int, List<MadeUp>)>, denies_ended: Bool }
-
-// Unless the program runs as root, it may not read the I/O totals of a thread that has exited.
-fn show_proc(processes: [MadeUp], denies_ended: Bool) {
-  Fs.files.clear()
-  Fs.folders.clear()
-  for (path, contents) in proc_files(processes) { Fs.write_file(path, contents) }
-  Fs.denied = processes
-    .filter(process => denies_ended and process.has_lost_first_thread)
-    .map(process => "/proc/{process.number}/io")
-}
+type ChangingProc { stages: List<(Int, List<MadeUp>)>, is_root: Bool }
 
 fn ChangingProc.count_call(edit self) {
-  while not @stages.is_empty() and @stages[0].0 == 0 {
-    show_proc(@stages.remove(0).1, @denies_ended)
-  }
+  while not @stages.is_empty() and @stages[0].0 == 0 { replace_proc(@stages.remove(0).1, @is_root) }
 
   if not @stages.is_empty() { @stages[0].0 -= 1 }
 }
@@ -96,14 +84,14 @@ fn stages_of(ending: Ending) -> List<List<MadeUp>> {
 // The ending begins after `delay` calls, and takes `paces` more for each of its later stages.
 fn expect_read_despite(ending: Ending, reading: Reading, delay: Int, paces: [Int], is_root: Bool) {
   stages = stages_of(ending)
-  show_proc(stages[0], denies_ended: not is_root)
+  replace_proc(stages[0], is_root)
   running = service.find(100)
   changes = List.filled_by(stages.size - 1, at => {
     (if at == 0 { delay } else { paces[at - 1] }, stages[at + 1])
   })
 
   var found = Recording {}
-  with Fs = ChangingProc { stages: changes, denies_ended: not is_root } {
+  with Fs = ChangingProc { stages: changes, is_root } {
     take_reading(reading, running, 1s, edit found)
   }
 

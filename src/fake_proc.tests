@@ -1,4 +1,8 @@
 // Writes the files that /proc would have for made-up processes.
+import io
+import system { FakeDisk }
+
+with Fs, Disk, FileInfo, FileControl = FakeDisk.new()
 
 // A thread other than a process's first. It waits in "0" if it has just woken, or has only just
 // gone to sleep.
@@ -162,7 +166,7 @@ fn MadeUp.tcp_lines(self) -> Text {
 
 // Returns each file's path and contents. The tables of locks and sockets list just these
 // processes'.
-pub fn proc_files(processes: [MadeUp]) -> List<(Text, Text)> {
+fn proc_files(processes: [MadeUp]) -> List<(Text, Text)> {
   var files = processes.flat_map(process => {
     neighbors = processes.filter(other => other.network == process.network)
     process.files(neighbors.map(other => other.tcp_lines()).join(""))
@@ -170,6 +174,38 @@ pub fn proc_files(processes: [MadeUp]) -> List<(Text, Text)> {
 
   files.push(("/proc/locks", processes.map(process => process.listed_locks()).join("")))
   files
+}
+
+// Adds these processes to /proc, over any files that are there.
+pub fn write_proc(processes: [MadeUp]) {
+  for (path, contents) in proc_files(processes) { Fs.write_file(path, contents) }
+}
+
+// Makes /proc show just these processes. Only root may read the I/O totals of a first thread that
+// has ended.
+pub fn replace_proc(processes: [MadeUp], is_root: Bool = true) {
+  Fs.files.clear()
+  Fs.folders.clear()
+  write_proc(processes)
+  Fs.denied = processes
+    .filter(process => not is_root and (process.has_lost_first_thread or process.state == "Z"))
+    .map(process => "/proc/{process.number}/io")
+}
+
+// Makes /proc show `after` in place of `before`. It writes nothing whose path starts with
+// `lacking`.
+pub fn update_proc(before: [MadeUp], after: [MadeUp], lacking: Str?) {
+  if before == after { return }
+  old_files = Map.of_pairs(proc_files(before))
+  new_files = Map.of_pairs(proc_files(after))
+  for path, contents in new_files {
+    if lacking is some(start) and path.starts_with(start) { continue }
+    if before.is_empty() or old_files.get(path) != contents { Fs.write_file(path, contents) }
+  }
+
+  for gone in before.filter(was => not after.any(now => now.number == was.number)) {
+    io.remove_tree("/proc/{gone.number}")
+  }
 }
 
 // Linux gives out numbers up to 4,194,304. This is the largest prime among them.

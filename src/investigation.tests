@@ -1,8 +1,7 @@
 import system { FakeDisk }
 import unix { FakeProcess }
-import ./casebook { Casebook, Incident }
-import ./fake_proc { MadeUp, Tcp, proc_files }
-import ./sample_findings { showing }
+import ./fake_proc { MadeUp, Tcp, write_proc }
+import ./sample_findings { history_of, showing }
 
 with Fs, Disk, FileInfo, FileControl = FakeDisk.new(), Process = FakeProcess.new()
 
@@ -27,19 +26,8 @@ fn start(number: Int, troubles: [Trouble]) -> Service {
     }
   }
 
-  for (path, contents) in proc_files([main, helper]) { Fs.write_file(path, contents) }
+  write_proc([main, helper])
   service.find(number)
-}
-
-fn history_of(solved: [List<Trouble>]) -> History {
-  var book = Casebook.new()
-  for troubles in solved {
-    findings = showing(troubles.map(trouble => trouble.symptom))
-    incident = Incident { service: "relay", recorded: Moment.epoch(), findings, label: "fault" }
-    _ = book.add(:incident(incident))
-  }
-
-  history.gather(book, "relay")
 }
 
 test "if each symptom has been seen before, a check finds the matches that --full does" (
@@ -51,7 +39,7 @@ test "if each symptom has been seen before, a check finds the matches that --ful
   for reading in Reading.all { take_reading(reading, well, 5s, edit healthy) }
 
   troubled = start(200, drawn.filter(trouble => solved.any(troubles => troubles.has(trouble))))
-  past = history_of(solved)
+  past = history_of(solved.map(troubles => ("fault", showing(troubles.map(one => one.symptom)))))
   quick = investigate(troubled, 5s, false, [healthy.measurements], past)
   full = investigate(troubled, 5s, true, [healthy.measurements], past)
   expect quick.close == full.close

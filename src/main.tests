@@ -4,11 +4,11 @@ import server/scenarios {
   run_command, start_command, wait, write_file,
 }
 import shlex
-import ./fake_proc { MadeUp, Tcp, proc_files }
+import ./fake_proc { MadeUp, Tcp, write_proc }
 import ./symptoms { Symptom }
 
 fn start(processes: [MadeUp]) {
-  for (path, contents) in proc_files(processes) { write_file(path, contents) }
+  main_host().edit_disk(disk => with Fs = edit disk { write_proc(processes) })
 }
 
 // The machine starts with a healthy service, whose main process is 100.

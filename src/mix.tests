@@ -1,16 +1,4 @@
-import ./casebook { Casebook, Incident }
-import ./sample_findings { showing }
-
-// Labels the incidents as #1, #2 and so on.
-fn history_of(solved: [(Str, Findings)]) -> History {
-  var book = Casebook.new()
-  for (label, findings) in solved {
-    incident = Incident { service: "relay", recorded: Moment.epoch(), findings, label }
-    _ = book.add(:incident(incident))
-  }
-
-  history.gather(book, "relay")
-}
+import ./sample_findings { history_of, showing }
 
 // Returns the mix in brief, as "70%: #3 busy or #1; #2 backlog; left idle".
 fn mix_of(now: Findings, solved: [(Str, Findings)]) -> Text {

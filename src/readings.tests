@@ -1,10 +1,9 @@
 // These tests take every reading of a made-up service, whose /proc changes each second.
-import io
 import sim
 import system { At, FakeDisk }
 import tasks
 import unix { FakeProcess }
-import ./fake_proc { MadeUp, Renumbering, Tcp, Thread, proc_files }
+import ./fake_proc { MadeUp, Renumbering, Tcp, Thread, update_proc }
 import ./sample_faults { service_with, symptoms_of }
 import ./sample_lives { Life, service_of, work_between }
 import ./symptoms { Amount, Measure, Measurements, Symptom }
@@ -13,22 +12,6 @@ with Fs, Disk, FileInfo, FileControl = FakeDisk.new(), Process = FakeProcess.new
 
 // With this, the overview takes one sample a second, and all the readings take 33 seconds.
 const length = 11s
-
-// Makes /proc show `after` in place of `before`. It writes nothing whose path starts with
-// `lacking`.
-fn update_proc(before: [MadeUp], after: [MadeUp], lacking: Str?) {
-  if before == after { return }
-  old_files = Map.of_pairs(proc_files(before))
-  new_files = Map.of_pairs(proc_files(after))
-  for path, contents in new_files {
-    if lacking is some(start) and path.starts_with(start) { continue }
-    if before.is_empty() or old_files.get(path) != contents { Fs.write_file(path, contents) }
-  }
-
-  for gone in before.filter(was => not after.any(now => now.number == was.number)) {
-    io.remove_tree("/proc/{gone.number}")
-  }
-}
 
 fn read_everything(main_number: Int) -> Recording {
   running = service.find(main_number)

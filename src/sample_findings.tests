@@ -1,4 +1,6 @@
-// Builds findings for the tests of other modules.
+// Builds findings and histories for the tests of other modules.
+import ./casebook { Casebook, Incident }
+import ./history { History }
 import ./symptoms { Finding, Findings, Symptom }
 
 // Every symptom that isn't named is absent.
@@ -11,4 +13,15 @@ pub fn showing(present: [Symptom], unread: [Symptom] = []) -> Findings {
   }
 
   findings
+}
+
+// Labels the incidents as #1, #2 and so on.
+pub fn history_of(solved: [(Str, Findings)]) -> History {
+  var book = Casebook.new()
+  for (label, findings) in solved {
+    incident = Incident { service: "relay", recorded: Moment.epoch(), findings, label }
+    _ = book.add(:incident(incident))
+  }
+
+  history.gather(book, "relay")
 }

@@ -1,17 +1,13 @@
 import system { FakeDisk }
 import unix { FakeProcess }
-import ./fake_proc { MadeUp, proc_files }
+import ./fake_proc { MadeUp, write_proc }
 
 with Fs, Disk, FileInfo, FileControl = FakeDisk.new(), Process = FakeProcess.new()
-
-fn start(processes: [MadeUp]) {
-  for (path, contents) in proc_files(processes) { Fs.write_file(path, contents) }
-}
 
 fn numbers(service: Service) -> List<Int> { service.processes().map(stat => stat.id.number) }
 
 test "a service is a process and its descendants, apart from this program" {
-  start([
+  write_proc([
     MadeUp { number: 10 },
     MadeUp { number: 70, parent: 10 },
     MadeUp { number: 30, parent: 70 },
@@ -25,8 +21,8 @@ test "a service is a process and its descendants, apart from this program" {
 }
 
 test "a process that takes over the number isn't the service" {
-  start([MadeUp { number: 70 }])
+  write_proc([MadeUp { number: 70 }])
   service = find(70)
-  start([MadeUp { number: 70, started: 900 }])
+  write_proc([MadeUp { number: 70, started: 900 }])
   expect service.processes() fails Unreadable { reason: "the main process has ended" }
 }
