@@ -3,7 +3,7 @@ import sim
 import system { FakeDisk }
 import tasks
 import unix { FakeProcess }
-import ./fake_proc { MadeUp, Thread, write_proc }
+import ./fake_proc { MadeUp, Thread, replace_proc, write_proc }
 
 with Fs, Disk, FileInfo, FileControl = FakeDisk.new(), Process = FakeProcess.new()
 
@@ -134,83 +134,35 @@ test "only code from a file that's gone counts as deleted" {
   expect mappings(running.processes()) == [(:mappings, 4), (:deleted_code, 1)]
 }
 
-fn traffic_if_written_becomes(written: Int) -> Snapshot {
-  running = start([MadeUp { number: 70, written: 1000 }])
+// Takes a minute's reading of process 70. A second into it, /proc changes from `before` to `after`.
+fn traffic_between(before: [MadeUp], after: [MadeUp], is_root: Bool = true) -> Snapshot {
+  replace_proc(before, is_root)
   (rates, _) = tasks.all(
-    () => traffic(running, 60s),
+    () => traffic(service.find(70), 60s),
     () => {
       pause(1s)
-      _ = start([MadeUp { number: 70, written }])
+      replace_proc(after, is_root)
     },
   )
 
   rates
+}
+
+// The main process has written that much. A state of none means that its helper isn't there.
+fn family(written: Int, helper_state: Str? = none) -> List<MadeUp> {
+  var processes: List<MadeUp> = [MadeUp { number: 70, written }]
+  if helper_state is some(state) { processes.push(MadeUp { number: 71, parent: 70, state }) }
+  processes
 }
 
 test "traffic is the rise in the totals, and is unread if they fall" {
-  expect traffic_if_written_becomes(4000)
+  expect traffic_between(family(1000), family(4000))
     == [(:bytes_read, 0), (:bytes_written, 3000), (:io_calls, 0)]
-  expect traffic_if_written_becomes(10) fails Unreadable { .. }
+  expect traffic_between(family(1000), family(10)) fails Unreadable { .. }
 }
 
-test "a dead helper's old reading isn't traffic when it's collected" {
-  running = start([
-    MadeUp { number: 70 },
-    MadeUp { number: 71, parent: 70, state: "Z", bytes_read: 500_000_000 },
-  ])
-
-  (rates, _) = tasks.all(
-    () => traffic(running, 60s),
-    () => {
-      pause(1s)
-      io.remove_tree("/proc/71")
-      _ = start([MadeUp { number: 70, bytes_read: 500_000_000 }])
-    },
-  )
-
-  expect rates == [(:bytes_read, 0), (:bytes_written, 0), (:io_calls, 0)]
-}
-
-// Only root may read a zombie's totals. A state of none means that the helper isn't there.
-fn traffic_without_root(before: Str?, after: Str?) -> Snapshot {
-  sim.set_max_delay(0ms)  // The expected rates are for pauses that end on time.
-  running = show_helper(before, written: 0)
-  (rates, _) = tasks.all(
-    () => traffic(running, 60s),
-    () => {
-      pause(1s)
-      _ = show_helper(after, written: 3000)
-    },
-  )
-
-  rates
-}
-
-fn show_helper(state: Str?, written: Int) -> Service {
-  Fs.denied = []
-  io.remove_tree("/proc/71")
-  var processes: List<MadeUp> = [MadeUp { number: 70, written }]
-  if state is some(letter) {
-    processes.push(MadeUp { number: 71, parent: 70, state: letter })
-  }
-
-  running = start(processes)
-  if state == "Z" { Fs.denied = ["/proc/71/io"] }
-  running
-}
-
-test "a zombie whose totals are denied counts as gone, unless its parent then inherits them" {
-  expect traffic_without_root("Z", "Z").has((:bytes_written, 3000))
-  expect traffic_without_root("Z", none) fails Unreadable { .. }
-
-  // The reading waits 520ms more for the new zombie to be collected.
-  expect traffic_without_root(each("S", none), "Z").has((:bytes_written, 2974))
-}
-
-// The totals of these zombies are denied. Each had read 500 MB, as had each that was collected.
-fn show_zombies(zombies: [Identity], collected: Int) -> Service {
-  Fs.denied = []
-  io.remove_tree("/proc")
+// Each of these zombies had read 500 MB, as had each that was collected.
+fn with_zombies(zombies: [Identity], collected: Int) -> List<MadeUp> {
   helpers = zombies.map(id => {
     MadeUp {
       number: id.number,
@@ -221,28 +173,31 @@ fn show_zombies(zombies: [Identity], collected: Int) -> Service {
     }
   })
 
-  running = start([MadeUp { number: 70, bytes_read: 500_000_000 * collected }] + helpers)
-  Fs.denied = zombies.map(id => "/proc/{id.number}/io")
-  running
+  [MadeUp { number: 70, bytes_read: 500_000_000 * collected }] + helpers
 }
 
-fn traffic_between_zombies(before: [Identity], after: [Identity]) -> Snapshot {
-  running = show_zombies(before, collected: 0)
-  (rates, _) = tasks.all(
-    () => traffic(running, 60s),
-    () => {
-      pause(1s)
-      _ = show_zombies(after, collected: before.count(id => not after.has(id)))
-    },
-  )
+const first_zombie = Identity { number: 71, started: 500 }
 
-  rates
+test "a dead helper's old reading isn't traffic when it's collected" {
+  expect traffic_between(with_zombies([first_zombie], collected: 0), with_zombies([], collected: 1))
+    == [(:bytes_read, 0), (:bytes_written, 0), (:io_calls, 0)]
+}
+
+test "a zombie whose totals are denied counts as gone, unless its parent then inherits them" {
+  sim.set_max_delay(0ms)  // The expected rates are for pauses that end on time.
+  expect traffic_between(family(0, "Z"), family(3000, "Z"), is_root: false)
+    .has((:bytes_written, 3000))
+  expect traffic_between(family(0, "Z"), family(3000), is_root: false) fails Unreadable { .. }
+
+  // The reading waits 520ms more for the new zombie to be collected.
+  expect traffic_between(family(0, each("S", none)), family(3000, "Z"), is_root: false)
+    .has((:bytes_written, 2974))
 }
 
 test "a denied zombie that gives way to another leaves the traffic unread" {
-  first = Identity { number: 71, started: 500 }
-  second = Identity { number: 72, started: 600 }
-  expect traffic_between_zombies([first], [second]) fails Unreadable {
+  before = with_zombies([first_zombie], collected: 0)
+  after = with_zombies([Identity { number: 72, started: 600 }], collected: 1)
+  expect traffic_between(before, after, is_root: false) fails Unreadable {
     reason: "a helper ended, and only root may read its I/O totals",
   }
 }
@@ -258,12 +213,15 @@ fn any_zombies() -> List<Identity> {
 }
 
 test "the traffic is read just if the very zombies that were denied are still there" {
-  before = any_zombies()
-  after = any_zombies()
-  if before.all(id => after.has(id)) {
-    expect traffic_between_zombies(before, after).has((:bytes_read, 0))
+  earlier = any_zombies()
+  later = any_zombies()
+  collected = earlier.count(id => not later.has(id))
+  before = with_zombies(earlier, collected: 0)
+  after = with_zombies(later, collected)
+  if collected == 0 {
+    expect traffic_between(before, after, is_root: false).has((:bytes_read, 0))
   } else {
-    expect traffic_between_zombies(before, after) fails Unreadable { .. }
+    expect traffic_between(before, after, is_root: false) fails Unreadable { .. }
   }
 }
 
