@@ -1,11 +1,13 @@
 // Takes a reading of a running service.
-import ./activity
 import ./descriptors
+import ./mappings
 import ./overview
 import ./procfs { Stat, Unreadable }
 import ./recording { Recording, Snapshot }
 import ./service { Service }
 import ./symptoms { Reading }
+import ./traffic
+import ./waits
 
 // Keeps the median of three snapshots, so that a queue which is about to be read isn't a symptom.
 fn steady(
@@ -28,18 +30,18 @@ fn steady(
 // the main process, there's nothing to compare, so that's a failure.
 pub fn take_reading(reading: Reading, service: Service, length: Duration, edit into: Recording) {
   // A further reading that fails records nothing, not even a zero.
-  claim if steady failed _ or activity.traffic failed _ {
+  claim if steady failed _ or traffic.rates failed _ {
     identical(into.measurements, (old into).measurements)
   }
 
   found = match reading {
     :overview => return overview.record(service, length, edit into)
     :locks => into.attempt(() => steady(service, length, descriptors.locks))
-    :waits => into.attempt(() => steady(service, length, activity.waits))
-    :mappings => into.attempt(() => steady(service, length, activity.mappings))
+    :waits => into.attempt(() => steady(service, length, waits.count))
+    :mappings => into.attempt(() => steady(service, length, mappings.count))
     :files => into.attempt(() => steady(service, length, descriptors.files))
     :sockets => into.attempt(() => steady(service, length, descriptors.sockets))
-    :traffic => into.attempt(() => activity.traffic(service, length))
+    :traffic => into.attempt(() => traffic.rates(service, length))
   }
 
   for (measure, value) in found else [] { into.put(measure, value) }

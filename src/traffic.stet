@@ -1,84 +1,9 @@
-// The further readings that say what a service is doing: what it waits for, what it has mapped,
-// and how much it reads and writes.
-import ./living { read_again, read_by_process, read_each }
-import ./procfs { Identity, Stat, Unreadable, labeled_number, read_stat }
+// The further reading that says how much a service reads and writes. Linux adds a helper's totals
+// to its parent's when it's collected, and most of this keeps that from counting as new work.
+import ./living { read_again, read_by_process }
+import ./procfs { Identity, Stat, Unreadable, labeled_number }
 import ./recording { Snapshot, pause, per_minute }
 import ./service { Service }
-
-// Linux gives this for a thread that's on a run queue, as it is when it has just woken, and can be
-// for a while after it goes to sleep. It gives the same for one that we may not look at.
-const no_place = "0"
-
-fn hidden_wait() -> Unreadable {
-  Unreadable { reason: "Linux won't say what a thread is waiting for" }
-}
-
-// Returns the kernel function that a thread sleeps in, `no_place` if it's only just asleep or
-// awake, or none if it's running or has ended. It asks again if the thread may have woken or ended
-// in the middle of a read.
-fn waiting_in(thread: Path) -> Text? {
-  var failure = hidden_wait()
-  for _ in 0..3 {
-    stat = try read_stat(thread)
-    if not stat.is_at_work() or stat.state is not (:sleeping | :stuck) { return none }
-    found = procfs.read_if_present("{thread}/wchan") catch e {
-      failure = e
-      continue
-    }
-
-    if found is some(place) and (place != no_place or stat.shows_wait) { return place }
-  }
-
-  fail failure
-}
-
-// A kernel that can't name places gives `no_place` for every thread, so this waits up to a second
-// for one that's named, or for none to be asleep.
-fn waiting_places(processes: [Stat]) -> List<Text> {
-  for _ in 0..20 {
-    each_process = read_each(processes, folder => {
-      procfs.read_threads(folder)
-        .filter_map(thread => waiting_in("{folder}/task/{thread.id.number}"))
-    })
-
-    places = each_process.flat_map(all => all)
-    if places.is_empty() or places.any(place => place != no_place) { return places }
-    pause(50ms)
-  }
-
-  fail hidden_wait()
-}
-
-pub fn waits(processes: [Stat]) -> Snapshot {
-  // Kernels differ in the exact names, as with pipe_write and anon_pipe_write.
-  places = waiting_places(processes)
-  [
-    (:mutex_waits, places.count(place => place.contains("futex"))),
-    (:pipe_waits, places.count(place => place.contains("pipe_write"))),
-    (:child_waits, places.count(place => place == "do_wait")),
-  ]
-}
-
-// Linux lists these kinds of memory as deleted files, but they never had a real one.
-const fileless_names: List<Text> = ["/memfd:", "/dev/zero ", "/SYSV", "/anon_hugepage ", "/[aio] "]
-
-// An upgrade leaves a running program with code whose file is gone.
-fn is_deleted_code(mapping: Str) -> Bool {
-  mapping.ends_with(" (deleted)")
-    and mapping.words().get(1) is some(permissions)
-    and permissions.has('x')
-    and mapping.find('/') is some(start)
-    and not fileless_names.any(name => mapping[start..].starts_with(name))
-}
-
-pub fn mappings(processes: [Stat]) -> Snapshot {
-  counts = read_each(processes, folder => {
-    maps = procfs.read("{folder}/maps")
-    (maps.lines().size, maps.lines().count(line => is_deleted_code(line)))
-  })
-
-  [(:mappings, counts.sum(count => count.0)), (:deleted_code, counts.sum(count => count.1))]
-}
 
 // A process's totals, which include those of the children that it has collected.
 data Work { bytes_read: Int = 0, bytes_written: Int = 0, calls: Int = 0 }
@@ -157,7 +82,7 @@ fn work_between(before: Totals, after: Totals) -> List<Work> {
   done.values()
 }
 
-pub fn traffic(service: Service, length: Duration) -> Snapshot {
+pub fn rates(service: Service, length: Duration) -> Snapshot {
   before = settled_totals(service, lingering: Set())
   began = Clock.monotonic()
   pause(length)
