@@ -1,42 +1,13 @@
 // These tests take every reading of a made-up service, whose /proc changes each second.
-import sim
-import system { At, FakeDisk }
-import tasks
+import system { FakeDisk }
 import unix { FakeProcess }
-import ./fake_proc { MadeUp, Renumbering, Tcp, Thread, update_proc }
+import ./fake_proc { MadeUp, Renumbering, Tcp, Thread }
 import ./sample_faults { service_with, symptoms_of }
 import ./sample_lives { Life, service_of, work_between }
 import ./symptoms { Amount, Measure, Measurements, Symptom }
+import ./watching { Watch, overview_of, record, usual_length }
 
 with Fs, Disk, FileInfo, FileControl = FakeDisk.new(), Process = FakeProcess.new()
-
-// With this, the overview takes one sample a second, and all the readings take 33 seconds.
-const length = 11s
-
-fn read_everything(main_number: Int) -> Recording {
-  running = service.find(main_number)
-  var found = Recording {}
-  for reading in Reading.all { take_reading(reading, running, length, edit found) }
-  found
-}
-
-// `at_second` lists the processes, the main one first. They change halfway between two samples.
-fn record(at_second: fn(Int) -> List<MadeUp>, lacking: Str? = none) -> Recording {
-  sim.set_max_delay(0ms)  // The expected rates are for samples that are exactly a second apart.
-  Fs.files.clear()
-  Fs.folders.clear()
-  update_proc([], at_second(0), lacking)
-  main_number = at_second(0)[0].number
-  (_, found) = tasks.all(
-    () => for second in 1..=33 {
-      recording.pause(if second == 1 { 500ms } else { 1s })
-      update_proc(at_second(second - 1), at_second(second), lacking)
-    },
-    () => read_everything(main_number),
-  )
-
-  found
-}
 
 // None of this service's measures is zero, and its helpers have a share in most. Process 90 isn't
 // part of it.
@@ -208,7 +179,7 @@ test "what's denied is unread, never zero or a partial total, and the rest is st
 
 test "what's missing is unread, never zero or a partial total, and the rest is still read" {
   (path, unread) = sources()[each(0..sources().size)]
-  expect_only_unread(record(hectic_service, lacking: path), unread)
+  expect_only_unread(record(hectic_service, Watch { lacking: path }), unread)
 }
 
 test "a file that may be missing is still unread if it's denied" {
@@ -242,7 +213,7 @@ test "every symptom is shown by a fault that causes it, and by no other" {
   healthy = record(second => service_with(none, second)).measurements
   for fault in Symptom.all {
     now = record(second => service_with(fault, second)).measurements
-    findings = symptoms.find(now, [healthy], length)
+    findings = symptoms.find(now, [healthy], usual_length)
     expect findings.size == Symptom.all.size
     expect Symptom.all.filter(symptom => findings[symptom].is_present) == symptoms_of(fault)
   }
@@ -344,56 +315,6 @@ test "CPU time counts once, though it's handed up from helper to helper" {
   expect found.measurements[:cpu] == percent_of_core(50 * 6)
 }
 
-type SlowProc { read_time: Duration }
-
-SlowProc is Fs {
-  forward begin, write, list, list_with_stat, stat_path, prefetch
-  forward mkdir, mkdir_above, rename, remove
-
-  fn read(self, at: At, max_bytes: Int) -> Fs.read {
-    _ = tasks.sleep(@read_time)
-    Fs.read(at, max_bytes)
-  }
-}
-
-// Takes just the overview, of a service whose /proc changes once in each `period`. `after` lists
-// its processes after that many changes.
-fn record_overview(
-  watch: Duration,
-  period: Duration,
-  after: fn(Int) -> List<MadeUp>,
-  read_time: Duration,
-) -> Recording {
-  sim.set_max_delay(0ms)
-  Fs.files.clear()
-  Fs.folders.clear()
-  update_proc([], after(0), none)
-  var found = Recording {}
-  _ = tasks.race(
-    () => with Fs = SlowProc { read_time } {
-      take_reading(:overview, service.find(100), watch, edit found) catch e { panic("{e.reason}") }
-    },
-    () => {
-      var changes = 0
-      while tasks.sleep(if changes == 0 { period / 2 } else { period }) is :woke {
-        update_proc(after(changes), after(changes + 1), none) catch _ { return }
-        changes += 1
-      }
-    },
-  )
-
-  found
-}
-
-fn overview_of(
-  watch: Duration,
-  period: Duration,
-  after: fn(Int) -> List<MadeUp>,
-  read_time: Duration = 0ms,
-) -> Measurements {
-  record_overview(watch, period, after, read_time).measurements
-}
-
 // Its one helper is replaced as soon as it dies.
 fn restarting(restarts: Int) -> List<MadeUp> {
   [
@@ -465,7 +386,8 @@ test "a fast poller has the rate that old 5s recordings have, however long the w
 
 test "a crash loop that's too slow to read is unread, with a reason, and not absent" {
   // A sample then takes 3s, as one of 5,000 helpers does on an overloaded machine.
-  found = record_overview(5s, 100ms, polling, read_time: 600ms)
+  found =
+    record(polling, Watch { readings: [:overview], length: 5s, period: 100ms, read_time: 600ms })
   expect not found.measurements.has(:brief_helpers) and not found.measurements.has(:helper_starts)
   expect found.problems.any(problem => problem.contains("restarts"))
   expect found.measurements.has(:helpers)
