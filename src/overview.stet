@@ -7,7 +7,7 @@ import ./samples { Sample, Shares, series, take_sample }
 import ./service { Service }
 
 // A multiple of three, since growth is found by comparing thirds.
-const sample_count = 12
+pub const sample_count = 12
 
 fn total(shares: Shares?) -> Int? { shares?.values().sum() }
 

@@ -3,7 +3,7 @@ import ./procfs { Identity, Stat, State }
 import ./samples { Threads }
 import ./symptoms { Amount, Measure, Measurements, Symptom }
 
-fn stat(number: Int, state: State = :sleeping, ticks: Size = 0) -> Stat {
+pub fn stat(number: Int, state: State = :sleeping, ticks: Size = 0) -> Stat {
   Stat {
     id: Identity { number, started: 500 },
     parent: 1,
@@ -16,7 +16,7 @@ fn stat(number: Int, state: State = :sleeping, ticks: Size = 0) -> Stat {
 }
 
 // The main process holds all the descriptors.
-fn sample_of(second: Int, processes: List<Stat>, open: Int? = 3) -> Sample {
+pub fn sample_of(second: Int, processes: List<Stat>, open: Int? = 3) -> Sample {
   living = [processes[0]] + processes[1..].filter(one => not one.has_ended())
   descriptors = open.map(count => DescriptorUse {
     open: Map.of(living, one => (one.id, if one == processes[0] { count } else { 0 })),
@@ -34,7 +34,7 @@ fn sample_of(second: Int, processes: List<Stat>, open: Int? = 3) -> Sample {
 }
 
 // Takes one sample a second, and counts the restarts at each.
-fn measured(sample_at: fn(Int) -> Sample) -> Measurements {
+pub fn measured(sample_at: fn(Int) -> Sample) -> Measurements {
   samples = List.filled_by(sample_count, second => sample_at(second))
   var found = Recording {}, restarts = Restarts.new()
   for sample in samples {
@@ -43,72 +43,6 @@ fn measured(sample_at: fn(Int) -> Sample) -> Measurements {
 
   summarize(samples, restarts, edit found)
   found.measurements
-}
-
-fn descriptor_growth(open_at: fn(Int) -> Int?) -> Int? {
-  measured(second => sample_of(second, [stat(1)], open_at(second))).get(:descriptor_growth)
-}
-
-test "a leak is growth, even under a sawtooth, but a step or a sawtooth alone isn't" {
-  expect descriptor_growth(second => 10 + 2 * second) == 120
-  expect descriptor_growth(second => 10 + 2 * second + second % 2 * 50) == 120
-  expect descriptor_growth(second => if second < 6 { 10 } else { 90 }) == 0
-  expect descriptor_growth(second => 10 + second % 3 * 50) == 0
-  expect descriptor_growth(second => 90 - second) == 0
-}
-
-// Samples a service that leaks a descriptor in each `period`, the first of them after `delay`.
-fn is_leak_shown(watch: Duration, period: Duration, delay: Duration) -> Bool {
-  now = measured(at => {
-    time = watch * at / (sample_count - 1)
-    Sample { ..sample_of(at, [stat(1)], 3 + (time + period - delay) / period), time }
-  })
-
-  healthy: Measurements = Map.of_pairs([(Measure.descriptor_growth, Amount(0))])
-  symptoms.sign(symptoms.find(now, [healthy], watch), :rising_descriptors) == :present
-}
-
-test "a steady leak shows in every watch that's long enough for a step in each third" {
-  // These leak from 600 down to 2.3 a minute. README.md says what can happen to a slower one.
-  period = each(100ms, 1s, 4s, 11s, 20s, 26s)
-  for seconds in (3 * period).seconds() + 1..=240 {
-    for quarter in 1..=4 {
-      expect is_leak_shown(1s * seconds, period, period * quarter / 4)
-    }
-  }
-
-  expect is_leak_shown(10m, period, period) and is_leak_shown(24h, period, period)
-}
-
-test "a leak of 1 a minute shows in no watch" {
-  delay = each(1s, 15s, 30s, 45s, 60s)
-  for seconds in 1..=600 { expect not is_leak_shown(1s * seconds, 60s, delay) }
-}
-
-test "noise whose low points happen to rise isn't growth" {
-  noise = [30, 10, 35, 22, 31, 12, 20, 28, 15, 33, 19, 27]
-  expect descriptor_growth(second => noise[second]) == 0
-}
-
-test "a helper that's ending in the last sample doesn't hide a leak in one that lasts" {
-  (main, leaking, ending) = (stat(1), stat(2), stat(3))
-  found = measured(second => {
-    is_last = second == sample_count - 1
-    open: Shares =
-      Map.of_pairs([(main.id, 3), (leaking.id, second), (ending.id, if is_last { 0 } else { 50 })])
-    living: List<Stat> = if is_last { [main, leaking] } else { [main, leaking, ending] }
-    Sample {
-      ..sample_of(second, living),
-      processes: [main, leaking, ending],
-      descriptors: DescriptorUse { open, percent_used: 1 },
-    }
-  })
-
-  expect found.get(:descriptor_growth) == 60
-}
-
-test "a gap in the samples leaves the measure unread" {
-  expect descriptor_growth(second => if second == 5 { none } else { 10 }) is none
 }
 
 test "one thread that keeps running spins, and threads that take turns don't" {

@@ -5,7 +5,7 @@ import ./fake_proc { MadeUp, Renumbering, Tcp, Thread }
 import ./sample_faults { service_with, symptoms_of }
 import ./sample_lives { Life, service_of, work_between }
 import ./symptoms { Amount, Measure, Measurements, Symptom }
-import ./watching { Watch, overview_of, record, usual_length }
+import ./watching { Watch, overview_of, record, shown, usual_length }
 
 with Fs, Disk, FileInfo, FileControl = FakeDisk.new(), Process = FakeProcess.new()
 
@@ -326,11 +326,6 @@ fn restarting(restarts: Int) -> List<MadeUp> {
 // Its helpers end at once, so /proc never lists them.
 fn polling(runs: Int) -> List<MadeUp> { [MadeUp { number: 100, child_faults: 80 * runs }] }
 
-fn shown(now: Measurements, healthy: Measurements, watch: Duration) -> List<Symptom> {
-  findings = symptoms.find(now, [healthy], watch)
-  Symptom.all.filter(symptom => findings.get(symptom)?.is_present == true)
-}
-
 test "a helper that's restarted every second shows, however long the watch" {
   healthy = overview_of(5s, 1s, _ => restarting(0))
   watch = each(5s, 40s, 120s)
@@ -442,125 +437,4 @@ test "a sandboxed helper neither causes nor hides running out" {
   usage = Usage { limit: each(16, 128), room: each(0, 10), inherited: each(0, 1) }
   sandbox = Sandbox { limit: each(0, 3, 40), excess: 0, has_high_descriptor: each(false, true) }
   expect_descriptor_use(usage, is_in_helper: false, sandbox)
-}
-
-// Once a minute, a helper holds 20 MB for 4 seconds. The main process leaks `leak` KiB a second.
-fn with_short_job(second: Int, leak: Int) -> List<MadeUp> {
-  var all: List<MadeUp> = [MadeUp { number: 100, memory: 9000 + leak * second }]
-  if second % 60 < 4 {
-    all.push(MadeUp { number: 200 + second / 60, parent: 100, memory: 20_000 })
-  }
-
-  all
-}
-
-test "a short job neither hides a leak from a long watch nor looks like one" {
-  healthy = overview_of(60s, 1s, second => with_short_job(second, leak: 0))
-  leak = each(0, 342)
-  for began in 0..60 by 5 {
-    now = overview_of(60s, 1s, second => with_short_job(began + second, leak))
-    expect shown(now, healthy, 60s).has(:rising_memory) == (leak > 0)
-  }
-}
-
-// A process that holds that many units, each of a descriptor, a thread and 1,000 KiB.
-fn holding(number: Int, units: Int) -> MadeUp {
-  MadeUp {
-    number,
-    parent: if number == 100 { 0 } else { 100 },
-    descriptors: units,
-    memory: 1000 * units,
-    more_threads: List.filled_by(units - 1, at => Thread { number: 1000 * number + at }),
-  }
-}
-
-// Watches for 11s, and returns the growth in units a minute, on which all three kinds have to
-// agree.
-fn growth_in_units(at_second: fn(Int) -> List<MadeUp>) -> Int {
-  found = overview_of(11s, 1s, at_second)
-  expect found[:thread_growth] == found[:descriptor_growth]
-  expect found[:memory_growth].mul_div(1, 1000, :half_even) == found[:descriptor_growth]
-  found[:descriptor_growth]
-}
-
-type Second = Int where 0 <= it <= 11
-type Units = Int where 1 <= it <= 12
-
-// A helper that's there for those samples, but never for all twelve. It may grow by a unit a
-// second.
-data Job { from: Second, to: Second, units: Units, is_growing: Bool } where to - from < 11
-
-fn running_jobs(jobs: [Job], second: Int) -> List<MadeUp> {
-  var running = List<MadeUp>()
-  for at, job in jobs {
-    if job.from <= second <= job.to {
-      running.push(holding(200 + at, job.units + if job.is_growing { second } else { 0 }))
-    }
-  }
-
-  running
-}
-
-type Leaker = nobody | main | lasting_helper
-
-test "helpers that come and go neither hide a leak in a process that lasts nor look like one" (
-  leaker: Leaker,
-  jobs: [Job; 3],
-) {
-  growth = growth_in_units(second => {
-    main = holding(100, 1 + if leaker == :main { second } else { 0 })
-    helper = holding(101, 1 + if leaker == :lasting_helper { second } else { 0 })
-    [main, helper] + running_jobs(jobs, second)
-  })
-
-  // Two or more that come and stay may be piling up, which is growth too.
-  leak = if leaker == :nobody { 0 } else { 60 }
-  may_pile_up = jobs.count(job => job.from > 0 and job.to == 11) >= 2
-  expect growth == leak or (may_pile_up and growth > leak)
-}
-
-test "helpers that pile up are growth, whenever a short job runs beside them" {
-  from = each(0..12)
-  job = Job { from, to: min(from + each(0, 2), 11), units: 12, is_growing: false }
-
-  // They add 60 a minute. The job can cover three samples at the start of the first or last third.
-  expect growth_in_units(second => {
-    pile = List.filled_by(second, at => holding(300 + at, 1))
-    [holding(100, 1)] + pile + running_jobs([job], second)
-  }) is 38..=82
-}
-
-test "so are helpers that pile up though each soon ends, or among a crowd of small jobs" {
-  expect growth_in_units(second => {
-    [holding(100, 1)] + List.filled_by(second, at => holding(300 + 20 * second + at, 1))
-  }) == 60
-
-  expect growth_in_units(second => {
-    crowd = List.filled_by(second % 2 * 5, at => holding(400 + 10 * second + at, 1))
-    [holding(100, 1)] + List.filled_by(second / 4, at => holding(300 + at, 8)) + crowd
-  }) == 120
-}
-
-test "helpers that only replace others aren't growth" {
-  pool = each(1, 4, 12, 20)
-  expect growth_in_units(second => {
-    [holding(100, 1)] + List.filled_by(pool, at => holding(300 + second + at, 2))
-  }) == 0
-}
-
-fn memory_growth(memory_at: fn(Int) -> List<Int>) -> Int {
-  overview_of(11s, 1s, second => {
-    sizes = memory_at(second)
-    List.filled_by(sizes.size, at => MadeUp { ..holding(100 + at, 1), memory: sizes[at] })
-  })[:memory_growth]
-}
-
-test "a job that outlasts the watch doesn't hide a leak in the main process" {
-  expect memory_growth(second => [2000 + 100 * second, 50_000 - 4000 * second]) == 6000
-}
-
-test "lasting helpers that fill and empty their buffers in turn aren't growth" {
-  expect memory_growth(second => {
-    [2000] + List.filled_by(20, at => 2000 + 1000 * ((second + at) % 20))
-  }) == 0
 }

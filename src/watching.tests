@@ -7,7 +7,7 @@ import ./procfs { Unreadable }
 import ./readings { take_reading }
 import ./recording { Recording }
 import ./service
-import ./symptoms { Measurements, Reading }
+import ./symptoms { Measurements, Reading, Symptom }
 
 with Fs, Disk, FileInfo, FileControl = FakeDisk.new()
 
@@ -80,4 +80,10 @@ pub fn overview_of(
   read_time: Duration = 0ms,
 ) -> Measurements {
   record(after, Watch { readings: [:overview], length, period, read_time }).measurements
+}
+
+// The symptoms that a check of that length finds.
+pub fn shown(now: Measurements, healthy: Measurements, length: Duration) -> List<Symptom> {
+  findings = symptoms.find(now, [healthy], length)
+  Symptom.all.filter(symptom => findings.get(symptom)?.is_present == true)
 }
