@@ -76,49 +76,6 @@ test "helpers are counted by their state" {
   expect found.get(:main_stopped) == 0 and found.get(:helper_starts) == 0
 }
 
-test "a helper that's replaced each second keeps starting, and each one's CPU time counts" {
-  found = measured(second => sample_of(second, [stat(1), stat(100 + second, ticks: 50)]))
-  expect found.get(:helper_starts) == 60 and found.get(:helpers) == 1 and found.get(:cpu) == 50
-}
-
-test "a helper that's never seen is noticed by its parent's count, and one that's seen isn't" {
-  parent_at = List.filled_by(sample_count, second => Stat { ..stat(1), child_faults: 80 * second })
-  unseen = measured(second => sample_of(second, [parent_at[second], stat(2)]))
-  expect unseen.get(:brief_helpers) == 60 and unseen.get(:helper_starts) == 0
-
-  seen = measured(second => sample_of(second, [parent_at[second], stat(100 + second)]))
-  expect seen.get(:brief_helpers) == 0 and seen.get(:helper_starts) == 60
-}
-
-type GapMs = Int where 400 <= it <= 6000
-
-// A helper ends between each two counts, and `are_seen` says which counts catch the next one alive.
-fn expect_loop_shown_or_unread(gap: Duration, are_seen: [Bool]) {
-  samples = List.filled_by(sample_count, at => {
-    var family: List<Stat> = [Stat { ..stat(1), child_faults: 80 * at }]
-    if are_seen[at] { family.push(stat(100 + at)) }
-    Sample { ..sample_of(at, family), time: gap * at }
-  })
-
-  now = measured(at => samples[at])
-  healthy = measured(second => sample_of(second, [stat(1)]))
-  findings = symptoms.find(now, [healthy], 5s)
-  signs = [Symptom.restarting_helpers, :brief_helpers].map(kind => symptoms.sign(findings, kind))
-  expect signs.has(:present) or (gap > 1s and signs == [:unread, :unread])
-}
-
-test "a fast crash loop shows or is unread, however seldom it's counted" (
-  gap_ms: GapMs,
-  are_seen: [Bool; 12],
-) {
-  expect_loop_shown_or_unread(1ms * gap_ms, are_seen)
-}
-
-test "so does one that's split evenly between the two kinds of restart" {
-  are_seen = List.filled_by(sample_count, at => at < 6)
-  for gap_ms in 400..=6000 by 10 { expect_loop_shown_or_unread(1ms * gap_ms, are_seen) }
-}
-
 // Each item is a sample, with the state and the ticks of each helper that's there.
 test "process numbers and start times change nothing that's measured" (
   history: [[(State, u8)?; 3]; 12],

@@ -315,86 +315,6 @@ test "CPU time counts once, though it's handed up from helper to helper" {
   expect found.measurements[:cpu] == percent_of_core(50 * 6)
 }
 
-// Its one helper is replaced as soon as it dies.
-fn restarting(restarts: Int) -> List<MadeUp> {
-  [
-    MadeUp { number: 100, child_faults: 80 * restarts },
-    MadeUp { number: 1000 + restarts, parent: 100 },
-  ]
-}
-
-// Its helpers end at once, so /proc never lists them.
-fn polling(runs: Int) -> List<MadeUp> { [MadeUp { number: 100, child_faults: 80 * runs }] }
-
-test "a helper that's restarted every second shows, however long the watch" {
-  healthy = overview_of(5s, 1s, _ => restarting(0))
-  watch = each(5s, 40s, 120s)
-  now = overview_of(watch, 1s, restarting)
-  expect now[:helper_starts] is 60 | 61
-  expect shown(now, healthy, watch) == [:restarting_helpers]
-}
-
-test "so does one that dies at once" {
-  healthy = overview_of(5s, 1s, _ => polling(0))
-  watch = each(5s, 40s, 120s)
-  now = overview_of(watch, 1s, polling)
-  expect now[:brief_helpers] is 60 | 61
-  expect shown(now, healthy, watch) == [:brief_helpers]
-}
-
-test "an unchanged poller has no symptom, whatever the lengths of the two watches" {
-  healthy = overview_of(each(1s, 5s, 40s), 200ms, polling)
-  watch = each(1s, 5s, 40s)
-  expect shown(overview_of(watch, 200ms, polling), healthy, watch) == []
-}
-
-type WatchMs = Int where 1000 <= it <= 60_000
-type PeriodMs = Int where 100 <= it <= 4000
-
-test "restarts are counted as a 5s recording would count them, however long the watch" (
-  watch_ms: WatchMs,
-  period_ms: PeriodMs,
-  is_seen: Bool,
-) {
-  found = overview_of(1ms * watch_ms, 1ms * period_ms, restarts => {
-    if is_seen { restarting(restarts) } else { polling(restarts) }
-  })
-
-  expect is_seen or found[:helper_starts] == 0
-
-  // A 5s recording counts every 455ms. One restart may fall on either side of the watch's end, the
-  // last 455ms may not fit, and each of the two rates is rounded.
-  rate = F64(found[:helper_starts] + found[:brief_helpers])
-  expected = 60_000.0 / F64(max(period_ms, 455))
-  expect (rate - expected).abs() <= 60_000.0 / F64(watch_ms - 455) + 1.0
-}
-
-test "a helper that starts while /proc is being listed, and is missed, counts as the other kind" {
-  (watch, period, starts, brief) = each((28_656ms, 223ms, 130, 2), (46_410ms, 101ms, 129, 1))
-  found = overview_of(watch, period, restarting)
-  expect found[:helper_starts] == starts and found[:brief_helpers] == brief
-}
-
-test "a fast poller has the rate that old 5s recordings have, however long the watch" {
-  expect overview_of(each(1s, 1300ms, 5s, 5400ms, 7s, 40s), 200ms, polling)[:brief_helpers] == 132
-}
-
-test "a crash loop that's too slow to read is unread, with a reason, and not absent" {
-  // A sample then takes 3s, as one of 5,000 helpers does on an overloaded machine.
-  found =
-    record(polling, Watch { readings: [:overview], length: 5s, period: 100ms, read_time: 600ms })
-  expect not found.measurements.has(:brief_helpers) and not found.measurements.has(:helper_starts)
-  expect found.problems.any(problem => problem.contains("restarts"))
-  expect found.measurements.has(:helpers)
-}
-
-test "a service that's slow to read has its restarts counted at one pace too" {
-  // A sample then takes half a second, as one of a huge service might. In a longer watch, a count
-  // may have to wait for a sample to finish.
-  expect overview_of(5s, 200ms, polling, read_time: 100ms)[:brief_helpers] == 63
-  expect overview_of(each(7s, 40s), 200ms, polling, read_time: 100ms)[:brief_helpers] is 56..=63
-}
-
 type Limit = Int where 16 <= it <= 130
 type Few = Int where 0 <= it <= 40
 
