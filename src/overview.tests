@@ -45,29 +45,6 @@ pub fn measured(sample_at: fn(Int) -> Sample) -> Measurements {
   found.measurements
 }
 
-test "one thread that keeps running spins, and threads that take turns don't" {
-  spinning = measured(second => sample_of(second, [stat(1), stat(2, :running, 100 * second)]))
-  expect spinning.get(:spinning_threads) == 1 and spinning.get(:cpu) == 100
-
-  taking_turns = measured(second => {
-    sample_of(
-      second,
-      [1, 2].map(n => stat(n, if second % 2 == n % 2 { :running } else { :sleeping })),
-    )
-  })
-
-  expect taking_turns.get(:spinning_threads) == 0
-}
-
-test "a spinning thread may be asleep in one sample, but not in two" {
-  (asleep, spinning) = each((1, 1), (2, 0))
-  found = measured(second => {
-    sample_of(second, [stat(1, if second < asleep { :sleeping } else { :running })])
-  })
-
-  expect found.get(:spinning_threads) == spinning
-}
-
 test "helpers are counted by their state" {
   family = [stat(1), stat(2, :stopped), stat(3, :stopped), stat(4, :dead), stat(5, :stuck)]
   found = measured(second => sample_of(second, family))

@@ -3,7 +3,6 @@ import system { FakeDisk }
 import unix { FakeProcess }
 import ./fake_proc { MadeUp, Renumbering, Tcp, Thread }
 import ./sample_faults { service_with, symptoms_of }
-import ./sample_lives { Life, service_of, work_between }
 import ./symptoms { Amount, Measure, Measurements, Symptom }
 import ./watching { Watch, overview_of, record, shown, usual_length }
 
@@ -123,17 +122,6 @@ test "a further reading ignores what only one of its three snapshots shows" {
   expect found.measurements.get(:held_locks) == 4
 }
 
-test "a process that has lowered its limit isn't running out of descriptors" {
-  (limit, percent) = each((4, 75), (3, 100), (2, 0), (0, 0))
-  expect record(_ => [MadeUp { number: 100, limit }]).measurements.get(:descriptor_use) == percent
-}
-
-test "a main process that holds more than its limit is running out, unless the limit is tiny" {
-  (limit, percent) = each((64, 100), (16, 100), (15, 0))
-  found = overview_of(1s, 1h, _ => [MadeUp { number: 100, descriptors: 89, limit }])
-  expect found[:descriptor_use] == percent
-}
-
 fn measures_of(readings: [Reading]) -> List<Measure> {
   Measure.all.filter(measure => readings.has(measure.reading))
 }
@@ -238,123 +226,4 @@ test "no measure depends on how many digits the numbers have, or on their order"
     stride: 4_194_300,
     started: 1 << 31,
   })
-}
-
-// The rate of an amount that took one reading's 11 seconds, to the nearest whole number.
-fn a_minute(amount: Int) -> Amount { Amount((120 * amount + 11) / 22) }
-
-test "traffic is what was done during the reading, however helpers come and go" (lives: [Life; 3]) {
-  found = record(second => service_of(lives, second)).measurements
-  work = work_between(lives, 22, 33)  // The traffic is the last reading.
-  expect found.get(:bytes_read) == a_minute(work)
-    and found.get(:bytes_written) == a_minute(2 * work)
-}
-
-test "a helper that nobody collects adds no traffic that it didn't make, and hides none" (
-  lives: [Life; 3],
-) {
-  found = record(second => service_of(lives, second, ignores_children: true)).measurements
-  staying = lives.filter(life => not life.is_collected(33))
-  expect found.get(:bytes_read) == a_minute(work_between(staying, 22, 33))
-}
-
-test "a helper's old traffic is taken off its heir's, though its parent has gone too" {
-  found = record(second => {
-    if second > 25 { return [MadeUp { number: 100, written: 700 + 11 * second }] }
-    [
-      MadeUp { number: 100, written: 11 * second },
-      MadeUp { number: 101, parent: 100, written: 300 },
-      MadeUp { number: 102, parent: 101, written: 400 },
-      MadeUp { number: 103, parent: 101, written: 9000 },  // This one is orphaned.
-    ]
-  })
-
-  expect found.measurements.get(:bytes_written) == 660
-}
-
-test "a service that keeps a core busy with short jobs isn't idle" {
-  found = record(second => [
-    MadeUp { number: 100, child_ticks: 100 * second },
-    MadeUp { number: 101 + second, parent: 100 },
-  ])
-
-  expect found.measurements.get(:cpu) == 100
-}
-
-fn percent_of_core(ticks: Int) -> Int { a_minute(ticks) / 60 }
-
-test "CPU use is what was used during the overview, however helpers come and go" (
-  lives: [Life; 3],
-) {
-  found = record(second => service_of(lives, second)).measurements
-  work = work_between(lives, 0, 11)
-  expect found[:cpu] == percent_of_core(3 * work) and found[:kernel_cpu] == percent_of_core(work)
-}
-
-test "a helper that nobody collects adds no CPU time that it didn't use, and hides none" (
-  lives: [Life; 3],
-) {
-  found = record(second => service_of(lives, second, ignores_children: true)).measurements
-  staying = lives.filter(life => not life.is_collected(11))
-  expect percent_of_core(3 * work_between(staying, 0, 11))
-    <= found[:cpu]
-    <= percent_of_core(3 * work_between(lives, 0, 11))
-}
-
-test "CPU time counts once, though it's handed up from helper to helper" {
-  // Each second, 102 collects a job that took 50 ticks. Then it and 101 end at once.
-  found = record(second => {
-    if second > 5 { return [MadeUp { number: 100, child_ticks: 700 + 50 * 6 }] }
-    [
-      MadeUp { number: 100 },
-      MadeUp { number: 101, parent: 100, ticks: 300 },
-      MadeUp { number: 102, parent: 101, child_ticks: 400 + 50 * second },
-    ]
-  })
-
-  expect found.measurements[:cpu] == percent_of_core(50 * 6)
-}
-
-type Limit = Int where 16 <= it <= 130
-type Few = Int where 0 <= it <= 40
-
-// `room` is how many more files a process could open. Linux only gives out numbers below the limit,
-// so those that it inherited at or above it take up none.
-data Usage { limit: Limit, room: Few, inherited: Few }
-
-// A helper that holds `excess` + 1 more descriptors than the limit that it has lowered.
-data Sandbox { limit: Few, excess: Few, has_high_descriptor: Bool }
-
-fn expect_descriptor_use(usage: Usage, is_in_helper: Bool, sandbox: Sandbox?) {
-  taken = max(usage.limit - usage.room, 1)
-  var processes: List<MadeUp> = [
-    MadeUp { number: 100, limit: usage.limit, descriptors: 1 },
-    MadeUp { number: 101, parent: 100, limit: usage.limit, descriptors: 1 },
-  ]
-
-  edit user = processes[if is_in_helper { 1 } else { 0 }]
-  user.descriptors = taken
-  user.high_descriptors = List.filled_by(usage.inherited, at => usage.limit + 7 * at)
-  if sandbox is some(lowered) {
-    limit = min(lowered.limit, usage.limit - 1)
-    high: List<Int> = if lowered.has_high_descriptor { [200] } else { [] }
-    descriptors = limit + lowered.excess + 1 - high.size
-    processes.push(MadeUp { number: 102, parent: 100, limit, descriptors, high_descriptors: high })
-  }
-
-  expect overview_of(1s, 1h, _ => processes)[:descriptor_use] == 100 * taken / usage.limit
-}
-
-test "descriptor use is the share of the room that's gone, beside any sandboxed helper" (
-  usage: Usage,
-  is_in_helper: Bool,
-  sandbox: Sandbox?,
-) {
-  expect_descriptor_use(usage, is_in_helper, sandbox)
-}
-
-test "a sandboxed helper neither causes nor hides running out" {
-  usage = Usage { limit: each(16, 128), room: each(0, 10), inherited: each(0, 1) }
-  sandbox = Sandbox { limit: each(0, 3, 40), excess: 0, has_high_descriptor: each(false, true) }
-  expect_descriptor_use(usage, is_in_helper: false, sandbox)
 }

@@ -3,6 +3,8 @@ import system { FakeDisk }
 import tasks
 import unix { FakeProcess }
 import ./fake_proc { MadeUp, replace_proc }
+import ./sample_lives { Life, service_of }
+import ./watching { a_minute, record }
 
 with Fs, Disk, FileInfo, FileControl = FakeDisk.new(), Process = FakeProcess.new()
 
@@ -95,4 +97,33 @@ test "the traffic is read just if the very zombies that were denied are still th
   } else {
     expect traffic_between(before, after, is_root: false) fails Unreadable { .. }
   }
+}
+
+test "traffic is what was done during the reading, however helpers come and go" (lives: [Life; 3]) {
+  found = record(second => service_of(lives, second)).measurements
+  work = sample_lives.work_between(lives, 22, 33)  // The traffic is the last reading.
+  expect found.get(:bytes_read) == a_minute(work)
+    and found.get(:bytes_written) == a_minute(2 * work)
+}
+
+test "a helper that nobody collects adds no traffic that it didn't make, and hides none" (
+  lives: [Life; 3],
+) {
+  found = record(second => service_of(lives, second, ignores_children: true)).measurements
+  staying = lives.filter(life => not life.is_collected(33))
+  expect found.get(:bytes_read) == a_minute(sample_lives.work_between(staying, 22, 33))
+}
+
+test "a helper's old traffic is taken off its heir's, though its parent has gone too" {
+  found = record(second => {
+    if second > 25 { return [MadeUp { number: 100, written: 700 + 11 * second }] }
+    [
+      MadeUp { number: 100, written: 11 * second },
+      MadeUp { number: 101, parent: 100, written: 300 },
+      MadeUp { number: 102, parent: 101, written: 400 },
+      MadeUp { number: 103, parent: 101, written: 9000 },  // This one is orphaned.
+    ]
+  })
+
+  expect found.measurements.get(:bytes_written) == 660
 }

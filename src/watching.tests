@@ -7,7 +7,7 @@ import ./procfs { Unreadable }
 import ./readings { take_reading }
 import ./recording { Recording }
 import ./service
-import ./symptoms { Measurements, Reading, Symptom }
+import ./symptoms { Amount, Measurements, Reading, Symptom }
 
 with Fs, Disk, FileInfo, FileControl = FakeDisk.new()
 
@@ -87,3 +87,6 @@ pub fn shown(now: Measurements, healthy: Measurements, length: Duration) -> List
   findings = symptoms.find(now, [healthy], length)
   Symptom.all.filter(symptom => findings.get(symptom)?.is_present == true)
 }
+
+// The rate of an amount that took one reading's 11 seconds, to the nearest whole number.
+pub fn a_minute(amount: Int) -> Amount { Amount((120 * amount + 11) / 22) }
