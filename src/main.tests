@@ -5,6 +5,7 @@ import server/scenarios {
 }
 import shlex
 import ./fake_proc { MadeUp, Tcp, write_proc }
+import ./sample_casebooks { saved_healthy, saved_incident, write_casebook }
 import ./symptoms { Symptom }
 
 fn start(processes: [MadeUp]) {
@@ -473,61 +474,27 @@ test "all that's written in the notes is shown as it was written" (
   })
 }
 
-// A symptom's name, whether it was judged present, and its value. Its healthy value was 0.
-type SavedFinding = (Str, Bool, Int)
-
-// An incident as casebook.json has it. `solved` is its label and its notes.
-fn saved_incident(
-  findings: [SavedFinding],
-  solved: (Str, Str)? = none,
-  service: Str = "relay",
-) -> Text {
-  date = `"2026-11-03T02:15:00Z"`
-  pairs = findings.map(((name, is_present, value)) => {
-    judged = "\"is_present\": {is_present}, \"value\": {value}"
-    "[\"{name}\", \{{judged}, \"healthy_low\": 0, \"healthy_high\": 0}]"
-  })
-
-  ending = if solved is some((fault, notes)) {
-    "\"label\": \"{fault}\", \"repairs\": [\{\"written\": {date}, \"notes\": \"{notes}\"}]"
-  } else {
-    `"label": null, "repairs": []`
-  }
-
-  "\{\"service\": \"{service}\", \"recorded\": {date}, \"findings\": [{pairs.join(", ")}], {ending}}"
-}
-
-// Saves the entries as #1, #2 and so on.
-fn write_casebook(entries: [Text]) {
-  count = entries.size
-  pairs = List.filled_by(count, at => "[{at + 1}, {entries[at]}]").join(", ")
-  write_file("book/casebook.json", "\{\"last_number\": {count}, \"entries\": [{pairs}]}")
-}
-
-fn incident_entry(incident: Str) -> Text { "\{\"incident\": {incident}}" }
-
 // Saves the incidents as #1, #2 and so on, and expects `show` to print this for the last.
 fn expect_last_shown(incidents: [Text], expected: Str, options: Str = "") {
   count = incidents.size
   with_tool(() => {
-    write_casebook(incidents.map(incident => incident_entry(incident)))
+    write_casebook(incidents)
     expect run_command("--book book show {count} {options}") == CommandResult { stdout: expected }
   })
 }
 
-fn saved_findings(is_stopped: Bool, is_upgrading: Bool) -> List<SavedFinding> {
-  [
-    ("stopped_helpers", is_stopped, if is_stopped { 1 } else { 0 }),
-    ("awaiting_lock", is_upgrading, if is_upgrading { 1 } else { 0 }),
-    ("backlog", is_upgrading, if is_upgrading { 6 } else { 0 }),
-    ("deleted_code", is_upgrading, if is_upgrading { 3 } else { 0 }),
-  ]
-}
+const rival_symptoms: List<Symptom> = [:stopped_helpers, :awaiting_lock, :backlog, :deleted_code]
 
-fn saved_rivals() -> List<Text> {
+// Two labeled incidents with no symptom in common, and then one in which only `present` were read.
+fn after_rivals(present: [Symptom]) -> List<Text> {
   [
-    saved_incident(saved_findings(true, false), ("paused helper", "Send it SIGCONT.")),
-    saved_incident(saved_findings(false, true), ("half-done upgrade", "Finish the upgrade.")),
+    saved_incident(rival_symptoms, rival_symptoms[..1], ("paused helper", "Send it SIGCONT.")),
+    saved_incident(
+      rival_symptoms,
+      rival_symptoms[1..],
+      ("half-done upgrade", "Finish the upgrade."),
+    ),
+    saved_incident(present, present),
   ]
 }
 
@@ -558,7 +525,7 @@ test "a saved incident is compared on all that was read for it" with scenarios {
         Send it SIGCONT.
 
     """
-  expect_last_shown(saved_rivals() + [saved_incident(saved_findings(true, true))], expected)
+  expect_last_shown(after_rivals(rival_symptoms), expected)
 }
 
 test "a saved incident isn't compared on what wasn't read for it" with scenarios {
@@ -574,7 +541,7 @@ test "a saved incident isn't compared on what wasn't read for it" with scenarios
         Send it SIGCONT.
 
     """
-  expect_last_shown(saved_rivals() + [saved_incident([("stopped_helpers", true, 1)])], expected)
+  expect_last_shown(after_rivals([:stopped_helpers]), expected)
 }
 
 test "a saved slow leak stays as it was judged" with scenarios {
@@ -596,9 +563,10 @@ test "a saved slow leak stays as it was judged" with scenarios {
 
     """
   (is_present, ending) = each((false, as_absent), (true, as_present))
+  taken: List<Symptom> = [:rising_descriptors]
   incidents = [
-    saved_incident([("rising_descriptors", true, 300)], ("file leak", "Restart the exporter.")),
-    saved_incident([("rising_descriptors", is_present, 15)]),
+    saved_incident(taken, taken, ("file leak", "Restart the exporter."), value: 300),
+    saved_incident(taken, taken.filter(_ => is_present), value: 15),
   ]
 
   expect_last_shown(incidents, "#2, an incident of relay at 2026-11-03T02:15:00.000Z:\n{ending}")
@@ -792,42 +760,13 @@ test "a slow leak that's recorded as healthy is pointed out" with scenarios {
   })
 }
 
-table value_when_present(symptom: Symptom) -> Int {
-  :rising_memory  => 114_000
-  :rising_threads => 300
-  :many_threads   => 25
-  :stuck_threads  => 2
-  :busy           => 99
-  :half_closed    => 40
-  :backlog        => 6
-  :many_mappings  => 140
-  :deleted_code   => 3
-  :heavy_writing  => 500_000_000
-  else            => 1
-}
-
-// A saved incident in which only the `taken` symptoms were read.
-fn saved_with(
-  taken: [Symptom],
-  present: [Symptom],
-  solved: (Str, Str)? = none,
-  service: Str = "relay",
-) -> Text {
-  findings = taken.map(symptom => {
-    is_present = present.has(symptom)
-    (symptom.name, is_present, if is_present { value_when_present(symptom) } else { 0 })
-  })
-
-  saved_incident(findings, solved, service)
-}
-
 test "a spin and a leak at once each get their repair" with scenarios {
   taken: List<Symptom> = [:rising_memory, :one_spinning, :busy, :stopped_helpers]
   incidents = [
-    saved_with(taken, [:one_spinning, :busy], ("spin", "Restart the decoder.")),
-    saved_with(taken, [:rising_memory], ("cache leak", "Empty the cache.")),
-    saved_with(taken, [:stopped_helpers], ("paused helper", "Send it SIGCONT.")),
-    saved_with(taken, [:rising_memory, :one_spinning, :busy]),
+    saved_incident(taken, [:one_spinning, :busy], ("spin", "Restart the decoder.")),
+    saved_incident(taken, [:rising_memory], ("cache leak", "Empty the cache.")),
+    saved_incident(taken, [:stopped_helpers], ("paused helper", "Send it SIGCONT.")),
+    saved_incident(taken, [:rising_memory, :one_spinning, :busy]),
   ]
 
   expected = """
@@ -861,9 +800,9 @@ test "a spin and a leak at once each get their repair" with scenarios {
 test "a part is described beyond --top, and isn't called just as similar" with scenarios {
   taken: List<Symptom> = [:stopped_helpers, :awaiting_lock]
   incidents = [
-    saved_with(taken, [:stopped_helpers], ("paused helper", "Send it SIGCONT.")),
-    saved_with(taken, [:awaiting_lock], ("stale lock", "End the old exporter.")),
-    saved_with(taken, [:stopped_helpers, :awaiting_lock]),
+    saved_incident(taken, [:stopped_helpers], ("paused helper", "Send it SIGCONT.")),
+    saved_incident(taken, [:awaiting_lock], ("stale lock", "End the old exporter.")),
+    saved_incident(taken, [:stopped_helpers, :awaiting_lock]),
   ]
 
   expected = """
@@ -906,18 +845,18 @@ test "a part may have had a symptom that's absent now, and a mix may leave one u
     :heavy_writing,
   ]
   incidents = [
-    saved_with(
+    saved_incident(
       taken,
       [:stuck_threads, :stopped_helpers, :awaiting_lock],
       ("frozen disk", "Reseat the disk."),
     ),
-    saved_with(
+    saved_incident(
       taken,
       [:rising_threads, :many_threads, :many_mappings],
       ("thread leak", "Cap the pool."),
     ),
-    saved_with(taken, [:rising_memory, :heavy_writing], ("log flood", "Turn off tracing.")),
-    saved_with(taken, [
+    saved_incident(taken, [:rising_memory, :heavy_writing], ("log flood", "Turn off tracing.")),
+    saved_incident(taken, [
       :rising_memory,
       :rising_threads,
       :many_threads,
@@ -963,9 +902,9 @@ test "a part may have had a symptom that's absent now, and a mix may leave one u
 test "a part's symptom that's unread now isn't held against it" with scenarios {
   taken: List<Symptom> = [:rising_memory, :one_spinning, :busy, :heavy_writing]
   incidents = [
-    saved_with(taken, [:one_spinning, :busy], ("spin", "Restart the decoder.")),
-    saved_with(taken, [:rising_memory, :heavy_writing], ("log flood", "Turn off tracing.")),
-    saved_with([:rising_memory, :one_spinning, :busy], [:rising_memory, :one_spinning, :busy]),
+    saved_incident(taken, [:one_spinning, :busy], ("spin", "Restart the decoder.")),
+    saved_incident(taken, [:rising_memory, :heavy_writing], ("log flood", "Turn off tracing.")),
+    saved_incident([:rising_memory, :one_spinning, :busy], [:rising_memory, :one_spinning, :busy]),
   ]
 
   expected = """
@@ -1000,9 +939,9 @@ test "a part's symptom that's unread now isn't held against it" with scenarios {
 test "one fault under two spellings isn't a mix" with scenarios {
   taken: List<Symptom> = [:rising_memory, :one_spinning, :busy]
   incidents = [
-    saved_with(taken, [:one_spinning, :busy], ("spin", "Restart the decoder.")),
-    saved_with(taken, [:rising_memory], ("SPIN", "Replace the bad frame.")),
-    saved_with(taken, [:rising_memory, :one_spinning, :busy]),
+    saved_incident(taken, [:one_spinning, :busy], ("spin", "Restart the decoder.")),
+    saved_incident(taken, [:rising_memory], ("SPIN", "Replace the bad frame.")),
+    saved_incident(taken, [:rising_memory, :one_spinning, :busy]),
   ]
 
   expected = """
@@ -1026,10 +965,15 @@ test "one fault under two spellings isn't a mix" with scenarios {
 test "a mix with no close match is still new, and has no notes" with scenarios {
   taken: List<Symptom> = [:stopped_helpers, :awaiting_lock, :backlog, :deleted_code]
   incidents = [
-    saved_with(taken, [:stopped_helpers], ("paused helper", "Send it SIGCONT.")),
-    saved_with(taken, [:awaiting_lock], ("stale lock", "End the old exporter.")),
-    saved_with(taken, [:deleted_code], ("half-done upgrade", "Finish the upgrade."), "archiver"),
-    saved_with(taken, [:stopped_helpers, :awaiting_lock, :backlog, :deleted_code]),
+    saved_incident(taken, [:stopped_helpers], ("paused helper", "Send it SIGCONT.")),
+    saved_incident(taken, [:awaiting_lock], ("stale lock", "End the old exporter.")),
+    saved_incident(
+      taken,
+      [:deleted_code],
+      ("half-done upgrade", "Finish the upgrade."),
+      "archiver",
+    ),
+    saved_incident(taken, [:stopped_helpers, :awaiting_lock, :backlog, :deleted_code]),
   ]
 
   expected = """
@@ -1059,9 +1003,15 @@ test "a mix with no close match is still new, and has no notes" with scenarios {
 test "known faults that explain too little aren't named" with scenarios {
   taken: List<Symptom> = [:stopped_helpers, :awaiting_lock, :half_closed, :backlog, :heavy_writing]
   incidents = [
-    saved_with(taken, [:stopped_helpers], ("paused helper", "Send it SIGCONT.")),
-    saved_with(taken, [:awaiting_lock], ("stale lock", "End the old exporter.")),
-    saved_with(taken, [:stopped_helpers, :awaiting_lock, :half_closed, :backlog, :heavy_writing]),
+    saved_incident(taken, [:stopped_helpers], ("paused helper", "Send it SIGCONT.")),
+    saved_incident(taken, [:awaiting_lock], ("stale lock", "End the old exporter.")),
+    saved_incident(taken, [
+      :stopped_helpers,
+      :awaiting_lock,
+      :half_closed,
+      :backlog,
+      :heavy_writing,
+    ]),
   ]
 
   expected = """
@@ -1121,11 +1071,11 @@ test "a check that finds three known faults names them, but exits as new" with s
 test "another fault that fits a part is named, and undescribed matches are counted" with scenarios {
   taken: List<Symptom> = [:rising_memory, :one_spinning, :busy]
   incidents = [
-    saved_with(taken, [:one_spinning, :busy], ("spin", "Restart the decoder.")),
-    saved_with(taken, [:one_spinning, :busy], ("Spin", "Replace the bad frame.")),
-    saved_with(taken, [:rising_memory], ("queue leak", "Drain the queue.")),
-    saved_with(taken, [:rising_memory], ("cache leak", "Empty the cache.")),
-    saved_with(taken, [:rising_memory, :one_spinning, :busy]),
+    saved_incident(taken, [:one_spinning, :busy], ("spin", "Restart the decoder.")),
+    saved_incident(taken, [:one_spinning, :busy], ("Spin", "Replace the bad frame.")),
+    saved_incident(taken, [:rising_memory], ("queue leak", "Drain the queue.")),
+    saved_incident(taken, [:rising_memory], ("cache leak", "Empty the cache.")),
+    saved_incident(taken, [:rising_memory, :one_spinning, :busy]),
   ]
 
   expected = """
@@ -1178,27 +1128,15 @@ test "names in a mix can't send commands to the reader's terminal" with scenario
   })
 }
 
-const healthy_entry =
-  `{"healthy": {"service": "relay", "recorded": "2026-11-03T02:15:00Z", "measurements": `
-    + `[["stopped_helpers", 0], ["awaited_locks", 0]]}}`
-
-const no_symptom: List<SavedFinding> = [("stopped_helpers", false, 0), ("awaiting_lock", false, 0)]
-
-fn empty_check(service: Str) -> Text {
-  incident_entry(saved_incident(no_symptom, service: service))
-}
-
 fn expect_printed(command: Str, stdout: Str) {
   expect run_command(command) == CommandResult { stdout }
 }
 
+const looked_for: List<Symptom> = [:stopped_helpers, :awaiting_lock]
+
+fn empty_check(service: Str) -> Text { saved_incident(looked_for, [], service: service) }
+
 test "prune removes the incidents that had no symptom, however much was read" with scenarios {
-  paused = saved_incident(
-    [("stopped_helpers", true, 1), ("awaiting_lock", false, 0)],
-    ("paused helper", "Send it SIGCONT."),
-  )
-  waiting = saved_incident([("stopped_helpers", false, 0), ("awaiting_lock", true, 1)])
-  partly_read = saved_incident([("stopped_helpers", false, 0)], service: "archiver")
   listing = """
     #  DATE        SERVICE  WHAT
     1  2026-11-03  relay    (healthy)
@@ -1208,11 +1146,11 @@ test "prune removes the incidents that had no symptom, however much was read" wi
     """
   with_tool(() => {
     write_casebook([
-      healthy_entry,
-      incident_entry(paused),
+      saved_healthy,
+      saved_incident(looked_for, [:stopped_helpers], ("paused helper", "Send it SIGCONT.")),
       empty_check("relay"),
-      incident_entry(waiting),
-      incident_entry(partly_read),
+      saved_incident(looked_for, [:awaiting_lock]),
+      saved_incident([:stopped_helpers], [], service: "archiver"),
     ])
 
     expect_printed("--book book prune", "Pruned #3, #5.\n")
@@ -1236,7 +1174,7 @@ test "prune --service goes by the exact name, and names up to five" with scenari
 
 test "more than five pruned incidents are counted" with scenarios {
   with_tool(() => {
-    write_casebook([healthy_entry] + List.filled(6, empty_check("relay")))
+    write_casebook([saved_healthy] + List.filled(6, empty_check("relay")))
     expect_printed("--book book prune", "Pruned 6 incidents.\n")
   })
 }
@@ -1331,12 +1269,12 @@ type DrawnEntry = (Bool, Bool, Bool, Bool?, Bool?)
 
 fn drawn_entry(drawn: DrawnEntry) -> Text {
   (is_healthy, is_relay, has_notes, stopped, waiting) = drawn
-  if is_healthy { return healthy_entry }
-  var findings = List<SavedFinding>()
-  if stopped is some(is_present) { findings.push(("stopped_helpers", is_present, 1)) }
-  if waiting is some(is_present) { findings.push(("awaiting_lock", is_present, 1)) }
+  if is_healthy { return saved_healthy }
+  found = [(Symptom.stopped_helpers, stopped), (Symptom.awaiting_lock, waiting)]
+  taken = found.filter(one => one.1 is not none).map(one => one.0)
+  present = found.filter(one => one.1 == true).map(one => one.0)
   solved: (Str, Str)? = if has_notes { ("fault", "Mend it.") } else { none }
-  incident_entry(saved_incident(findings, solved, if is_relay { "relay" } else { "alarms" }))
+  saved_incident(taken, present, solved, if is_relay { "relay" } else { "alarms" }, value: 1)
 }
 
 test "prune removes what show prints with no symptom and no notes, and changes nothing else" (

@@ -1,7 +1,7 @@
 import ./descriptor_use { DescriptorUse }
 import ./procfs { Identity, Stat, State }
 import ./samples { Threads }
-import ./symptoms { Amount, Measure, Measurements, Symptom }
+import ./symptoms { Measurements }
 
 pub fn stat(number: Int, state: State = :sleeping, ticks: Size = 0) -> Stat {
   Stat {

@@ -4,7 +4,7 @@ import unix { FakeProcess }
 import ./fake_proc { MadeUp, Renumbering, Tcp, Thread }
 import ./sample_faults { service_with, symptoms_of }
 import ./symptoms { Amount, Measure, Measurements, Symptom }
-import ./watching { Watch, overview_of, record, shown, usual_length }
+import ./watching { Watch, record, usual_length }
 
 with Fs, Disk, FileInfo, FileControl = FakeDisk.new(), Process = FakeProcess.new()
 
