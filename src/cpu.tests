@@ -1,11 +1,7 @@
-import system { FakeDisk }
-import unix { FakeProcess }
 import ./fake_proc { MadeUp }
 import ./overview { measured, sample_of, stat }
 import ./sample_lives { Life, service_of, work_between }
 import ./watching { a_minute, record }
-
-with Fs, Disk, FileInfo, FileControl = FakeDisk.new(), Process = FakeProcess.new()
 
 fn percent_of_core(ticks: Int) -> Int { a_minute(ticks) / 60 }
 

@@ -1,9 +1,7 @@
-import system { FakeDisk }
-import unix { FakeProcess }
+import server/scenarios { run_command }
 import ./fake_proc { MadeUp }
+import ./main { start_service, with_tool }
 import ./watching { overview_of, record }
-
-with Fs, Disk, FileInfo, FileControl = FakeDisk.new(), Process = FakeProcess.new()
 
 test "a tiny limit counts as any other does, until the process holds more than it" {
   (limit, percent) = each((4, 75), (3, 100), (2, 0), (0, 0))
@@ -58,4 +56,14 @@ test "a sandboxed helper neither causes nor hides running out" {
   usage = Usage { limit: each(16, 128), room: each(0, 10), inherited: each(0, 1) }
   sandbox = Sandbox { limit: each(0, 3, 40), excess: 0, has_high_descriptor: each(false, true) }
   expect_descriptor_use(usage, is_in_helper: false, sandbox)
+}
+
+test "a service with descriptor 200 open can run out of its 128" with scenarios {
+  with_tool(() => {
+    start_service(MadeUp { number: 200, descriptors: 89, high_descriptors: [200], limit: 128 })
+    expect run_command("healthy relay 200").exit_code == 0
+    start_service(MadeUp { number: 200, descriptors: 128, high_descriptors: [200], limit: 128 })
+    expect run_command("check relay 200 --full").stdout
+      .contains("running out of descriptors  100% of the limit")
+  })
 }

@@ -1,13 +1,12 @@
-import system { FakeDisk }
-import unix { FakeProcess }
+import server/scenarios { run_command, start_command, wait }
 import ./descriptor_use { DescriptorUse }
 import ./fake_proc { MadeUp, Thread }
+import ./main { expect_last_shown, start_service, with_tool }
 import ./overview { measured, sample_count, sample_of, stat }
 import ./procfs { Stat }
-import ./symptoms { Amount, Measure, Measurements }
+import ./sample_casebooks { saved_incident }
+import ./symptoms { Amount, Measure, Measurements, Symptom }
 import ./watching { overview_of, shown }
-
-with Fs, Disk, FileInfo, FileControl = FakeDisk.new(), Process = FakeProcess.new()
 
 fn descriptor_growth(open_at: fn(Int) -> Int?) -> Int? {
   measured(second => sample_of(second, [stat(1)], open_at(second))).get(:descriptor_growth)
@@ -194,4 +193,99 @@ test "lasting helpers that fill and empty their buffers in turn aren't growth" {
   expect memory_growth(second => {
     [2000] + List.filled_by(20, at => 2000 + 1000 * ((second + at) % 20))
   }) == 0
+}
+
+// Runs a command that watches process 200, which changes once in each `period` of the overview.
+fn watch_leak(command: Str, length: Duration, period: Duration, after: fn(Int) -> MadeUp) -> Text {
+  start_service(after(0))
+  watching = start_command("{command} relay 200 --for {length}")
+  for changes in 1..=length / period + 1 {
+    wait(if changes == 1 { period / 2 } else { period })
+    start_service(after(changes))
+  }
+
+  _ = watching.wait_for_exit(4 * length)
+  watching.stdout()
+}
+
+fn with_descriptors(more: Int) -> MadeUp { MadeUp { number: 200, descriptors: 3 + more } }
+
+test "a longer watch finds a slower leak of descriptors, down to 2 a minute" with scenarios {
+  (length, a_minute, is_rising) = each(
+    (5s, 15, false),
+    (60s, 15, true),
+    (600s, 2, true),
+    (60s, 1, false),
+    (180s, 1, false),
+    (600s, 1, false),
+  )
+
+  with_tool(() => {
+    expect run_command("healthy relay 100").exit_code == 0
+    shown = watch_leak("check", length, 60s / a_minute, with_descriptors)
+    expect shown.contains("Saved as #2") and shown.contains("rising descriptors") == is_rising
+  })
+}
+
+test "a leak of 6 MB a minute shows in a minute's watch" with scenarios {
+  with_tool(() => {
+    expect run_command("healthy relay 100").exit_code == 0
+    expect watch_leak("check", 60s, 1s, second => MadeUp {
+      number: 200,
+      memory: 2000 + 100 * second,
+    }).contains("rising memory")
+  })
+}
+
+test "a single step isn't a leak, even in a long watch" with scenarios {
+  with_tool(() => {
+    expect run_command("healthy relay 100").exit_code == 0
+    shown = watch_leak("check", 60s, 60s, steps => with_descriptors(100 * min(steps, 1)))
+    expect shown.contains("many descriptors") and not shown.contains("rising")
+  })
+}
+
+test "growth that's under double the healthy growth isn't a leak, even in a long watch"
+    with scenarios {
+  with_tool(() => {
+    expect watch_leak("healthy", 60s, 6s, with_descriptors).starts_with("Saved as #1")
+    shown = watch_leak("check", 60s, 4s, with_descriptors)
+    expect shown.contains("Saved as #2") and not shown.contains("rising")
+  })
+}
+
+test "a slow leak that's recorded as healthy is pointed out" with scenarios {
+  with_tool(() => {
+    expect run_command("healthy relay 100").exit_code == 0
+    shown = watch_leak("healthy", 60s, 4s, with_descriptors)
+    expect shown.contains("now count as healthy:\n  rising descriptors")
+  })
+}
+
+test "a saved slow leak stays as it was judged" with scenarios {
+  as_absent = """
+      none in what was read
+
+    This incident is new: no past case is close enough.
+
+    """
+  as_present = """
+      rising descriptors  15 a minute  (healthy: 0)
+
+    Seen before: #1 file leak
+
+    #1 file leak (relay, 2026-11-03): 100% similar
+      Both have:    rising descriptors
+      Repair notes of 2026-11-03:
+        Restart the exporter.
+
+    """
+  (is_present, ending) = each((false, as_absent), (true, as_present))
+  taken: List<Symptom> = [:rising_descriptors]
+  incidents = [
+    saved_incident(taken, taken, ("file leak", "Restart the exporter."), value: 300),
+    saved_incident(taken, taken.filter(_ => is_present), value: 15),
+  ]
+
+  expect_last_shown(incidents, "#2, an incident of relay at 2026-11-03T02:15:00.000Z:\n{ending}")
 }

@@ -8,20 +8,82 @@ import ./fake_proc { MadeUp, Tcp, write_proc }
 import ./sample_casebooks { saved_healthy, saved_incident, write_casebook }
 import ./symptoms { Symptom }
 
-fn start(processes: [MadeUp]) {
+pub fn start(processes: [MadeUp]) {
   main_host().edit_disk(disk => with Fs = edit disk { write_proc(processes) })
 }
 
+// Starts a service that has one helper, as the healthy one does.
+pub fn start_service(main: MadeUp, helper_state: Str = "S") {
+  start([main, MadeUp { number: main.number + 1, parent: main.number, state: helper_state }])
+}
+
 // The machine starts with a healthy service, whose main process is 100.
-fn with_tool(scene: fn()) {
+pub fn with_tool(scene: fn()) {
   scenarios.run(main, autostart: false, settings: ["SEEN_BOOK=book"], () => {
     start([MadeUp { number: 100 }, MadeUp { number: 101, parent: 100 }])
     scene()
   })
 }
 
-fn refusal(message: Str) -> CommandResult {
+// Leaves #1, a healthy recording, and #2, a labeled incident with a stopped helper and much memory.
+pub fn with_history(scene: fn()) {
+  with_tool(() => {
+    start_service(MadeUp { number: 200, memory: 90_000 }, "T")
+    expect run_command("healthy relay 100").exit_code == 0
+    expect run_command("check relay 200").exit_code == 1
+    expect run_command("label 2 'paused uploader' --repair 'kill -CONT it.\nThen drain the queue.'")
+      == CommandResult { stdout: "Labeled #2 as paused uploader.\n" }
+    scene()
+  })
+}
+
+// Adds #3, which has the same overview as #2, but whose main process is blocked on a pipe.
+pub fn add_lookalike() {
+  start_service(MadeUp { number: 400, memory: 90_000, waits_in: "pipe_write" }, "T")
+  expect run_command("check relay 400 --full").stdout.starts_with("Tried every reading.\n")
+  expect run_command("label 3 'jammed log' --repair 'Restart the logger.'").exit_code == 0
+}
+
+// The main process of a service whose upgrade was left half done.
+pub fn upgrading(number: Int) -> MadeUp {
+  MadeUp {
+    number,
+    awaited_locks: 1,
+    deleted_mappings: 3,
+    tcp: [Tcp { state: :listening, unread: 6 }],
+  }
+}
+
+// Leaves two labeled incidents with no symptom in common. #2 is a stopped helper, as process 200
+// has. #3 shows nothing in the overview.
+pub fn with_rivals(scene: fn()) {
+  with_tool(() => {
+    start_service(MadeUp { number: 200 }, "T")
+    start_service(upgrading(300))
+    expect run_command("healthy relay 100").exit_code == 0
+    expect run_command("check relay 200 --full").exit_code == 1
+    expect run_command("label 2 'paused helper' --repair 'Send it SIGCONT.'").exit_code == 0
+    expect run_command("check relay 300 --full").exit_code == 1
+    expect run_command("label 3 'half-done upgrade' --repair 'Finish the upgrade.'").exit_code == 0
+    scene()
+  })
+}
+
+pub fn refusal(message: Str) -> CommandResult {
   CommandResult { exit_code: 2, stderr: "seen: {message}\n" }
+}
+
+pub fn expect_printed(command: Str, stdout: Str) {
+  expect run_command(command) == CommandResult { stdout }
+}
+
+// Saves the incidents as #1, #2 and so on, and expects `show` to print this for the last.
+pub fn expect_last_shown(incidents: [Text], expected: Str, options: Str = "") {
+  count = incidents.size
+  with_tool(() => {
+    write_casebook(incidents)
+    expect run_command("--book book show {count} {options}") == CommandResult { stdout: expected }
+  })
 }
 
 test "a healthy recording is saved and listed" with scenarios {
@@ -41,23 +103,6 @@ test "mistakes on the command line are refused" with scenarios {
     expect run_command("healthy ' ' 100").stderr.contains("can't be blank")
     expect run_command("healthy relay 100 --for 10ms").stderr.contains("at least 1s")
     expect run_command("list").stdout == "The casebook is empty.\n"
-  })
-}
-
-// Starts a service that has one helper, as the healthy one does.
-fn start_service(main: MadeUp, helper_state: Str = "S") {
-  start([main, MadeUp { number: main.number + 1, parent: main.number, state: helper_state }])
-}
-
-// Leaves #1, a healthy recording, and #2, a labeled incident with a stopped helper and much memory.
-fn with_history(scene: fn()) {
-  with_tool(() => {
-    start_service(MadeUp { number: 200, memory: 90_000 }, "T")
-    expect run_command("healthy relay 100").exit_code == 0
-    expect run_command("check relay 200").exit_code == 1
-    expect run_command("label 2 'paused uploader' --repair 'kill -CONT it.\nThen drain the queue.'")
-      == CommandResult { stdout: "Labeled #2 as paused uploader.\n" }
-    scene()
   })
 }
 
@@ -170,13 +215,6 @@ test "a check needs a healthy recording, and a label needs an incident" with sce
       == refusal("#1 is a healthy recording, not an incident")
     expect run_command("label 9 x --repair y") == refusal("there's no #9 in the casebook")
   })
-}
-
-// Adds #3, which has the same overview as #2, but whose main process is blocked on a pipe.
-fn add_lookalike() {
-  start_service(MadeUp { number: 400, memory: 90_000, waits_in: "pipe_write" }, "T")
-  expect run_command("check relay 400 --full").stdout.starts_with("Tried every reading.\n")
-  expect run_command("label 3 'jammed log' --repair 'Restart the logger.'").exit_code == 0
 }
 
 test "a further reading separates two close matches" with scenarios {
@@ -474,15 +512,6 @@ test "all that's written in the notes is shown as it was written" (
   })
 }
 
-// Saves the incidents as #1, #2 and so on, and expects `show` to print this for the last.
-fn expect_last_shown(incidents: [Text], expected: Str, options: Str = "") {
-  count = incidents.size
-  with_tool(() => {
-    write_casebook(incidents)
-    expect run_command("--book book show {count} {options}") == CommandResult { stdout: expected }
-  })
-}
-
 const rival_symptoms: List<Symptom> = [:stopped_helpers, :awaiting_lock, :backlog, :deleted_code]
 
 // Two labeled incidents with no symptom in common, and then one in which only `present` were read.
@@ -542,59 +571,6 @@ test "a saved incident isn't compared on what wasn't read for it" with scenarios
 
     """
   expect_last_shown(after_rivals([:stopped_helpers]), expected)
-}
-
-test "a saved slow leak stays as it was judged" with scenarios {
-  as_absent = """
-      none in what was read
-
-    This incident is new: no past case is close enough.
-
-    """
-  as_present = """
-      rising descriptors  15 a minute  (healthy: 0)
-
-    Seen before: #1 file leak
-
-    #1 file leak (relay, 2026-11-03): 100% similar
-      Both have:    rising descriptors
-      Repair notes of 2026-11-03:
-        Restart the exporter.
-
-    """
-  (is_present, ending) = each((false, as_absent), (true, as_present))
-  taken: List<Symptom> = [:rising_descriptors]
-  incidents = [
-    saved_incident(taken, taken, ("file leak", "Restart the exporter."), value: 300),
-    saved_incident(taken, taken.filter(_ => is_present), value: 15),
-  ]
-
-  expect_last_shown(incidents, "#2, an incident of relay at 2026-11-03T02:15:00.000Z:\n{ending}")
-}
-
-// The main process of a service whose upgrade was left half done.
-fn upgrading(number: Int) -> MadeUp {
-  MadeUp {
-    number,
-    awaited_locks: 1,
-    deleted_mappings: 3,
-    tcp: [Tcp { state: :listening, unread: 6 }],
-  }
-}
-
-// Leaves two labeled incidents with no symptom in common. #2 is a stopped helper, as process 200
-// has. #3 shows nothing in the overview.
-fn with_rivals(scene: fn()) {
-  with_tool(() => {
-    start_service(MadeUp { number: 200 }, "T")
-    start_service(upgrading(300))
-    expect run_command("healthy relay 100").exit_code == 0
-    expect run_command("check relay 200 --full").exit_code == 1
-    expect run_command("label 2 'paused helper' --repair 'Send it SIGCONT.'").exit_code == 0
-    expect run_command("check relay 300 --full").exit_code == 1
-    expect run_command("label 3 'half-done upgrade' --repair 'Finish the upgrade.'").exit_code == 0
-    scene()
-  })
 }
 
 test "a match on the overview doesn't hide a better one" with scenarios {
@@ -681,82 +657,6 @@ test "any service's incidents are ruled out, and up to five are named in order" 
     expect run_command("check relay 200").stdout.contains(
       "  Then read file locks, to rule out {named}.\n  Then read memory maps, to rule out #3.\n"
     )
-  })
-}
-
-test "a service with descriptor 200 open can run out of its 128" with scenarios {
-  with_tool(() => {
-    start_service(MadeUp { number: 200, descriptors: 89, high_descriptors: [200], limit: 128 })
-    expect run_command("healthy relay 200").exit_code == 0
-    start_service(MadeUp { number: 200, descriptors: 128, high_descriptors: [200], limit: 128 })
-    expect run_command("check relay 200 --full").stdout
-      .contains("running out of descriptors  100% of the limit")
-  })
-}
-
-// Runs a command that watches process 200, which changes once in each `period` of the overview.
-fn watch_leak(command: Str, length: Duration, period: Duration, after: fn(Int) -> MadeUp) -> Text {
-  start_service(after(0))
-  watching = start_command("{command} relay 200 --for {length}")
-  for changes in 1..=length / period + 1 {
-    wait(if changes == 1 { period / 2 } else { period })
-    start_service(after(changes))
-  }
-
-  _ = watching.wait_for_exit(4 * length)
-  watching.stdout()
-}
-
-fn with_descriptors(more: Int) -> MadeUp { MadeUp { number: 200, descriptors: 3 + more } }
-
-test "a longer watch finds a slower leak of descriptors, down to 2 a minute" with scenarios {
-  (length, a_minute, is_rising) = each(
-    (5s, 15, false),
-    (60s, 15, true),
-    (600s, 2, true),
-    (60s, 1, false),
-    (180s, 1, false),
-    (600s, 1, false),
-  )
-
-  with_tool(() => {
-    expect run_command("healthy relay 100").exit_code == 0
-    shown = watch_leak("check", length, 60s / a_minute, with_descriptors)
-    expect shown.contains("Saved as #2") and shown.contains("rising descriptors") == is_rising
-  })
-}
-
-test "a leak of 6 MB a minute shows in a minute's watch" with scenarios {
-  with_tool(() => {
-    expect run_command("healthy relay 100").exit_code == 0
-    expect watch_leak("check", 60s, 1s, second => MadeUp {
-      number: 200,
-      memory: 2000 + 100 * second,
-    }).contains("rising memory")
-  })
-}
-
-test "a single step isn't a leak, even in a long watch" with scenarios {
-  with_tool(() => {
-    expect run_command("healthy relay 100").exit_code == 0
-    shown = watch_leak("check", 60s, 60s, steps => with_descriptors(100 * min(steps, 1)))
-    expect shown.contains("many descriptors") and not shown.contains("rising")
-  })
-}
-
-test "nor is growth that's under double the healthy growth" with scenarios {
-  with_tool(() => {
-    expect watch_leak("healthy", 60s, 6s, with_descriptors).starts_with("Saved as #1")
-    shown = watch_leak("check", 60s, 4s, with_descriptors)
-    expect shown.contains("Saved as #2") and not shown.contains("rising")
-  })
-}
-
-test "a slow leak that's recorded as healthy is pointed out" with scenarios {
-  with_tool(() => {
-    expect run_command("healthy relay 100").exit_code == 0
-    shown = watch_leak("healthy", 60s, 4s, with_descriptors)
-    expect shown.contains("now count as healthy:\n  rising descriptors")
   })
 }
 
@@ -1126,10 +1026,6 @@ test "names in a mix can't send commands to the reader's terminal" with scenario
     expect shown.contains("  #3 b3\u{fffd}[2J (a\u{fffd}[2J): much memory (or #2 b2\u{fffd}[2J)\n")
     expect not shown.has('\u{1b}')
   })
-}
-
-fn expect_printed(command: Str, stdout: Str) {
-  expect run_command(command) == CommandResult { stdout }
 }
 
 const looked_for: List<Symptom> = [:stopped_helpers, :awaiting_lock]

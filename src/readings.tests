@@ -1,12 +1,8 @@
 // These tests take every reading of a made-up service, whose /proc changes each second.
-import system { FakeDisk }
-import unix { FakeProcess }
 import ./fake_proc { MadeUp, Renumbering, Tcp, Thread }
 import ./sample_faults { service_with, symptoms_of }
 import ./symptoms { Amount, Measure, Measurements, Symptom }
 import ./watching { Watch, record, usual_length }
-
-with Fs, Disk, FileInfo, FileControl = FakeDisk.new(), Process = FakeProcess.new()
 
 // None of this service's measures is zero, and its helpers have a share in most. Process 90 isn't
 // part of it.
@@ -161,8 +157,7 @@ fn expect_only_unread(found: Recording, unread: [Measure]) {
 
 test "what's denied is unread, never zero or a partial total, and the rest is still read" {
   (path, unread) = sources()[each(0..sources().size)]
-  Fs.denied = [path.trim_suffix("/")]
-  expect_only_unread(record(hectic_service), unread)
+  expect_only_unread(record(hectic_service, Watch { denied: [path.trim_suffix("/")] }), unread)
 }
 
 test "what's missing is unread, never zero or a partial total, and the rest is still read" {
@@ -177,8 +172,7 @@ test "a file that may be missing is still unread if it's denied" {
     ("/proc/101/fdinfo/4", measures_of([:locks, :files, :sockets])),
   )
 
-  Fs.denied = [path]
-  expect_only_unread(record(hectic_service), unread)
+  expect_only_unread(record(hectic_service, Watch { denied: [path] }), unread)
 }
 
 test "if the main process ends after the overview, the other readings are unread" {
@@ -208,7 +202,6 @@ test "every symptom is shown by a fault that causes it, and by no other" {
 }
 
 fn expect_same_measures(renumbering: Renumbering) {
-  Process.own_pid = 5_000_000  // No process of the service can have this program's number.
   expect record(second => renumbering.apply(hectic_service(second)))
     == Recording { measurements: hectic_measurements() }
 }

@@ -1,12 +1,8 @@
-import system { FakeDisk }
-import unix { FakeProcess }
 import ./fake_proc { MadeUp }
 import ./overview { measured, sample_count, sample_of, stat }
 import ./samples { Sample }
 import ./symptoms { Symptom }
 import ./watching { Watch, overview_of, record, shown }
-
-with Fs, Disk, FileInfo, FileControl = FakeDisk.new(), Process = FakeProcess.new()
 
 test "a helper that's replaced each second keeps starting, and each one's CPU time counts" {
   found = measured(second => sample_of(second, [stat(1), stat(100 + second, ticks: 50)]))

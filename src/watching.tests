@@ -2,14 +2,13 @@
 import sim
 import system { At, FakeDisk }
 import tasks
+import unix { FakeProcess }
 import ./fake_proc { MadeUp, update_proc }
 import ./procfs { Unreadable }
 import ./readings { take_reading }
 import ./recording { Recording }
 import ./service
 import ./symptoms { Amount, Measurements, Reading, Symptom }
-
-with Fs, Disk, FileInfo, FileControl = FakeDisk.new()
 
 type SlowProc { read_time: Duration }
 
@@ -32,14 +31,21 @@ pub data Watch {
   period: Duration = 1s,      // how often /proc changes
   read_time: Duration = 0ms,  // how long it takes to read each file
   lacking: Text? = none,      // /proc has nothing whose path starts with this
+  denied: List<Text> = [],    // these paths can't be read
 }
 
 // `after` lists the processes after that many changes, the main one first. The first change comes
 // after half a period, so that by default each is halfway between two samples.
 pub fn record(after: fn(Int) -> List<MadeUp>, watch: Watch = Watch {}) -> Recording {
   sim.set_max_delay(0ms)  // The expected rates are for pauses that end on time.
-  Fs.files.clear()
-  Fs.folders.clear()
+  with Fs, Disk, FileInfo, FileControl = FakeDisk.new(), Process = FakeProcess.new() {
+    Fs.denied = watch.denied
+    Process.own_pid = 5_000_000  // No process of the service can have this program's number.
+    read_while_changing(after, watch)
+  }
+}
+
+fn read_while_changing(after: fn(Int) -> List<MadeUp>, watch: Watch) -> Recording {
   update_proc([], after(0), watch.lacking)
   main_number = after(0)[0].number
   var found = Recording {}
