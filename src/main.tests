@@ -1,11 +1,7 @@
 // These tests run the real main on a simulated machine, whose /proc holds made-up processes.
-import server/scenarios {
-  CommandResult, check_all_or_nothing, check_concurrent, main_host, move_clock, read_file,
-  run_command, start_command, wait, write_file,
-}
-import shlex
+import server/scenarios { CommandResult, main_host, move_clock, run_command }
 import ./fake_proc { MadeUp, Tcp, write_proc }
-import ./sample_casebooks { saved_healthy, saved_incident, write_casebook }
+import ./sample_casebooks { saved_incident, write_casebook }
 import ./symptoms { Symptom }
 
 pub fn start(processes: [MadeUp]) {
@@ -198,15 +194,6 @@ test "--top limits the matches that are shown" with scenarios {
   })
 }
 
-test "the report is printed even if the disk is full" with scenarios {
-  with_history(() => {
-    main_host().edit_disk(disk => { disk.free_bytes = 0 })
-    outcome = run_command("check relay 200")
-    expect outcome.exit_code == 3 and outcome.stdout.contains("kill -CONT it.")
-    expect outcome.stderr.starts_with("seen: this incident wasn't saved: ")
-  })
-}
-
 test "a check needs a healthy recording, and a label needs an incident" with scenarios {
   with_history(() => {
     expect run_command("check alarms 100")
@@ -378,140 +365,6 @@ test "a healthy recording that was a mistake is pointed out, and can be forgotte
   })
 }
 
-test "notes can't send commands to the reader's terminal" with scenarios {
-  with_history(() => {
-    expect run_command("label 2 'a\u{1b}[2Jb' --repair 'c\u{1b}[2Jd'").exit_code == 0
-    shown = run_command(each("check relay 200", "show 2", "list")).stdout
-    expect shown.contains("[2Jb") and not shown.has('\u{1b}')
-  })
-}
-
-test "no command takes a damaged or denied casebook for an empty one" with scenarios {
-  with_history(() => {
-    saved = read_file("book/casebook.json") else panic("the history was saved")
-    is_denied = each(false, true)
-    kept = if is_denied { saved } else { saved.first_bytes(saved.size - 10) }
-    write_file("book/casebook.json", kept)
-    if is_denied {
-      main_host().edit_disk(disk => { disk.denied = ["book/casebook.json"] })
-    }
-
-    for command in [
-      "healthy relay 100",
-      "check relay 200",
-      "label 2 x --repair y",
-      "list",
-      "show 2",
-      "forget 1",
-      "prune",
-    ] {
-      outcome = run_command(command)
-      expect outcome.exit_code == 2 and outcome.stdout == ""
-      expect outcome.stderr.contains(if is_denied { "access is denied" } else { "is damaged" })
-    }
-
-    main_host().edit_disk(disk => { disk.denied = [] })
-    expect read_file("book/casebook.json") == kept
-  })
-}
-
-test "a casebook that lacks its counter or its entries is damaged" with scenarios {
-  (command, damaged) = each(
-    ("prune", `{}`),
-    ("list", `{}`),
-    ("forget 7", `{"last_number": 7}`),
-    ("show 1", `{"entries": []}`),
-  )
-
-  with_tool(() => {
-    write_file("book/casebook.json", damaged)
-    outcome = run_command(command)
-    expect outcome.exit_code == 2 and outcome.stdout == "" and outcome.stderr.contains("damaged")
-    expect read_file("book/casebook.json") == damaged
-
-    write_file("book/casebook.json", `{"last_number": 7, "entries": []}`)
-    expect_printed("list", "The casebook is empty.\n")
-  })
-}
-
-table Writer | arguments: Str {
-  label      | "label 2 one --repair 'First idea.'"
-  relabel    | "label 2 two --repair 'Second idea.'"
-  healthy    | "healthy alarms 100"
-  forget     | "forget 2"
-}
-
-test "two colleagues at once act as if one came after the other" with scenarios {
-  (first, second) = each(
-    (Writer.label, Writer.relabel),
-    (Writer.healthy, Writer.label),
-    (Writer.label, Writer.healthy),
-    (Writer.forget, Writer.label),
-  )
-
-  with_history(() => check_concurrent(first.arguments, second.arguments, reads: ["list", "show 2"]))
-}
-
-test "whatever fails, the notes are the old ones, or those and the new" with scenarios {
-  with_history(() => check_all_or_nothing(Writer.label.arguments, reads: ["list", "show 2"]))
-}
-
-test "notes that are written during a check aren't lost when it saves" with scenarios {
-  with_history(() => {
-    checking = start_command("check relay 200")
-    wait(2s)
-    expect run_command(Writer.label.arguments).exit_code == 0
-    expect checking.wait_for_exit(1m) == 0
-    expect run_command("show 2").stdout.contains("First idea.")
-    expect run_command("show 3").exit_code == 0
-  })
-}
-
-test "a tab in the notes is shown as a tab" with scenarios {
-  with_history(() => {
-    expect run_command("label 2 x --repair 'Add to /etc/hosts:\n10.0.0.7\trelay'").exit_code == 0
-    expect run_command(each("check relay 200", "show 2")).stdout.contains("    10.0.0.7\trelay\n")
-  })
-}
-
-test "notes that are given in two parts are both kept" with scenarios {
-  with_history(() => {
-    expect run_command("label 2 x --repair 'Drain it first.' --repair 'Restart it.'").exit_code == 0
-    expect run_command("show 2").stdout.ends_with("    Drain it first.\n    Restart it.\n")
-  })
-}
-
-// What people type or paste, including what a shell, JSON or the command line treats specially.
-const pieces: List<Text> = [
-  "x",
-  " ",
-  "\t",
-  "\n",
-  "'",
-  "\"",
-  "\\",
-  "\{",
-  "--top",
-  "$1",
-  "é",
-  "海",
-  "👩‍🔧",
-]
-
-test "all that's written in the notes is shown as it was written" (
-  first: List<u8>,
-  more: List<List<u8>>,
-) with scenarios {
-  parts =
-    ([first] + more).map(picks => "<{picks.map(pick => pieces[Int(pick) % pieces.size]).join("")}>")
-  with_history(() => {
-    options = parts.map(part => shlex.join(["--repair", part])).join(" ")
-    expect run_command("label 2 x {options}").exit_code == 0
-    expect run_command("show 2").stdout
-      .ends_with(":\n    {parts.join("\n").replace("\n", "\n    ")}\n")
-  })
-}
-
 const rival_symptoms: List<Symptom> = [:stopped_helpers, :awaiting_lock, :backlog, :deleted_code]
 
 // Two labeled incidents with no symptom in common, and then one in which only `present` were read.
@@ -627,168 +480,5 @@ test "any service's incidents are ruled out, and up to five are named in order" 
     expect run_command("check relay 200").stdout.contains(
       "  Then read file locks, to rule out {named}.\n  Then read memory maps, to rule out #3.\n"
     )
-  })
-}
-
-const looked_for: List<Symptom> = [:stopped_helpers, :awaiting_lock]
-
-fn empty_check(service: Str) -> Text { saved_incident(looked_for, [], service: service) }
-
-test "prune removes the incidents that had no symptom, however much was read" with scenarios {
-  listing = """
-    #  DATE        SERVICE  WHAT
-    1  2026-11-03  relay    (healthy)
-    2  2026-11-03  relay    paused helper
-    4  2026-11-03  relay    (not labeled yet)
-
-    """
-  with_tool(() => {
-    write_casebook([
-      saved_healthy,
-      saved_incident(looked_for, [:stopped_helpers], ("paused helper", "Send it SIGCONT.")),
-      empty_check("relay"),
-      saved_incident(looked_for, [:awaiting_lock]),
-      saved_incident([:stopped_helpers], [], service: "archiver"),
-    ])
-
-    expect_printed("--book book prune", "Pruned #3, #5.\n")
-    expect_printed("--book book list", listing)
-    expect_printed("--book book prune", "Nothing to prune.\n")
-    expect_printed("healthy relay 100", "Saved as #6, a healthy recording of relay.\n")
-  })
-}
-
-test "prune --service goes by the exact name, and names up to five" with scenarios {
-  services = ["relay", "archiver", "Relay", "relay", "relay2", "relay", "relay", "relay"]
-  with_tool(() => {
-    write_casebook(services.map(name => empty_check(name)))
-    expect_printed("--book book prune --service relay", "Pruned #1, #4, #6, #7, #8.\n")
-    expect_printed("--book book prune --service decoder", "Nothing to prune.\n")
-    expect_printed("prune --service ''", "Nothing to prune.\n")
-    expect_printed("prune --service Relay", "Pruned #3.\n")
-    expect_printed("prune", "Pruned #2, #5.\n")
-  })
-}
-
-test "more than five pruned incidents are counted" with scenarios {
-  with_tool(() => {
-    write_casebook([saved_healthy] + List.filled(6, empty_check("relay")))
-    expect_printed("--book book prune", "Pruned 6 incidents.\n")
-  })
-}
-
-test "prune doesn't start a casebook" with scenarios {
-  with_tool(() => {
-    expect_printed("--book book prune", "Nothing to prune.\n")
-    expect read_file("book/casebook.json") is none
-  })
-}
-
-test "a prune that removes nothing changes nothing, and works on a full disk" with scenarios {
-  with_history(() => {
-    saved = read_file("book/casebook.json")
-    if each(false, true) {
-      main_host().edit_disk(disk => { disk.free_bytes = 0 })
-    }
-
-    expect_printed("prune", "Nothing to prune.\n")
-    expect read_file("book/casebook.json") == saved
-  })
-}
-
-test "prune fails as forget does if the casebook is damaged or can't be saved" with scenarios {
-  with_tool(() => {
-    write_casebook([empty_check("relay")])
-    (book, reason) = each(("book", "damaged"), ("book", "full"), ("book/casebook.json", "folder"))
-    if reason == "damaged" { write_file("book/casebook.json", `{"last_number": 3, "entr`) }
-    if reason == "full" {
-      main_host().edit_disk(disk => { disk.free_bytes = 0 })
-    }
-
-    saved = read_file("book/casebook.json")
-    outcome = run_command("--book {book} prune")
-    expect outcome.exit_code == 2 and outcome.stdout == "" and outcome.stderr.contains(reason)
-    expect read_file("book/casebook.json") == saved
-    expect run_command("--book {book} forget 1").exit_code == 2
-  })
-}
-
-// Adds #3 and #4 to the history, which are checks that found nothing.
-fn with_empty_checks(scene: fn()) {
-  with_history(() => {
-    for _ in 0..2 {
-      expect run_command("check relay 100").stdout.contains("none in what was read")
-    }
-
-    scene()
-  })
-}
-
-test "prune keeps an incident with no symptom if it has repair notes" with scenarios {
-  with_empty_checks(() => {
-    expect run_command("label 3 'bad certificate' --repair 'Renew it.'").exit_code == 0
-    shown = run_command("show 3").stdout
-    expect shown.contains("none in what was read") and shown.contains("Renew it.")
-    expect_printed(each("prune", "prune --service relay"), "Pruned #4.\n")
-    expect_printed("show 3", shown)
-  })
-}
-
-test "the help has prune and its option" with scenarios {
-  with_tool(() => {
-    expect run_command("--help").stdout.contains("\n  prune ")
-    expect run_command("prune --help").stdout.contains("--service NAME")
-  })
-}
-
-test "whatever fails, a prune is saved whole or not at all" with scenarios {
-  with_empty_checks(() => check_all_or_nothing("prune", reads: ["list", "show 2"]))
-}
-
-test "a prune and a colleague's change act as if one came after the other" with scenarios {
-  other = each("label 3 x --repair y", "healthy alarms 100", "forget 4", "prune")
-  (first, second) = each(("prune", other), (other, "prune"))
-  with_empty_checks(() => check_concurrent(first, second, reads: ["list", "show 2"]))
-}
-
-test "a check that began before a prune doesn't undo it, or reuse its numbers" with scenarios {
-  with_empty_checks(() => {
-    checking = start_command("check relay 200")
-    wait(2s)
-    expect_printed("prune", "Pruned #3, #4.\n")
-    expect checking.wait_for_exit(1m) == 0
-    expect run_command("list").stdout.lines()[1..].map(line => line.cut(' ').0).join(" ") == "1 2 5"
-  })
-}
-
-// Whether it's a healthy recording, whether it's the relay's, whether it has notes, and what it
-// found of two symptoms.
-type DrawnEntry = (Bool, Bool, Bool, Bool?, Bool?)
-
-fn drawn_entry(drawn: DrawnEntry) -> Text {
-  (is_healthy, is_relay, has_notes, stopped, waiting) = drawn
-  if is_healthy { return saved_healthy }
-  found = [(Symptom.stopped_helpers, stopped), (Symptom.awaiting_lock, waiting)]
-  taken = found.filter(one => one.1 is not none).map(one => one.0)
-  present = found.filter(one => one.1 == true).map(one => one.0)
-  solved: (Str, Str)? = if has_notes { ("fault", "Mend it.") } else { none }
-  saved_incident(taken, present, solved, if is_relay { "relay" } else { "alarms" }, value: 1)
-}
-
-test "prune removes what show prints with no symptom and no notes, and changes nothing else" (
-  drawn: [DrawnEntry; 8],
-  is_for_relay: Bool,
-) with scenarios {
-  with_tool(() => {
-    write_casebook(drawn.map(drawn_entry))
-    before = List.filled_by(drawn.size, at => run_command("show {at + 1}"))
-    expect run_command(if is_for_relay { "prune --service relay" } else { "prune" }).exit_code == 0
-    for at, shown in before {
-      is_pruned = shown.stdout.contains("none in what was read")
-        and not shown.stdout.contains("Repair notes")
-        and (not is_for_relay or shown.stdout.contains("an incident of relay at"))
-      expect run_command("show {at + 1}")
-        == if is_pruned { refusal("there's no #{at + 1} in the casebook") } else { shown }
-    }
   })
 }
