@@ -117,7 +117,7 @@ test "no measure is unread because a helper or a thread ends, wherever in a read
   }
 }
 
-test "nor if it ends in fits and starts, or the program isn't root" (
+test "no measure is unread because a helper or a thread ends in fits and starts, even without root" (
   ending: Ending,
   delay: Calls,
   paces: [Calls; 5],
