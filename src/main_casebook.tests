@@ -4,8 +4,51 @@ import server/scenarios {
   check_all_or_nothing, check_concurrent, main_host, read_file, run_command, start_command, wait,
   write_file,
 }
-import ./main { expect_printed, with_history, with_tool }
+import ./main { expect_printed, refusal, with_history, with_tool }
 import ./sample_casebooks { saved_incident, write_casebook }
+
+// As an earlier release saved it.
+const earlier_casebook = """
+  \{"last_number": 2, "entries": [
+    [1, \{"healthy": \{"service": "relay", "recorded": "2026-11-03T02:15:00Z",
+      "measurements": [["memory", 12000]]}}],
+    [2, \{"incident": \{"service": "relay", "recorded": "2026-11-03T02:15:00Z",
+      "findings": [
+        ["much_memory",
+          \{"is_present": true, "value": 1200000, "healthy_low": 9000, "healthy_high": 12000}],
+        ["stopped_helpers",
+          \{"is_present": false, "value": 0, "healthy_low": 0, "healthy_high": 0}]],
+      "label": "leak",
+      "repairs": [
+        \{"written": "2026-11-03T02:15:00Z", "notes": "Restart it."},
+        \{"written": "2026-12-24T23:59:59Z", "notes": "Set this:\\ncache\\t64M\\u001b[2J"}]}}]]}
+  """
+
+test "a casebook that was saved earlier can be labeled, shown and cleared out" with scenarios {
+  shown = """
+    #2, an incident of relay at 2026-11-03T02:15:00.000Z:
+      much memory  1,200,000 KiB  (healthy: 9,000 to 12,000)
+
+    Labeled as cache leak
+      Repair notes of 2026-11-03:
+        Restart it.
+      Repair notes of 2026-12-24:
+        Set this:
+        cache\t64M\u{fffd}[2J
+
+    """
+  with_tool(() => {
+    write_file("book/casebook.json", earlier_casebook)
+    expect_printed("label 2 'cache leak' --repair 'Restart it.'", "Labeled #2 as cache leak.\n")
+    expect_printed("show 2", shown)
+    expect run_command("label 1 leak --repair 'Restart it.'")
+      == refusal("#1 is a healthy recording, not an incident")
+    expect run_command("check Relay 1")
+      == refusal("there's no healthy recording of Relay to compare with")
+    expect_printed("forget 1", "Forgot #1.\n")
+    expect_printed("list", "#  DATE        SERVICE  WHAT\n2  2026-11-03  relay    cache leak\n")
+  })
+}
 
 test "notes that are given in two parts are both kept" with scenarios {
   with_history(() => {

@@ -1,7 +1,7 @@
 // Which further readings a check takes, and the reasons that it gives.
 import server/scenarios { run_command }
 import ./fake_proc { MadeUp }
-import ./main { start_service, upgrading, with_history, with_rivals, add_lookalike }
+import ./main { add_lookalike, start_service, upgrading, with_history, with_rivals }
 import ./symptoms { Reading }
 
 test "a further reading separates two close matches" with scenarios {

@@ -1,7 +1,7 @@
 // Which past cases `check` and `show` name, and how they describe them.
 import server/scenarios { CommandResult, main_host, move_clock, run_command }
 import ./fake_proc { MadeUp }
-import ./main { expect_last_shown, refusal, start, start_service, with_history, add_lookalike }
+import ./main { add_lookalike, expect_last_shown, refusal, start, start_service, with_history }
 import ./sample_casebooks { saved_incident }
 import ./symptoms { Symptom }
 
@@ -78,6 +78,38 @@ test "of equal matches, the service's own come first, and then the latest" with 
     headings = shown.lines().filter(line => line.ends_with("% similar"))
     expect headings.map(line => line.cut(' ').0).join(" ") == order
   })
+}
+
+test "another fault that ties with the best is named, though --top leaves it out" with scenarios {
+  taken: List<Symptom> = [:stopped_helpers]
+  incidents = [
+    saved_incident(taken, taken, ("paused helper", "Send it SIGCONT.")),
+    saved_incident(taken, taken, ("debugger", "Detach it."), "archiver"),
+    saved_incident(taken, taken, ("Paused Helper", "Resume it."), "archiver"),
+    saved_incident(taken, taken),
+  ]
+
+  expected = """
+    #4, an incident of relay at 2026-11-03T02:15:00.000Z:
+      stopped helpers  1  (healthy: 0)
+
+    Seen before: #1 paused helper
+    But #2 debugger is just as similar.
+
+    #1 paused helper (relay, 2026-11-03): 100% similar
+      Both have:    stopped helpers
+      Repair notes of 2026-11-03:
+        Send it SIGCONT.
+
+    #3 Paused Helper (archiver, 2026-11-03): 100% similar
+      Both have:    stopped helpers
+      Repair notes of 2026-11-03:
+        Resume it.
+
+    Close matches not shown: 1 (see --top).
+
+    """
+  expect_last_shown(incidents, expected, "--top 2")
 }
 
 test "another service's incident counts, and is shown under that service's name" with scenarios {
