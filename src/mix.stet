@@ -10,15 +10,10 @@ pub data Part {
   fault: Text,
   findings: Findings,
   explains: List<Symptom>,
+  alternative: Match? = none,  // another fault that would explain the same symptoms as well
 }
 
-// `alternatives` has, for each part, any other fault that would explain its symptoms as well.
-pub data Mix {
-  parts: List<Part>,
-  alternatives: List<Match?>,
-  unexplained: List<Symptom>,
-  score: Score,
-} where alternatives.size == parts.size
+pub data Mix { parts: List<Part>, unexplained: List<Symptom>, score: Score }
 
 // Each part is named for at least one symptom, and only for those that are present now, that it
 // had, and that no earlier part had.
@@ -215,9 +210,17 @@ pub fn find(now: Findings, ranking: [Match], past: History) -> Mix? {
     mix.score.is_close() and mix.score == similarity.score(now, together(mix.parts), past.weights)
   }
 
-  parts = find_parts(now, ranking, past)
-  score = similarity.score(now, together(parts), past.weights)
-  if parts.size < 2 or not score.is_close() { return none }
-  alternatives = List.filled_by(parts.size, at => alternative(now, ranking, parts, at, past))
-  Mix { unexplained: left_unexplained(now, parts), parts, alternatives, score }
+  chosen = find_parts(now, ranking, past)
+  score = similarity.score(now, together(chosen), past.weights)
+  if chosen.size < 2 or not score.is_close() { return none }
+  parts = List.filled_by(chosen.size, at => {
+    Part { ..chosen[at], alternative: alternative(now, ranking, chosen, at, past) }
+  })
+
+  // The alternatives change no findings, so the score is still that of the parts.
+  prove score == similarity.score(now, together(parts), past.weights) by {
+    similarity.unread_is_ignored(now, together(chosen), together(parts), past.weights)
+  }
+
+  Mix { unexplained: left_unexplained(now, parts), parts, score }
 }

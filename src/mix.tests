@@ -5,8 +5,8 @@ fn mix_of(now: Findings, solved: [(Str, Findings)]) -> Text {
   past = history_of(solved)
   mix = find(now, similarity.rank(now, past.findings, past.weights), past) else return "no mix"
   var pieces = List<Text>()
-  for at, part in mix.parts {
-    or_else = mix.alternatives[at].map(other => " or #{past.cases[other.at].number}") else ""
+  for part in mix.parts {
+    or_else = part.alternative.map(other => " or #{past.cases[other.at].number}") else ""
     pieces.push("#{past.cases[part.found.at].number} {names(part.explains)}{or_else}")
   }
 

@@ -108,15 +108,15 @@ fn match_lines(now: Findings, found: Match, past: History) -> Text {
 
 fn titles_of(listed: [Symptom]) -> Text { listed.map(symptom => symptom.title).join(", ") }
 
-fn part_line(part: Part, alternative: Match?, past: History) -> Text {
+fn part_line(part: Part, past: History) -> Text {
   case = past.cases[part.found.at]
-  or_else = alternative.map(other => " (or {case_name(past.cases[other.at])})") else ""
+  or_else = part.alternative.map(other => " (or {case_name(past.cases[other.at])})") else ""
   "  {case_name(case)} ({safe(case.service)}): {titles_of(part.explains)}{or_else}\n"
 }
 
 fn mix_lines(found: Mix, past: History) -> Text {
   var lines = "\nThese faults together are {found.score.percent()}% similar:\n"
-  for at, part in found.parts { lines.add(part_line(part, found.alternatives[at], past)) }
+  for part in found.parts { lines.add(part_line(part, past)) }
   if not found.unexplained.is_empty() {
     lines.add("  Unexplained: {titles_of(found.unexplained)}\n")
   }
