@@ -8,6 +8,7 @@ import ./investigation { Followup, Investigation }
 import ./mix { Mix, Part }
 import ./similarity { Match, Relation, relation }
 import ./symptoms { Finding, Findings, Measure, Symptom, sign }
+import ./verdict { NewIncident, SeenBefore }
 
 pub fn safe(text: Str) -> Text { printf.replace_control_chars(text) }
 
@@ -125,81 +126,53 @@ fn mix_lines(found: Mix, past: History) -> Text {
 }
 
 // The nearest case and any mix are shown without notes, which may be for some other fault.
-fn new_incident(now: Findings, ranking: [Match], together: Mix?, past: History) -> Text {
+fn new_incident_lines(now: Findings, new: NewIncident, past: History) -> Text {
   var text = "This incident is new: no past case is close enough.\n"
-  if together is some(found) {
+  if new.mix is some(found) {
     text.add("{mix_lines(found, past)}  (seen show N gives their notes.)\n")
   }
 
-  if ranking.first() is some(nearest) and nearest.score.shared > 0 {
-    text.add("\nThe nearest is {match_lines(now, nearest, past)}")
-  }
-
+  if new.nearest is some(found) { text.add("\nThe nearest is {match_lines(now, found, past)}") }
   text
 }
 
-// The top close matches lead the ranking, so the other parts come after them.
-fn to_describe(close: [Match], parts: [Part], top: Int) -> List<Match> {
-  // Every part is described, as are the top close matches, and nothing else is.
-  claim every found: Match {
-    result.has(found)
-      == (close.first_items(top).has(found) or parts.any(part => part.found == found))
-  }
-
-  claim if top >= 0 and parts.is_empty() { result == close[..min(top, close.size)] }
-
-  leading = close.first_items(top)
-  leading + parts.map(part => part.found).filter(found => not leading.has(found))
-}
-
-fn seen_before(now: Findings, close: [Match], together: Mix?, past: History, top: Int) -> Text {
+fn seen_before_lines(now: Findings, seen: SeenBefore, past: History) -> Text {
   // Notes are those of the match that was described last, and each match that's shown gets its own.
   claim before repair_lines(repairs) {
     last match_lines(found: shown) returned _ and repairs == past.cases[shown.at].repairs
   }
 
-  claim if together is some(found) {
-    repair_lines.calls.size == to_describe(close, found.parts, top).size
-  } else {
-    top < 0 or repair_lines.calls.size == min(top, close.size)
-  }
+  claim repair_lines.calls.size == seen.described.size
 
-  parts = together?.parts else []
-  best = past.cases[close[0].at]
-  var text = "Seen before: {case_name(best)}\n"
-  tie = close.first_where(other => {
-    other.score.percent() == close[0].score.percent()
-      and not past.cases[other.at].is_same_fault(best)
-      and not mix.has_fault(parts, past.cases[other.at])
-  })
-
-  if tie is some(other) {
+  var text = "Seen before: {case_name(past.cases[seen.best.at])}\n"
+  if seen.tie is some(other) {
     text.add("But {case_name(past.cases[other.at])} is just as similar.\n")
   }
 
-  if together is some(found) { text.add(mix_lines(found, past)) }
-  described = to_describe(close, parts, top)
-  for found in described {
+  if seen.mix is some(found) { text.add(mix_lines(found, past)) }
+  for found in seen.described {
     text.add("\n{match_lines(now, found, past)}{repair_lines(past.cases[found.at].repairs)}")
   }
 
-  left_out = close.size - described.count(found => found.score.is_close())
-  if left_out > 0 {
-    text.add("\nClose matches not shown: {left_out} (see --top).\n")
+  if seen.left_out > 0 {
+    text.add("\nClose matches not shown: {seen.left_out} (see --top).\n")
   }
 
   text
 }
 
-// `close` has the matches that are close enough. The first `top` are shown, and any parts of a mix.
-fn verdict(now: Findings, close: [Match], past: History, top: Int) -> Text {
+fn verdict_lines(now: Findings, past: History, top: Int) -> Text {
   // A new incident is offered no repair, and one that has a close match is never called new.
-  claim if close.is_empty() { repair_lines never called } else { new_incident never called }
+  claim if similarity.close_matches(now, past.findings, past.weights).is_empty() {
+    repair_lines never called
+  } else {
+    new_incident_lines never called
+  }
 
-  ranking = similarity.rank(now, past.findings, past.weights)
-  together = mix.find(now, ranking, past)
-  if close.is_empty() { return new_incident(now, ranking, together, past) }
-  seen_before(now, close, together, past, top)
+  match verdict.decide(now, past, top) {
+    :seen_before(seen) => seen_before_lines(now, seen, past)
+    :new(new) => new_incident_lines(now, new, past)
+  }
 }
 
 fn followup_line(followup: Followup) -> Text {
@@ -244,7 +217,7 @@ fn reading_lines(found: Investigation) -> Text {
 
 pub fn investigation(service: Str, found: Investigation, past: History, top: Int) -> Text {
   "{reading_lines(found)}\nSymptoms of {safe(service)}:\n{symptom_lines(found.findings)}\n"
-    + verdict(found.findings, found.close, past, top)
+    + verdict_lines(found.findings, past, top)
 }
 
 pub fn healthy_recording(number: Int, healthy: Healthy) -> Text {
@@ -265,8 +238,7 @@ pub fn saved_incident(number: Int, incident: Incident, past: History, top: Int) 
   ending = if incident.label is some(label) {
     "Labeled as {safe(label)}\n{repair_lines(incident.repairs)}"
   } else {
-    close = similarity.close_matches(incident.findings, past.findings, past.weights)
-    verdict(incident.findings, close, past, top)
+    verdict_lines(incident.findings, past, top)
   }
 
   "{heading}{symptom_lines(incident.findings)}\n{ending}"

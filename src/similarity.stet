@@ -178,6 +178,8 @@ pub fn rank(now: Findings, past: [Findings], weights: Weights) -> List<Match> {
     .sorted_by(found => (-found.score.percent(), -found.score.shared))
 }
 
+pub fn close_in(ranking: [Match]) -> List<Match> { ranking.filter(found => found.score.is_close()) }
+
 // Returns the past incidents that are close enough, best first. With none, the incident is new.
 pub fn close_matches(now: Findings, past: [Findings], weights: Weights) -> List<Match> {
   claim result.is_empty() == not past.any(then => score(now, then, weights).is_close())
@@ -202,5 +204,5 @@ pub fn close_matches(now: Findings, past: [Findings], weights: Weights) -> List<
     every then in past { score(now, then, weights).percent() <= best.score.percent() }
   }
 
-  rank(now, past, weights).filter(found => found.score.is_close())
+  close_in(rank(now, past, weights))
 }
