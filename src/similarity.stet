@@ -13,17 +13,6 @@ pub fn rarity(present: Size, absent: Size) -> Weight {
   Int(1000 * (with_it + without_it) / (10 * with_it + without_it))
 }
 
-pub proof fn rarer_never_weighs_less(
-  rare_present: Size,
-  rare_absent: Size,
-  common_present: Size,
-  common_absent: Size,
-) {
-  require rare_present <= common_present and rare_absent >= common_absent
-
-  claim rarity(rare_present, rare_absent) >= rarity(common_present, common_absent)
-}
-
 // Two symptoms may have been read in different numbers of incidents. Then it's the odds that count.
 pub proof fn lower_odds_never_weigh_less(
   rare_present: Size,
