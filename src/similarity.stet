@@ -13,7 +13,8 @@ pub fn rarity(present: Size, absent: Size) -> Weight {
   Int(1000 * (with_it + without_it) / (10 * with_it + without_it))
 }
 
-// Two symptoms may have been read in different numbers of incidents. Then it's the odds that count.
+// A rarer symptom never weighs less. It's the odds that count, since two symptoms may have been
+// read in different numbers of incidents.
 pub proof fn lower_odds_never_weigh_less(
   rare_present: Size,
   rare_absent: Size,

@@ -4,6 +4,9 @@ import io
 import json { Json }
 import ./casebook { Casebook }
 
+// The name has to be a literal. A constant would count as data, and a save wouldn't follow a link.
+fn file_in(folder: Path) -> Path { "{folder}/casebook.json" }
+
 pub data Damaged { cause: json.Error }
 
 pub Damaged is Shown {
@@ -18,7 +21,8 @@ fn decode(saved: [u8]?) -> Casebook {
   contents = saved else return Casebook.new()
   book = json.decode_saved<Casebook>(contents) catch cause { fail Damaged { cause } }
 
-  // These are the defaults, which a missing part is read as.
+  // A missing part is read as its default, which is one of these. Any other casebook is known to
+  // have both parts, and a large one would be slow to parse twice.
   if book.last_number == 0 or book.entries.is_empty() {
     _ = json.decode<Outline>(contents) catch cause { fail Damaged { cause } }
   }
@@ -27,16 +31,13 @@ fn decode(saved: [u8]?) -> Casebook {
 }
 
 pub fn load(folder: Path) -> Casebook {
-  saved = io.read("{folder}/casebook.json") catch io.Error { reason: :missing, .. } {
-    return Casebook.new()
-  }
-
+  saved = io.read(file_in(folder)) catch io.Error { reason: :missing, .. } { return Casebook.new() }
   decode(saved)
 }
 
 // Unlike `io.exists`, this fails as `load` does if `folder` is really a file.
 pub fn is_missing(folder: Path) -> Bool {
-  _ = io.open("{folder}/casebook.json") catch io.Error { reason: :missing, .. } { return true }
+  _ = io.open(file_in(folder)) catch io.Error { reason: :missing, .. } { return true }
   false
 }
 
@@ -47,7 +48,8 @@ const sticky = 0o1000
 // folder that others can write. In a sticky one, such as /tmp, they couldn't replace it anyway.
 fn share(folder: Path) {
   opened = io.Folder.open_to_edit(folder)
-  file = opened.open_to_write("casebook.json", create: false)
+  name = file_in(folder).name() else panic("the casebook's path ends with its name")
+  file = opened.open_to_write("{name}", create: false)
   rights = file_details.metadata_of(opened)
   is_shared =
     (rights.mode & others_may_write) != 0 or rights.user != file_details.metadata_of(file).user
@@ -61,7 +63,7 @@ fn share(folder: Path) {
 pub fn change<R: Owned, E>(folder: Path, apply: readonly fn(edit Casebook) -> R fails E) -> R {
   var outcome: R? = none, is_new = false
   io.make_folders(folder)
-  io.update("{folder}/casebook.json", saved => {
+  io.update(file_in(folder), saved => {
     is_new = saved is none
     var book = decode(saved)
     outcome = apply(edit book)

@@ -54,6 +54,13 @@ test "a casebook opens just if it has all that was saved, and is otherwise left 
   }
 }
 
+test "a casebook.json that links to another file in its folder is read and saved through the link" {
+  Fs.write_file("book/2027.json", json.encode(Casebook.new()))
+  file_details.make_symlink("2027.json", "book/casebook.json")
+  expect change("book", book => book.add(any_entry())) == 1
+  expect load("book").entries.has(1) and io.read_text("book/2027.json") == json.encode(load("book"))
+}
+
 fn details_of(path: Path) -> Metadata {
   file_details.metadata(path, follow: false) else panic("it has been made")
 }
